@@ -1,0 +1,24 @@
+// Turns text into normalized, classified characters. Manuscripts and tables are both read through
+// here, so nothing later can tell two canonically equivalent texts apart.
+import ./unicode_data { Kind, UnicodeData }
+
+pub data Character { value: Char, kind: Kind }
+
+// Remembers Python's answers, since a book uses the same hundred characters throughout.
+pub type Reader { kinds: Map<Char, Kind> }
+
+pub fn Reader.new() -> Reader { Reader { kinds: Map() } }
+
+pub fn Reader.read(edit self, text: Str) -> List<Character> {
+  UnicodeData.normalize(text).char_list().map(value => {
+    Character { value, kind: @kinds.get_or_insert_by(value, () => UnicodeData.classify(value)) }
+  })
+}
+
+pub fn Character.is_invisible(self) -> Bool { @kind is :joiner | :invisible }
+
+pub fn text_of(characters: [Character]) -> Text {
+  var text = ""
+  for character in characters { text.push_char(character.value) }
+  text
+}

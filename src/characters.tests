@@ -1,0 +1,52 @@
+// These tests call the real Python.
+import unicode
+import ./helpers { characters_of }
+
+fn kinds_of(text: Str) -> List<Kind> { characters_of(text).map(character => character.kind) }
+
+// The ranges are those of Unicode's IndicSyllabicCategory.txt.
+table kind_in_standard(code: u32) -> Kind {
+  0x900..=0x903 => :modifier
+  0x904..=0x914 or 0x960..=0x961 or 0x972..=0x977 => :vowel
+  0x915..=0x939 or 0x958..=0x95f or 0x978..=0x97f => :consonant
+  0x93a..=0x93b or 0x93e..=0x94c or 0x94e..=0x94f or 0x955..=0x957 => :vowel_sign
+  0x962..=0x963 => :vowel_sign
+  0x93c         => :nukta
+  0x94d         => :virama
+  0x951..=0x954 => :accent
+  0x966..=0x96f => :digit
+  else          => :other
+}
+
+test "every character of the Devanagari block has the standard's kind" {
+  for code in 0x900..0x980 {
+    char = Char.of(u32(code)) else panic("the block has no surrogates")
+    expect (code, UnicodeData.classify(char)) == (code, kind_in_standard(u32(code)))
+  }
+}
+
+test "characters from outside the block are classified too" {
+  expect kinds_of(" \t7") == [:space, :space, :digit]
+  expect kinds_of("\u{200c}\u{200d}") == [:joiner, :joiner]
+  expect kinds_of("\u{200b}\u{ad}\0\r\u{2028}").all(kind => kind is :invisible)
+  expect kinds_of("é\u{a0}\u{10ffff}") == [:other, :accent, :other, :other]
+}
+
+test "equivalent spellings are read as the same characters" {
+  expect characters_of("\u{95b}") == characters_of("ज\u{93c}")
+  expect characters_of("\u{929}\u{94d}") == characters_of("न\u{94d}\u{93c}")
+}
+
+type DevanagariOffset = u32 where it < 0x80
+
+test "Python normalizes as Stet's own Unicode library does" (offsets: List<DevanagariOffset>) {
+  var text = ""
+  for offset in offsets {
+    text.push_char(Char.of(0x900 + offset) else panic("it's in the block"))
+  }
+
+  expect text_of(characters_of(text)) == unicode.nfd(text)
+}
+
+expect UnicodeData.name('\u{200d}') == "ZERO WIDTH JOINER"
+expect UnicodeData.name('\0') is none
