@@ -22,3 +22,10 @@ pub fn text_of(characters: [Character]) -> Text {
   for character in characters { text.push_char(character.value) }
   text
 }
+
+// The kind of the last character before `at` that shows in print, if there is one.
+pub fn visible_kind_before(word: [Character], at: Int) -> Kind? {
+  require 0 <= at <= word.size
+
+  word[..at].last_where(character => not character.is_invisible())?.kind
+}

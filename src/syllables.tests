@@ -1,0 +1,31 @@
+import ./characters { text_of }
+import ./helpers { characters_of }
+
+fn syllables_of(text: Str) -> Text {
+  word = characters_of(text)
+  split(word).map(span => text_of(word[span.start..span.end])).join("|")
+}
+
+test "signs stay with their letter" {
+  expect syllables_of("") == ""
+  expect syllables_of("नेपाल") == "ने|पा|ल"
+  expect syllables_of("काठमाडौँ") == "का|ठ|मा|डौँ"
+  expect syllables_of("आउँछ।") == "आ|उँ|छ|।"
+  expect syllables_of("दुःख") == "दुः|ख"
+}
+
+test "a conjunct is one syllable, with or without a joiner" {
+  expect syllables_of("स्त्री") == "स्त्री"
+  expect syllables_of("राष्ट्रिय") == "रा|ष्ट्रि|य"
+  expect syllables_of("गर्\u{200d}यो") == "ग|र्\u{200d}यो"
+  expect syllables_of("सम्\u{200c}झना") == "स|म्\u{200c}झ|ना"
+  expect syllables_of("छन्।") == "छ|न्|।"
+}
+
+test "a number is one syllable" { expect syllables_of("२०८३मा") == "२०८३|मा" }
+
+test "a malformed syllable is kept together" {
+  expect syllables_of("कििताब") == "किि|ता|ब"
+  expect syllables_of("क\u{200b}ित") == "क\u{200b}ि|त"
+  expect syllables_of("िकत") == "ि|क|त"
+}
