@@ -1,0 +1,14 @@
+// What can be wrong at a place in a manuscript.
+
+pub table Problem    | message: Str {
+  doubled_vowel_sign | "doubled vowel sign"
+  doubled_sign       | "doubled sign"
+  second_vowel_sign  | "second vowel sign in one syllable"
+  sign_on_vowel      | "sign that needs a consonant is on an independent vowel"
+  sign_after_virama  | "sign after a virama"
+  misplaced_sign     | "sign out of place"
+  no_letter          | "sign with no letter to carry it"
+  vowel_after_virama | "independent vowel after a virama"
+  stray_joiner       | "stray joiner"
+  invisible          | "invisible character"
+}

@@ -1,0 +1,82 @@
+import ./helpers { characters_of }
+
+fn problems_in(text: Str) -> List<(Int, Problem)> {
+  word = characters_of(text)
+  var found = List<(Int, Problem)>()
+  for at in 0..word.size {
+    if problem_at(word, at) is some(problem) { found.push((at, problem)) }
+  }
+
+  found
+}
+
+test "well-formed words have no faults" {
+  words = "नेपाल काठमाडौँ स्त्री दुःख आउँछन्। ज़्यादा २०८३मा गर्\u{200d}यो सम्\u{200c}झना ॐ"
+  for word in words.words() { expect problems_in(word) == [] }
+}
+
+test "doubled signs" {
+  expect problems_in("कििताब") == [(2, :doubled_vowel_sign)]
+  expect problems_in("संंसार") == [(2, :doubled_sign)]
+  expect problems_in("छन््") == [(3, :doubled_sign)]
+  expect problems_in("\u{95b}\u{93c}") == [(2, :doubled_sign)]
+}
+
+test "sequences that look like something else in print" {
+  expect problems_in("क\u{93e}\u{947}") == [(2, :second_vowel_sign)]
+  expect problems_in("अ\u{93e}मा") == [(1, :sign_on_vowel)]
+  expect problems_in("ख\u{94d}\u{93e}") == [(2, :sign_after_virama)]
+  expect problems_in("लार\u{94d}इ") == [(4, :vowel_after_virama)]
+  expect problems_in("ह\u{901}\u{941}") == [(2, :misplaced_sign)]
+}
+
+test "signs with no letter" {
+  expect problems_in("िक") == [(0, :no_letter)]
+  expect problems_in("१ः") == [(1, :no_letter)]
+  expect problems_in("\u{301}") == [(0, :no_letter)]
+}
+
+test "stray joiners and other invisible characters" {
+  expect problems_in("\u{200d}क") == [(0, :stray_joiner)]
+  expect problems_in("क\u{200d}ि") == [(1, :stray_joiner)]
+  expect problems_in("छन्\u{200c}") == [(3, :stray_joiner)]
+  expect problems_in("र्\u{200d}\u{200d}य") == [(2, :stray_joiner), (3, :stray_joiner)]
+  expect problems_in("क\u{200b}ि") == [(1, :invisible)]
+  expect problems_in("कि\u{200d}ि") == [(2, :stray_joiner), (3, :second_vowel_sign)]
+}
+
+// One character of each kind that the grammar names, and a letter for it in a shape.
+const alphabet: [(Char, Character); 8] = [
+  ('C', Character { value: 'क', kind: :consonant }),
+  ('V', Character { value: 'इ', kind: :vowel }),
+  ('S', Character { value: '\u{93f}', kind: :vowel_sign }),
+  ('N', Character { value: '\u{93c}', kind: :nukta }),
+  ('H', Character { value: '\u{94d}', kind: :virama }),
+  ('M', Character { value: '\u{902}', kind: :modifier }),
+  ('J', Character { value: '\u{200d}', kind: :joiner }),
+  ('P', Character { value: '।', kind: :other }),
+]
+
+// Folds each part that the grammar allows into the letter that carries it, and sees what's left.
+fn fits_grammar(shape: Str) -> Bool {
+  conjuncts = shape.replace("CN", "C").replace("HJC", "HC").replace("CH", "P")
+  rest = conjuncts.replace("CS", "V").replace("C", "V").replace("VM", "V")
+  not shape.contains("HV") and rest.bytes.all(letter => letter is 'V' | 'P')
+}
+
+test "a word of up to five characters passes exactly when it fits the grammar" {
+  for size in 0..=5 {
+    for number in 0..alphabet.size.pow(size) {
+      var shape = "", word = List<Character>(), rest = number
+      for _ in 0..size {
+        (letter, character) = alphabet[rest % alphabet.size]
+        shape.push_char(letter)
+        word.push(character)
+        rest /= alphabet.size
+      }
+
+      passes = every at in 0..size { problem_at(word, at) is none }
+      expect (shape, passes) == (shape, fits_grammar(shape))
+    }
+  }
+}
