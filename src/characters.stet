@@ -24,8 +24,8 @@ pub fn text_of(characters: [Character]) -> Text {
 }
 
 // The kind of the last character before `at` that shows in print, if there is one.
-pub fn visible_kind_before(word: [Character], at: Int) -> Kind? {
-  require 0 <= at <= word.size
+pub fn visible_kind_before(line: [Character], at: Int) -> Kind? {
+  require 0 <= at <= line.size
 
-  word[..at].last_where(character => not character.is_invisible())?.kind
+  line[..at].last_where(character => not character.is_invisible())?.kind
 }

@@ -6,45 +6,45 @@ import ./characters { Character, visible_kind_before }
 import ./faults { Problem }
 import ./unicode_data { Kind }
 
-pub fn problem_at(word: [Character], at: Int) -> Problem? {
-  require 0 <= at < word.size
+pub fn problem_at(line: [Character], at: Int) -> Problem? {
+  require 0 <= at < line.size
 
   // Two vowel signs in a row never pass, and nor does any Devanagari sign that's typed twice.
-  claim if at > 0 and word[at - 1].kind is :vowel_sign and word[at].kind is :vowel_sign {
+  claim if at > 0 and line[at - 1].kind is :vowel_sign and line[at].kind is :vowel_sign {
     result is not none
   }
 
-  claim if at > 0 and word[at - 1] == word[at] and is_sign(word[at].kind) { result is not none }
+  claim if at > 0 and line[at - 1] == line[at] and is_sign(line[at].kind) { result is not none }
 
   // The only invisible character that passes is a joiner inside a conjunct.
-  claim if word[at].kind is :joiner | :invisible {
+  claim if line[at].kind is :joiner | :invisible {
     (result is none)
-      == (word[at].kind is :joiner
-        and 0 < at < word.size - 1
-        and word[at - 1].kind is :virama
-        and word[at + 1].kind is :consonant)
+      == (line[at].kind is :joiner
+        and 0 < at < line.size - 1
+        and line[at - 1].kind is :virama
+        and line[at + 1].kind is :consonant)
   }
 
-  character = word[at]
+  character = line[at]
   if character.kind is :invisible { return :invisible }
   if character.kind is :joiner {
-    return if joins_conjunct(word, at) { none } else { :stray_joiner }
+    return if joins_conjunct(line, at) { none } else { :stray_joiner }
   }
 
-  if at > 0 and word[at - 1] == character and is_sign(character.kind) {
+  if at > 0 and line[at - 1] == character and is_sign(character.kind) {
     return if character.kind is :vowel_sign { :doubled_vowel_sign } else { :doubled_sign }
   }
 
   // An invisible character is reported by itself, and doesn't put the next one at fault too.
-  sequence_problem(visible_kind_before(word, at) else :space, character.kind)
+  sequence_problem(visible_kind_before(line, at) else :space, character.kind)
 }
 
 fn is_sign(kind: Kind) -> Bool { kind is :vowel_sign | :nukta | :virama | :modifier }
 
-fn joins_conjunct(word: [Character], at: Int) -> Bool {
-  require 0 <= at < word.size
+fn joins_conjunct(line: [Character], at: Int) -> Bool {
+  require 0 <= at < line.size
 
-  word.get(at - 1)?.kind == :virama and word.get(at + 1)?.kind == :consonant
+  line.get(at - 1)?.kind == :virama and line.get(at + 1)?.kind == :consonant
 }
 
 // Many of these look right in print. अ with the sign for aa looks like आ, half of ख with that sign

@@ -12,7 +12,8 @@ fn problems_in(text: Str) -> List<(Int, Problem)> {
 
 test "well-formed words have no faults" {
   words = "नेपाल काठमाडौँ स्त्री दुःख आउँछन्। ज़्यादा २०८३मा गर्\u{200d}यो सम्\u{200c}झना ॐ"
-  for word in words.words() { expect problems_in(word) == [] }
+  expect problems_in(words) == []
+  expect problems_in("छन् अनि") == []
 }
 
 test "doubled signs" {
@@ -32,6 +33,7 @@ test "sequences that look like something else in print" {
 
 test "signs with no letter" {
   expect problems_in("िक") == [(0, :no_letter)]
+  expect problems_in("क ि") == [(2, :no_letter)]
   expect problems_in("१ः") == [(1, :no_letter)]
   expect problems_in("\u{301}") == [(0, :no_letter)]
 }

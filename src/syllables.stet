@@ -1,53 +1,56 @@
-// Groups a word's characters into written syllables, such as स्त्री or काँ. The digits of a number
+// Groups a line's characters into written syllables, such as स्त्री or काँ. The digits of a number
 // are one syllable too, since they would read as letters on a line without their number sign.
 //
 // Grouping accepts anything: a misplaced sign stays with the syllable that it was typed in.
+// Each space is in a span by itself.
 import ./characters { Character, visible_kind_before }
 
-// The characters of a word from `start` up to `end`.
+// The characters of a line from `start` up to `end`.
 pub data Span { start: Size, end: Size } where start < end
 
-pub fn starts_syllable(word: [Character], at: Int) -> Bool {
-  require 0 <= at < word.size
+pub fn starts_syllable(line: [Character], at: Int) -> Bool {
+  require 0 <= at < line.size
 
   // A sign is never parted from what it's written on, nor a conjunct or a number cut in two.
-  claim if result and at > 0 {
-    word[at].kind is :consonant | :vowel | :digit | :space | :other
-      and not (word[at - 1].kind is :virama and word[at].kind is :consonant)
-      and not (word[at - 1].kind is :digit and word[at].kind is :digit)
+  claim if result and at > 0 and line[at - 1].kind is not :space {
+    line[at].kind is :consonant | :vowel | :digit | :space | :other
+      and not (line[at - 1].kind is :virama and line[at].kind is :consonant)
+      and not (line[at - 1].kind is :digit and line[at].kind is :digit)
   }
 
-  if at == 0 { return true }
-  match word[at].kind {
+  claim if line[at].kind is :space or (at > 0 and line[at - 1].kind is :space) { result }
+
+  if at == 0 or line[at - 1].kind is :space { return true }
+  match line[at].kind {
     :vowel_sign | :nukta | :virama | :modifier | :accent | :joiner | :invisible => false
-    :consonant => visible_kind_before(word, at) != :virama
-    :digit => visible_kind_before(word, at) != :digit
+    :consonant => visible_kind_before(line, at) != :virama
+    :digit => visible_kind_before(line, at) != :digit
     :vowel | :space | :other => true
   }
 }
 
-pub spec fn is_syllable(word: [Character], span: Span) -> Bool {
-  span.end <= word.size
-    and starts_syllable(word, span.start)
-    and every at in span.start + 1..span.end { not starts_syllable(word, at) }
+pub spec fn is_syllable(line: [Character], span: Span) -> Bool {
+  span.end <= line.size
+    and starts_syllable(line, span.start)
+    and every at in span.start + 1..span.end { not starts_syllable(line, at) }
 }
 
-pub fn split(word: [Character]) -> List<Span> {
+pub fn split(line: [Character]) -> List<Span> {
   // Every character is in exactly one syllable, in order.
-  claim result.flat_map(span => range_list(span.start, span.end)) == range_list(0, word.size)
+  claim result.flat_map(span => range_list(span.start, span.end)) == range_list(0, line.size)
 
-  // The word is cut just where a syllable starts.
-  claim every span in result { is_syllable(word, span) }
+  // The line is cut just where a syllable starts.
+  claim every span in result { is_syllable(line, span) }
 
   var spans = List<Span>(), start = 0
-  for end in 1..word.size + 1 {
-    invariant 0 <= start < end and (start < word.size or start == end - 1)
-    invariant end <= word.size or start == word.size
+  for end in 1..line.size + 1 {
+    invariant 0 <= start < end and (start < line.size or start == end - 1)
+    invariant end <= line.size or start == line.size
     invariant spans.flat_map(span => range_list(span.start, span.end)) == range_list(0, start)
-    invariant every span in spans { is_syllable(word, span) }
-    invariant start == word.size or is_syllable(word, Span { start, end })
+    invariant every span in spans { is_syllable(line, span) }
+    invariant start == line.size or is_syllable(line, Span { start, end })
 
-    if end == word.size or starts_syllable(word, end) {
+    if end == line.size or starts_syllable(line, end) {
       spans.push(Span { start, end })
       start = end
     }

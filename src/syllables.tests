@@ -2,8 +2,8 @@ import ./characters { text_of }
 import ./helpers { characters_of }
 
 fn syllables_of(text: Str) -> Text {
-  word = characters_of(text)
-  split(word).map(span => text_of(word[span.start..span.end])).join("|")
+  line = characters_of(text)
+  split(line).map(span => text_of(line[span.start..span.end])).join("|")
 }
 
 test "signs stay with their letter" {
@@ -29,3 +29,5 @@ test "a malformed syllable is kept together" {
   expect syllables_of("क\u{200b}ित") == "क\u{200b}ि|त"
   expect syllables_of("िकत") == "ि|क|त"
 }
+
+test "nothing joins across a space" { expect syllables_of("छन् त  ि१ २") == "छ|न्| |त| | |ि|१| |२" }
