@@ -1,0 +1,42 @@
+// Six-dot braille cells.
+
+// Dot n is bit n - 1, as in Unicode's Braille Patterns.
+pub type Cell = u8 where it < 64
+
+pub const blank: Cell = 0
+
+// Reads one cell by its dots, such as "1245", or "0" for the blank one.
+pub fn parse_cell(dots: Str) -> Cell? {
+  if dots == "0" { return blank }
+  var cell: u8 = 0
+  for digit in dots.bytes {
+    if digit is not '1'..='6' { return none }
+    dot = u8(1) << (digit - '1')
+    if (cell & dot) != 0 { return none }
+    cell |= dot
+  }
+
+  if cell == 0 { none } else { Cell(cell) }
+}
+
+// Reads cells that are joined by hyphens, such as "5-1235", or "none" for no cells.
+pub fn parse_cells(text: Str) -> List<Cell>? {
+  var cells = List<Cell>()
+  if text == "none" { return cells }
+  for dots in text.split('-') { cells.push(try parse_cell(dots)) }
+  cells
+}
+
+// Writes one character for each cell.
+pub fn patterns(cells: [Cell]) -> Text {
+  var text = ""
+  for cell in cells {
+    text.push_char(Char.of(0x2800 + u32(cell)) else panic("the block has every six-dot cell"))
+  }
+
+  text
+}
+
+expect patterns(parse_cells("5-1235-0-654321") else []) == "⠐⠗\u{2800}⠿"
+expect parse_cells("none") == []
+expect parse_cells(each("", "7", "11", "01", "1-", "-1", "a")) is none

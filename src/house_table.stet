@@ -1,0 +1,82 @@
+// The printing house's rules, and the file that they're read from. README.md gives its format.
+import ./braille { Cell }
+import ./characters { Character, Reader }
+import ./syllables
+
+pub type HouseTable {
+  pub readonly cells: Map<List<Character>, List<Cell>> = Map(),
+  pub readonly longest_key: Size = 0,
+
+  // Stands in the braille for what couldn't be transcribed.
+  pub readonly fault_mark: Cell,
+}
+
+pub table Mistake   | message: Str {
+  unknown_rule      | "expected `cell CHARACTERS DOTS` or `fault-mark DOTS`"
+  bad_dots          | "expected dots from 1 to 6, as in 13 or 5-1235, or 0 for a blank cell, or none"
+  bad_code_point    | "expected code points, as in U+200D or U+0930,U+094D"
+  never_matches     | "these characters aren't within one syllable, so the rule would never apply"
+  second_rule       | "there's already a rule for these characters, or for an equivalent spelling"
+  bad_fault_mark    | "the fault mark has to be one cell that isn't blank"
+  second_fault_mark | "there's already a fault mark"
+}
+
+pub type TableError = on_line(Int, Mistake) | no_fault_mark
+
+pub fn parse(source: Str) -> HouseTable {
+  var house = HouseTable { fault_mark: braille.blank }, reader = Reader()
+  for index, line in source.lines() {
+    words = line.words().list()
+    rule = words[..words.find("#") else words.size]
+    house.add_rule(rule, edit reader) catch mistake { fail TableError.on_line(index + 1, mistake) }
+  }
+
+  if house.fault_mark == braille.blank { fail TableError.no_fault_mark }
+  house
+}
+
+fn HouseTable.add_rule(edit self, words: [Str], edit reader: Reader) {
+  match words {
+    [] => {}
+    ["cell", key, dots] => @add_cells(parse_key(key, edit reader), parse_dots(dots))
+    ["fault-mark", dots] => @set_fault_mark(parse_dots(dots))
+    else => fail Mistake.unknown_rule
+  }
+}
+
+fn HouseTable.add_cells(edit self, take key: List<Character>, take cells: List<Cell>) {
+  if @cells.has(key) { fail Mistake.second_rule }
+  @longest_key = max(@longest_key, key.size)
+  @cells[key] = cells
+}
+
+fn HouseTable.set_fault_mark(edit self, cells: [Cell]) {
+  if @fault_mark != braille.blank { fail Mistake.second_fault_mark }
+  if cells.size != 1 or cells[0] == braille.blank { fail Mistake.bad_fault_mark }
+  @fault_mark = cells[0]
+}
+
+fn parse_dots(dots: Str) -> List<Cell> { braille.parse_cells(dots) else fail Mistake.bad_dots }
+
+// Reads the characters that a rule is for, written as themselves or by their code points.
+fn parse_key(written: Str, edit reader: Reader) -> List<Character> {
+  key = if written.starts_with("U+") {
+    reader.read(parse_code_points(written) else fail Mistake.bad_code_point)
+  } else {
+    reader.read(written)
+  }
+
+  if syllables.split(key).size != 1 or key[0].kind is :space { fail Mistake.never_matches }
+  key
+}
+
+fn parse_code_points(written: Str) -> Text? {
+  var text = ""
+  for part in written.split(',') {
+    digits = try part.strip_prefix("U+")
+    code = try digits.parse_digits(16)
+    text.push_char(try Char.of(try u32.of(code)))
+  }
+
+  text
+}

@@ -1,0 +1,40 @@
+import ./helpers { characters_of }
+
+fn HouseTable.braille_for(self, text: Str) -> Text? {
+  braille.patterns(try @cells.get(characters_of(text)))
+}
+
+test "cell rules are read, and comments are skipped" {
+  house = parse("\u{feff}# ours\r\n\r\nfault-mark 35\r\ncell क्ष\t12345  # ksha\ncell ऋ 5-1235")
+  expect braille.patterns([house.fault_mark]) == "⠔"
+  expect house.braille_for("क्ष") == "⠟"
+  expect house.braille_for("ऋ") == "⠐⠗"
+  expect house.braille_for("क") is none
+}
+
+test "characters can be given by their code points" {
+  house = parse("fault-mark 35\ncell U+200D none\ncell U+0930,U+094d 1\ncell U+23 2")
+  expect house.braille_for("\u{200d}") == ""
+  expect house.braille_for("र्") == "⠁"
+  expect house.braille_for("#") == "⠂"
+}
+
+test "a rule is for every equivalent spelling" {
+  expect parse("fault-mark 35\ncell U+095B 1356").braille_for("ज\u{93c}") == "⠵"
+  expect parse("cell \u{95b} 1\ncell ज\u{93c} 2") fails :on_line(2, :second_rule)
+}
+
+test "a mistake is refused, with its line" {
+  expect parse(each("cells क 1", "cell क", "cell क 1 3")) fails :on_line(1, :unknown_rule)
+  expect parse("\ncell क 17") fails :on_line(2, :bad_dots)
+  expect parse(
+    "cell {each("U+", "U+D800", "U+110000", "U+100000915", "U+915,94D")} 1"
+  ) fails :on_line(1, :bad_code_point)
+  expect parse("cell {each("कम", "...", "U+0020")} 1") fails :on_line(1, :never_matches)
+}
+
+test "a table has one fault mark, which a reader can feel" {
+  expect parse("cell क 13") fails :no_fault_mark
+  expect parse("fault-mark {each("0", "none", "1-1")}") fails :on_line(1, :bad_fault_mark)
+  expect parse("fault-mark 1\nfault-mark 2") fails :on_line(2, :second_fault_mark)
+}
