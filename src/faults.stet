@@ -1,6 +1,7 @@
 // What can be wrong at a place in a manuscript.
 
 pub table Problem    | message: Str {
+  no_rule            | "no rule in the table"
   doubled_vowel_sign | "doubled vowel sign"
   doubled_sign       | "doubled sign"
   second_vowel_sign  | "second vowel sign in one syllable"
@@ -12,3 +13,6 @@ pub table Problem    | message: Str {
   stray_joiner       | "stray joiner"
   invisible          | "invisible character"
 }
+
+// `at` counts the characters of the normalized manuscript line.
+pub data Fault { at: Size, problem: Problem }

@@ -38,6 +38,9 @@ pub spec fn is_syllable(line: [Character], span: Span) -> Bool {
 pub fn split(line: [Character]) -> List<Span> {
   // Every character is in exactly one syllable, in order.
   claim result.flat_map(span => range_list(span.start, span.end)) == range_list(0, line.size)
+  claim every at in 0..line.size {
+    any span in result { span.start <= at < span.end }
+  }
 
   // The line is cut just where a syllable starts.
   claim every span in result { is_syllable(line, span) }
@@ -47,6 +50,10 @@ pub fn split(line: [Character]) -> List<Span> {
     invariant 0 <= start < end and (start < line.size or start == end - 1)
     invariant end <= line.size or start == line.size
     invariant spans.flat_map(span => range_list(span.start, span.end)) == range_list(0, start)
+    invariant every at in 0..start {
+      any span in spans { span.start <= at < span.end }
+    }
+
     invariant every span in spans { is_syllable(line, span) }
     invariant start == line.size or is_syllable(line, Span { start, end })
 

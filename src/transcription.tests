@@ -1,0 +1,59 @@
+import ./helpers { characters_of }
+
+const cell_rules = """
+  fault-mark 35
+  cell क 13
+  cell ष 12346
+  cell म 134
+  cell क्ष 12345
+  cell ज्ञ 156
+  cell इ 24
+  cell U+093F 24
+  cell U+094D 4
+  cell U+200D none
+  """
+
+fn transcribed(text: Str, more_rules: Str = "") -> List<Syllable> {
+  transcribe(house_table.parse("{cell_rules}\n{more_rules}"), characters_of(text))
+}
+
+// Shows a bar between syllables, or a space between words.
+fn braille_of(text: Str, more_rules: Str = "") -> Text {
+  parts = transcribed(text, more_rules).map(syllable => {
+    "{if syllable.starts_word { " " } else { "|" }}{braille.patterns(syllable.cells)}"
+  })
+
+  parts.join("").trim()
+}
+
+fn faults_of(text: Str) -> List<Fault> { transcribed(text).flat_map(syllable => syllable.faults) }
+
+test "each character gets its cells" {
+  expect braille_of(" किम \t म ") == "⠅⠊|⠍ ⠍"
+  expect faults_of(" किम \t म ") == []
+}
+
+test "the longest rule wins" {
+  expect braille_of("क्षि") == "⠟⠊"
+  expect braille_of("क्\u{200d}ष") == "⠅⠈⠯"
+  expect braille_of("क्षि", "cell क्षि 1") == "⠁"
+}
+
+test "a character with no rule is marked and reported" {
+  expect braille_of("कxम") == "⠅|⠔|⠍"
+  expect faults_of("कxम") == [Fault { at: 1, problem: :no_rule }]
+}
+
+test "a character that only has a rule as part of a conjunct is reported elsewhere" {
+  expect faults_of("ज्ञ ज") == [Fault { at: 4, problem: :no_rule }]
+}
+
+test "a malformed syllable is transcribed as typed, and reported" {
+  expect braille_of("किि") == "⠅⠊⠊"
+  expect faults_of("किि") == [Fault { at: 2, problem: :doubled_vowel_sign }]
+}
+
+test "a stray joiner is reported, though its rule prints nothing" {
+  expect braille_of("क\u{200d}म") == "⠅|⠍"
+  expect faults_of("क\u{200d}म") == [Fault { at: 1, problem: :stray_joiner }]
+}
