@@ -1,22 +1,27 @@
 // The printing house's rules, and the file that they're read from. README.md gives its format.
 import ./braille { Cell }
 import ./characters { Character, Reader }
+import ./reordering { Pattern }
 import ./syllables
+import ./unicode_data { Kind }
 
 pub type HouseTable {
   pub readonly cells: Map<List<Character>, List<Cell>> = Map(),
   pub readonly longest_key: Size = 0,
+  pub readonly reorderings: List<reordering.Rule> = [],
 
   // Stands in the braille for what couldn't be transcribed.
   pub readonly fault_mark: Cell,
 }
 
 pub table Mistake   | message: Str {
-  unknown_rule      | "expected `cell CHARACTERS DOTS` or `fault-mark DOTS`"
+  unknown_rule      | "expected a cell, reorder or fault-mark rule"
   bad_dots          | "expected dots from 1 to 6, as in 13 or 5-1235, or 0 for a blank cell, or none"
   bad_code_point    | "expected code points, as in U+200D or U+0930,U+094D"
   never_matches     | "these characters aren't within one syllable, so the rule would never apply"
   second_rule       | "there's already a rule for these characters, or for an equivalent spelling"
+  unknown_pattern   | "expected a kind of character, or characters that have a cell rule above"
+  bad_order         | "expected `->` and then each position once, as in `consonant virama -> 2 1`"
   bad_fault_mark    | "the fault mark has to be one cell that isn't blank"
   second_fault_mark | "there's already a fault mark"
 }
@@ -39,6 +44,7 @@ fn HouseTable.add_rule(edit self, words: [Str], edit reader: Reader) {
   match words {
     [] => {}
     ["cell", key, dots] => @add_cells(parse_key(key, edit reader), parse_dots(dots))
+    ["reorder", ..] => @reorderings.push(@parse_reordering(words[1..], edit reader))
     ["fault-mark", dots] => @set_fault_mark(parse_dots(dots))
     else => fail Mistake.unknown_rule
   }
@@ -54,6 +60,20 @@ fn HouseTable.set_fault_mark(edit self, cells: [Cell]) {
   if @fault_mark != braille.blank { fail Mistake.second_fault_mark }
   if cells.size != 1 or cells[0] == braille.blank { fail Mistake.bad_fault_mark }
   @fault_mark = cells[0]
+}
+
+fn HouseTable.parse_reordering(self, words: [Str], edit reader: Reader) -> reordering.Rule {
+  arrow = words.find("->") else fail Mistake.bad_order
+  patterns = words[..arrow].map(word => @parse_pattern(word, edit reader))
+  order = words[arrow + 1..].map(word => (word.parse_digits(10) else fail Mistake.bad_order) - 1)
+  reordering.Rule.of(patterns, order) else fail Mistake.bad_order
+}
+
+fn HouseTable.parse_pattern(self, word: Str, edit reader: Reader) -> Pattern {
+  if Kind.from_name(word) is some(kind) { return :of_kind(kind) }
+  key = parse_key(word, edit reader) catch :never_matches { fail Mistake.unknown_pattern }
+  if not @cells.has(key) { fail Mistake.unknown_pattern }
+  :exactly(key)
 }
 
 fn parse_dots(dots: Str) -> List<Cell> { braille.parse_cells(dots) else fail Mistake.bad_dots }

@@ -3,6 +3,7 @@ import ./braille { Cell }
 import ./characters { Character }
 import ./faults { Fault }
 import ./house_table { HouseTable }
+import ./reordering
 import ./signs { Sign }
 import ./spelling
 import ./syllables { Span }
@@ -53,10 +54,11 @@ fn transcribe_syllable(house: HouseTable, line: [Character], span: Span) -> Syll
     every at in sign.span.start..sign.span.end { is_reported(house, line, at, faults) }
   }
 
+  reordered = reordering.reorder(house.reorderings, line, written)
   Syllable {
     span,
     starts_word: span.start == 0 or line[span.start - 1].kind is :space,
-    cells: written.flat_map(sign => sign.cells else [house.fault_mark]),
+    cells: reordered.flat_map(sign => sign.cells else [house.fault_mark]),
     faults,
   }
 }

@@ -57,3 +57,28 @@ test "a stray joiner is reported, though its rule prints nothing" {
   expect braille_of("क\u{200d}म") == "⠅|⠍"
   expect faults_of("क\u{200d}म") == [Fault { at: 1, problem: :stray_joiner }]
 }
+
+const virama_first = "reorder consonant virama -> 2 1"
+
+test "a reordering applies to each match in a syllable" {
+  expect braille_of("क्म्षि म्", virama_first) == "⠈⠅⠈⠍⠯⠊ ⠈⠍"
+  expect braille_of("क्ष्म", virama_first) == "⠈⠟⠍"
+}
+
+test "a reordering moves the mark of a character that has no rule" {
+  expect braille_of("त्", virama_first) == "⠈⠔"
+}
+
+test "a reordering can name one sign" {
+  expect braille_of("कि क्", "reorder consonant U+093F -> 2 1") == "⠊⠅ ⠅⠈"
+}
+
+test "the first reordering that matches is the only one applied" {
+  rotation = "reorder consonant virama consonant -> 3 1 2"
+  expect braille_of("क्म", "{rotation}\n{virama_first}") == "⠍⠅⠈"
+  expect braille_of("क्म", "{virama_first}\n{rotation}") == "⠈⠅⠍"
+}
+
+test "nothing is reordered across syllables" {
+  expect braille_of("कम", "reorder consonant consonant -> 2 1") == "⠅|⠍"
+}

@@ -1,0 +1,63 @@
+// Puts a syllable's signs in the order that braille writes them, by the house's rules.
+import ./characters { Character }
+import ./signs { Sign }
+import ./unicode_data { Kind }
+
+// A sign is of the kind of its first character, so a conjunct with its own cell is a consonant.
+pub type Pattern = of_kind(Kind) | exactly(List<Character>)
+
+// Signs that match the patterns are rewritten with the one at `order[0]` first, and so on.
+pub type Rule { patterns: List<Pattern>, order: List<Int> }
+  claim @patterns.size > 0 and is_permutation(@order, range_list(0, @patterns.size))
+
+// Returns none for an order that would lose or repeat a sign.
+pub fn Rule.of(take patterns: List<Pattern>, take order: List<Int>) -> Rule? {
+  if patterns.is_empty() or order.sorted() != List.filled_by(patterns.size, at => at) {
+    return none
+  }
+
+  Rule { patterns, order }
+}
+
+fn Pattern.matches(self, characters: [Character]) -> Bool {
+  match self {
+    :of_kind(kind) => characters.first()?.kind == kind
+    :exactly(wanted) => characters == wanted
+  }
+}
+
+fn Rule.matches_start(self, line: [Character], signs: [Sign]) -> Bool {
+  @patterns.size <= signs.size and every at, pattern in @patterns {
+    pattern.matches(line[signs[at].span.start..signs[at].span.end])
+  }
+}
+
+fn Rule.apply(self, matched: [Sign]) -> List<Sign> {
+  require matched.size == @patterns.size
+  claim is_permutation(result, matched)
+
+  prove range_list(0, matched.size).map(at => matched[at]) == matched
+  proof permutation_map(@order, range_list(0, matched.size), at => matched[at])
+  @order.map(at => matched[at])
+}
+
+// Goes once from left to right. At each sign the first rule that matches is applied, and the signs
+// that it took aren't looked at again.
+pub fn reorder(rules: [Rule], line: [Character], signs: [Sign]) -> List<Sign> {
+  claim is_permutation(result, signs)
+
+  var reordered = List<Sign>(), at = 0
+  while at < signs.size {
+    invariant 0 <= at <= signs.size and is_permutation(reordered, signs[..at])
+
+    if rules.first_where(rule => rule.matches_start(line, signs[at..])) is some(rule) {
+      reordered.append(rule.apply(signs[at..at + rule.patterns.size]))
+      at += rule.patterns.size
+    } else {
+      reordered.push(signs[at])
+      at += 1
+    }
+  }
+
+  reordered
+}
