@@ -9,17 +9,32 @@ pub type HouseTable {
   pub readonly cells: Map<List<Character>, List<Cell>> = Map(),
   pub readonly longest_key: Size = 0,
   pub readonly reorderings: List<reordering.Rule> = [],
+  insertions: List<Insertion> = [],
 
   // Stands in the braille for what couldn't be transcribed.
   pub readonly fault_mark: Cell,
 }
 
+// Cells that print has no character for, such as the number sign. They go at the start of a
+// syllable that begins with `before`, if it follows `after`, or wherever it is if that's none.
+data Insertion { cells: List<Cell>, after: Kind?, before: Kind }
+
+// The cells of the first insertion that applies to a syllable that begins with `first`.
+pub fn HouseTable.inserted_cells(self, previous: Kind, first: Kind) -> List<Cell> {
+  insertion = @insertions.first_where(each => {
+    each.before == first and (each.after is none or each.after == previous)
+  })
+
+  insertion?.cells else []
+}
+
 pub table Mistake   | message: Str {
-  unknown_rule      | "expected a cell, reorder or fault-mark rule"
+  unknown_rule      | "expected a cell, reorder, insert or fault-mark rule"
   bad_dots          | "expected dots from 1 to 6, as in 13 or 5-1235, or 0 for a blank cell, or none"
   bad_code_point    | "expected code points, as in U+200D or U+0930,U+094D"
   never_matches     | "these characters aren't within one syllable, so the rule would never apply"
   second_rule       | "there's already a rule for these characters, or for an equivalent spelling"
+  unknown_kind      | "expected a kind of character, such as consonant, vowel or digit"
   unknown_pattern   | "expected a kind of character, or characters that have a cell rule above"
   bad_order         | "expected `->` and then each position once, as in `consonant virama -> 2 1`"
   bad_fault_mark    | "the fault mark has to be one cell that isn't blank"
@@ -45,6 +60,8 @@ fn HouseTable.add_rule(edit self, words: [Str], edit reader: Reader) {
     [] => {}
     ["cell", key, dots] => @add_cells(parse_key(key, edit reader), parse_dots(dots))
     ["reorder", ..] => @reorderings.push(@parse_reordering(words[1..], edit reader))
+    ["insert", dots, "before", kind] => @add_insertion(dots, none, parse_kind(kind))
+    ["insert", dots, "between", a, b] => @add_insertion(dots, parse_kind(a), parse_kind(b))
     ["fault-mark", dots] => @set_fault_mark(parse_dots(dots))
     else => fail Mistake.unknown_rule
   }
@@ -54,6 +71,10 @@ fn HouseTable.add_cells(edit self, take key: List<Character>, take cells: List<C
   if @cells.has(key) { fail Mistake.second_rule }
   @longest_key = max(@longest_key, key.size)
   @cells[key] = cells
+}
+
+fn HouseTable.add_insertion(edit self, dots: Str, after: Kind?, before: Kind) {
+  @insertions.push(Insertion { cells: parse_dots(dots), after, before })
 }
 
 fn HouseTable.set_fault_mark(edit self, cells: [Cell]) {
@@ -75,6 +96,8 @@ fn HouseTable.parse_pattern(self, word: Str, edit reader: Reader) -> Pattern {
   if not @cells.has(key) { fail Mistake.unknown_pattern }
   :exactly(key)
 }
+
+fn parse_kind(word: Str) -> Kind { Kind.from_name(word) else fail Mistake.unknown_kind }
 
 fn parse_dots(dots: Str) -> List<Cell> { braille.parse_cells(dots) else fail Mistake.bad_dots }
 

@@ -48,3 +48,11 @@ test "a reordering that would lose or repeat a sign is refused" {
 test "a reordering names kinds, or characters that have cells" {
   expect parse("reorder {each("consonent", "क")} virama -> 2 1") fails :on_line(1, :unknown_pattern)
 }
+
+test "an insertion names kinds" {
+  expect parse("insert 3456 {each("before १", "between digit letter")}") fails :on_line(
+    1,
+    :unknown_kind,
+  )
+  expect parse("insert 3456 after digit") fails :on_line(1, :unknown_rule)
+}

@@ -1,6 +1,6 @@
 // Turns one manuscript line into braille syllables, each with its faults.
 import ./braille { Cell }
-import ./characters { Character }
+import ./characters { Character, visible_kind_before }
 import ./faults { Fault }
 import ./house_table { HouseTable }
 import ./reordering
@@ -55,10 +55,12 @@ fn transcribe_syllable(house: HouseTable, line: [Character], span: Span) -> Syll
   }
 
   reordered = reordering.reorder(house.reorderings, line, written)
+  previous = visible_kind_before(line, span.start) else :space
+  inserted = house.inserted_cells(previous, line[span.start].kind)
   Syllable {
     span,
     starts_word: span.start == 0 or line[span.start - 1].kind is :space,
-    cells: reordered.flat_map(sign => sign.cells else [house.fault_mark]),
+    cells: inserted + reordered.flat_map(sign => sign.cells else [house.fault_mark]),
     faults,
   }
 }

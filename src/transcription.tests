@@ -82,3 +82,19 @@ test "the first reordering that matches is the only one applied" {
 test "nothing is reordered across syllables" {
   expect braille_of("कम", "reorder consonant consonant -> 2 1") == "⠅|⠍"
 }
+
+test "the inherent vowel can be written out before an independent one" {
+  inherent_vowel = "insert 1 between consonant vowel"
+  expect braille_of("कइ कि किइ क इ", inherent_vowel) == "⠅|⠁⠊ ⠅⠊ ⠅⠊|⠊ ⠅ ⠊"
+  expect braille_of("क\u{200d}इ", inherent_vowel) == "⠅|⠁⠊"
+}
+
+test "a number gets one number sign" {
+  numbers = "cell १ 1\ninsert 3456 before digit\ninsert 56 between digit consonant"
+  expect braille_of("११म १ म", numbers) == "⠼⠁⠁|⠰⠍ ⠼⠁ ⠍"
+}
+
+test "only the first insertion that applies is made" {
+  rules = "insert 1 between space consonant\ninsert 2 before consonant"
+  expect braille_of("मम म", rules) == "⠁⠍|⠂⠍ ⠁⠍"
+}
