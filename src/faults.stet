@@ -12,6 +12,7 @@ pub table Problem    | message: Str {
   vowel_after_virama | "independent vowel after a virama"
   stray_joiner       | "stray joiner"
   invisible          | "invisible character"
+  too_wide           | "syllable or number is wider than a braille line, and isn't set"
 }
 
 // `at` counts the characters of the normalized manuscript line.
