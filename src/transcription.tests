@@ -98,3 +98,25 @@ test "only the first insertion that applies is made" {
   rules = "insert 1 between space consonant\ninsert 2 before consonant"
   expect braille_of("मम म", rules) == "⠁⠍|⠂⠍ ⠁⠍"
 }
+
+test "the sample table writes everyday Nepali" {
+  house = helpers.sample_house()
+  for (word, expected) in [
+    ("नेपाल", "⠝⠑⠏⠜⠇"),
+    ("स्त्री", "⠈⠎⠈⠞⠗⠔"),
+    ("गई", "⠛⠁⠔"),
+    ("लक्ष्मी", "⠇⠈⠟⠍⠔"),
+    ("गर्\u{200d}यो।", "⠛⠈⠗⠽⠕⠲"),
+    ("ज़्यादा", "⠈⠐⠚⠽⠜⠙⠜"),
+    ("२०औँ", "⠼⠃⠚⠰⠪⠄"),
+  ] {
+    result = transcribe(house, characters_of(word))
+    expect braille.patterns(result.flat_map(syllable => syllable.cells)) == expected
+    expect result.all(syllable => syllable.faults.is_empty())
+  }
+}
+
+test "the sample table's fault mark can't be taken for anything else" {
+  house = helpers.sample_house()
+  expect house.cells.all((_, cells) => not cells.has(house.fault_mark))
+}
