@@ -11,17 +11,26 @@ import ./syllables { Span }
 pub data Syllable { span: Span, starts_word: Bool, cells: List<Cell>, faults: List<Fault> }
 
 // Some rule of the table matches the line at a place that includes this character.
-pub spec fn has_rule(house: HouseTable, line: [Character], at: Size) -> Bool {
+spec fn has_rule(house: HouseTable, line: [Character], at: Size) -> Bool {
   any span: Span {
     span.start <= at < span.end <= line.size and house.cells.has(line[span.start..span.end])
   }
 }
 
 // All that's wrong with the character is among these faults.
-pub spec fn is_reported(house: HouseTable, line: [Character], at: Size, faults: [Fault]) -> Bool {
+spec fn is_reported(house: HouseTable, line: [Character], at: Size, faults: [Fault]) -> Bool {
   at < line.size
     and (has_rule(house, line, at) or faults.has(Fault { at, problem: :no_rule }))
     and if spelling.problem_at(line, at) is some(problem) { faults.has(Fault { at, problem }) }
+}
+
+pub spec fn accounts_for(
+  house: HouseTable,
+  line: [Character],
+  at: Size,
+  syllable: Syllable,
+) -> Bool {
+  syllable.span.start <= at < syllable.span.end and is_reported(house, line, at, syllable.faults)
 }
 
 pub fn transcribe(house: HouseTable, line: [Character]) -> List<Syllable> {
@@ -29,10 +38,7 @@ pub fn transcribe(house: HouseTable, line: [Character]) -> List<Syllable> {
 
   // Only spaces are left out, and no fault goes unreported.
   claim every at in 0..line.size {
-    line[at].kind is :space or any syllable in result {
-      syllable.span.start <= at < syllable.span.end
-        and is_reported(house, line, at, syllable.faults)
-    }
+    line[at].kind is :space or any syllable in result { accounts_for(house, line, at, syllable) }
   }
 
   spans = syllables.split(line).filter(span => line[span.start].kind is not :space)

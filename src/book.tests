@@ -1,0 +1,30 @@
+import ./helpers { sample_house }
+
+fn places_of_faults(manuscript: Str, width: Width = 40) -> List<(Int, Int, Problem)> {
+  typeset(sample_house(), manuscript, width).flat_map(row => {
+    row.findings.map(finding => (row.manuscript_line, finding.word_number, finding.problem))
+  })
+}
+
+test "each manuscript line starts a row, and a blank one is kept" {
+  rows = typeset(sample_house(), "\u{feff}मेरो नाम राम\r\n \r\nहो\n", 8)
+  expect rows.map(row => (row.manuscript_line, row.print[..]))
+    == [(1, "मेरो नाम"), (1, "राम"), (2, ""), (3, "हो")]
+  expect rows.map(row => braille.patterns(row.cells)) == ["⠍⠑⠗⠕\u{2800}⠝⠜⠍", "⠗⠜⠍", "", "⠓⠕"]
+  expect rows.all(row => row.findings.is_empty())
+}
+
+test "a fault keeps its line and word, however the line is broken" {
+  expect places_of_faults("म\n\nमेरो नयाँ कििताब\nx", each(3, 5, 40))
+    == [(3, 3, :doubled_vowel_sign), (4, 1, :no_rule)]
+}
+
+test "a syllable that's too wide keeps its other faults" {
+  expect places_of_faults("कििि", 3)
+    == [(1, 1, :doubled_vowel_sign), (1, 1, :doubled_vowel_sign), (1, 1, :too_wide)]
+}
+
+test "what only looks like a line end or a space is reported" {
+  odd = each("\r", "\x0c", "\u{85}", "\u{2028}", "\u{a0}", "\u{feff}")
+  expect places_of_faults(each("म\n{odd}म", "म\nम{odd}", "म\nम{odd}\r\n")).has((2, 1, :no_rule))
+}
