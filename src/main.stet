@@ -1,4 +1,4 @@
-// brailleproof --table TABLE [--width CELLS] [--height ROWS] [MANUSCRIPT]
+// brailleproof --table TABLE [--width CELLS] [--height ROWS] [--braille-only] [MANUSCRIPT]
 //
 // Prints a braille proof of a Nepali manuscript, and then a list of its faults.
 import cli
@@ -15,6 +15,7 @@ data Options {
   house: cli.File,             // the house's cells and reordering rules
   width: layout.Width = 40,    // the most cells on a line
   height: report.Height = 25,  // the lines on a page
+  braille_only: Bool,          // print bare pages, and list any faults on standard error
 }
 
 Options is cli.Cli {
@@ -56,9 +57,19 @@ fn print(text: Str) {
 fn run(options: Options) -> Int {
   house = read_table(options.house)
   rows = book.typeset(house, read_text(options.manuscript), options.width)
-  print(report.proof_pages(rows, options.height))
-  print(report.fault_list(rows, options.height))
-  report.fault_count(rows)
+  fault_count = report.fault_count(rows)
+  if options.braille_only {
+    if fault_count > 0 {
+      io.print_error(report.fault_list(rows, options.height).trim_suffix("\n"))
+    }
+
+    print(report.braille_pages(rows, options.height))
+  } else {
+    print(report.proof_pages(rows, options.height))
+    print(report.fault_list(rows, options.height))
+  }
+
+  fault_count
 }
 
 // Prints the message on standard error, with any control characters escaped, and returns the code.

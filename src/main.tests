@@ -57,6 +57,22 @@ test "faults are flagged and listed, and it exits with 1" with scenarios {
   })
 }
 
+test "bare pages go to standard output, and their faults to standard error" with scenarios {
+  with_tool(() => {
+    expect run_command("-t table --braille-only clean") == CommandResult { stdout: "⠝⠑⠏⠜⠇\n\x0c" }
+    expect run_command("-t table --braille-only --height 2", input: "क\n\nर्\u{200d}यx")
+      == CommandResult {
+        exit_code: 1,
+        stdout: "⠅\n\n\x0c⠈⠗⠽⠻\n\x0c",
+        stderr: """
+          1 fault:
+          line 3, word 1 (page 2, row 1): no rule in the table: U+0078 LATIN SMALL LETTER X in र्\u{200d}य[x]
+
+          """,
+      }
+  })
+}
+
 test "input that can't be read is refused, and nothing is printed" with scenarios {
   with_tool(() => {
     expect run_command("-t table x") == refusal("\"x\": no such file or folder")

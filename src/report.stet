@@ -25,6 +25,17 @@ pub fn proof_pages(rows: [Row], height: Height) -> Text {
   text
 }
 
+// Just the braille, with a form feed after each page.
+pub fn braille_pages(rows: [Row], height: Height) -> Text {
+  var text = ""
+  for page in rows.chunks(height) {
+    for row in page { text.add("{braille.patterns(row.cells)}\n") }
+    text.add("\x0c")
+  }
+
+  text
+}
+
 pub fn fault_count(rows: [Row]) -> Int { rows.sum(row => row.findings.size) }
 
 pub fn fault_list(rows: [Row], height: Height) -> Text {
