@@ -56,3 +56,11 @@ test "an insertion names kinds" {
   )
   expect parse("insert 3456 after digit") fails :on_line(1, :unknown_rule)
 }
+
+test "a damaged table is read or refused, and never panics" (position: u16, new_byte: u8?) {
+  var source = copy helpers.sample_table
+  index = Int(position) % source.size
+  if new_byte is some(byte) { source[index] = byte } else { source.truncate(index) }
+  house = parse(source.utf8_lossy()) catch _ { return }
+  expect house.fault_mark != braille.blank
+}
