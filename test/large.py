@@ -1,0 +1,52 @@
+#!/usr/bin/env python3
+"""Runs the built program, $PROGRAM, on a very long book and on every Unicode character."""
+import os
+import re
+import subprocess
+import unicodedata
+from pathlib import Path
+
+TABLE = Path(__file__).parent.parent / "tables" / "nepali.txt"
+
+
+def run(manuscript):
+    """Returns the exit code, the braille and the fault list, after checking the pages' size."""
+    command = [os.environ["PROGRAM"], "--table", TABLE, "--braille-only"]
+    result = subprocess.run(command, input=manuscript.encode(), capture_output=True)
+    braille = result.stdout.decode()
+    pages = [page.splitlines() for page in braille.split("\f")[:-1]]
+    assert all(len(page) == 25 for page in pages[:-1]) and 1 <= len(pages[-1]) <= 25
+    assert all(len(row) <= 40 for page in pages for row in page)
+    return result.returncode, braille, result.stderr.decode()
+
+
+def test_long_book():
+    sentence = "नेपाल एउटा सुन्दर देश हो, जहाँ २०८३ सालमा धेरै पर्यटकहरू आएका थिए। "
+    code, braille, faults = run((sentence * 5 + "\n") * 10_000 + "कििताब\n")
+    assert code == 1 and faults.startswith("1 fault:\nline 10001, word 1 ")
+    assert braille.count("⠝⠑⠏⠜⠇") == 50_000
+
+
+def test_long_word():
+    code, braille, faults = run("क" * 500_000)
+    assert (code, braille.count("⠅"), faults) == (0, 500_000, "")
+
+
+def test_every_character():
+    keys = re.findall(r"^cell (\S+)", TABLE.read_text(encoding="utf-8"), re.MULTILINE)
+    has_rule = {chr(int(key[2:], 16)) if key.startswith("U+") else key for key in keys}
+    characters = [chr(code) for code in range(0x110000) if not 0xD800 <= code < 0xE000]
+    manuscript = " ".join(characters)
+
+    code, braille, faults = run(manuscript)
+    reported = [chr(int(code, 16)) for code in re.findall(r"no rule in the table: U\+(\w+)", faults)]
+    normalized = unicodedata.normalize("NFD", manuscript)
+    assert code == 1
+    assert reported == [char for char in normalized if char not in has_rule and char not in " \t\n"]
+    assert braille.count("⠻") == len(reported)
+    assert run(unicodedata.normalize("NFC", manuscript)) == (code, braille, faults)
+
+
+test_long_book()
+test_long_word()
+test_every_character()
