@@ -51,7 +51,9 @@ fn set_line(house: HouseTable, source: [Character], width: Width) -> List<Line> 
 
 // `word_number` counts the words of the manuscript line so far.
 fn row_of(line: Line, source: [Character], manuscript_line: Int, edit word_number: Int) -> Row {
-  claim result.cells == line.cells
+  claim result.cells == line.cells and result.manuscript_line == manuscript_line
+  claim result.findings.map(finding => finding.problem)
+    == line.syllables.flat_map(syllable => syllable.faults.map(fault => fault.problem))
 
   var findings = List<Finding>()
   for syllable in line.syllables {

@@ -18,6 +18,10 @@ pub fn starts_syllable(line: [Character], at: Int) -> Bool {
       and not (line[at - 1].kind is :digit and line[at].kind is :digit)
   }
 
+  claim if at > 1 and line[at - 2].kind is :virama and line[at - 1].kind is :joiner {
+    not (result and line[at].kind is :consonant)
+  }
+
   claim if line[at].kind is :space or (at > 0 and line[at - 1].kind is :space) { result }
 
   if at == 0 or line[at - 1].kind is :space { return true }
