@@ -6,6 +6,8 @@
 - **What if one syllable is wider than a line?** It can be neither broken nor set whole. It's
   reported as a fault, and the table's fault mark stands in its place.
 - **Should a malformed syllable be mended?** It isn't. It's reported, and transcribed as it was typed.
+- **Are the pages ready for an embosser?** They're Unicode braille, with no page numbers, indents or
+  hyphens, since the spec names none. The house may want those, or Braille ASCII.
 
 ## Rules that must always hold
 1. A character that the table has no rule for is in the fault list, and never just disappears.
@@ -15,3 +17,21 @@
 5. Reordering and layout never lose or repeat any braille.
 6. A doubled vowel sign, a stray joiner or any other misplaced sign is reported, with its
    manuscript line.
+
+## Other rules
+- Each manuscript line starts a new row, and a blank line gives a blank row. Rows aren't padded, and
+  nor is the last page. An empty manuscript has no pages.
+- Lines end at LF or CR LF, and a byte-order mark at the start of the file is ignored.
+- Spaces and tabs part words. A run of them is one blank cell, or nothing at either end of a row. Any
+  other space, such as a no-break space, needs a rule. A danda typed after a space is a word.
+- A word is broken only if it's wider than a row. It then starts on a new row.
+- A run of digits is one syllable. A comma or a point ends it, so the number sign comes again.
+- A well-formed syllable is a vowel with an optional modifier, or consonants joined by viramas that
+  end in a virama, or in an optional vowel sign and an optional modifier. A consonant may have a nukta.
+- An independent vowel straight after a virama is a fault, since र्इ is a common slip for ई. So is a
+  second modifier. Both are right in a few Sanskrit words.
+- A joiner is only right between a virama and a consonant. Any other control or format character is
+  always a fault, and is a second one if it has no rule.
+- A character with no rule is set as the fault mark. Faults don't stop the pages from being printed.
+- Faults quote the normalized (NFD) text, up to 20 characters on each side within the word.
+- A manuscript that isn't UTF-8, or a table with a mistake, is refused with the first bad line.
