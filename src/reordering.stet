@@ -36,9 +36,22 @@ fn Rule.apply(self, matched: [Sign]) -> List<Sign> {
   require matched.size == @patterns.size
   claim is_permutation(result, matched)
 
-  prove range_list(0, matched.size).map(at => matched[at]) == matched
-  proof permutation_map(@order, range_list(0, matched.size), at => matched[at])
-  @order.map(at => matched[at])
+  picked = @order.map(at => matched[at])
+  proof picking_permutes(matched, @order, picked)
+  picked
+}
+
+// Picking items by a permutation of their positions gives a permutation of the items.
+proof fn picking_permutes(items: [Sign], order: [Int], picked: [Sign]) {
+  require items.size > 0, is_permutation(order, range_list(0, items.size))
+  require picked.size == order.size
+  require every at in 0..order.size { items.get(order[at]) == picked[at] }
+  claim is_permutation(picked, items)
+
+  positions = range_list(0, items.size)
+  permutation_map(order, positions, at => items.get(at) else items[0])
+  prove positions.map(at => items.get(at) else items[0]) == items
+  prove order.map(at => items.get(at) else items[0]) == picked
 }
 
 // Goes once from left to right. At each sign the first rule that matches is applied, and the signs
