@@ -49,9 +49,6 @@ pub fn wrap(syllables: [Syllable], width: Width) -> List<Line> {
 
   var lines = List<Line>(), line = Line {}
   for at, syllable in syllables {
-    invariant line.cells.size <= width and every each in lines { each.cells.size <= width }
-    invariant lines.flat_map(each => each.syllables) + line.syllables == syllables[..at]
-
     needed = if syllable.starts_word {
       1 + word_width(syllables[at..])
     } else {

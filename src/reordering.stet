@@ -49,6 +49,8 @@ proof fn picking_permutes(items: [Sign], order: [Int], picked: [Sign]) {
   claim is_permutation(picked, items)
 
   positions = range_list(0, items.size)
+
+  // The positions in order pick out the items themselves, and `order` only rearranges them.
   permutation_map(order, positions, at => items.get(at) else items[0])
   prove positions.map(at => items.get(at) else items[0]) == items
   prove order.map(at => items.get(at) else items[0]) == picked

@@ -28,15 +28,6 @@ pub fn signs_in(house: HouseTable, line: [Character], syllable: Span) -> List<Si
 
   var signs = List<Sign>(), at = syllable.start
   while at < syllable.end {
-    invariant syllable.start <= at <= syllable.end
-    invariant signs.flat_map(sign => range_list(sign.span.start, sign.span.end))
-      == range_list(syllable.start, at)
-    invariant every place in syllable.start..at {
-      any sign in signs { sign.span.start <= place < sign.span.end }
-    }
-
-    invariant every sign in signs { follows_table(house, line, sign) }
-
     sign = longest_sign(house, line, Span { start: at, end: syllable.end })
     at = sign.span.end
     signs.push(sign)

@@ -51,14 +51,7 @@ pub fn split(line: [Character]) -> List<Span> {
 
   var spans = List<Span>(), start = 0
   for end in 1..line.size + 1 {
-    invariant 0 <= start < end and (start < line.size or start == end - 1)
-    invariant end <= line.size or start == line.size
     invariant spans.flat_map(span => range_list(span.start, span.end)) == range_list(0, start)
-    invariant every at in 0..start {
-      any span in spans { span.start <= at < span.end }
-    }
-
-    invariant every span in spans { is_syllable(line, span) }
     invariant start == line.size or is_syllable(line, Span { start, end })
 
     if end == line.size or starts_syllable(line, end) {

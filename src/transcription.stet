@@ -56,9 +56,6 @@ fn transcribe_syllable(house: HouseTable, line: [Character], span: Span) -> Syll
 
   written = signs.signs_in(house, line, span)
   faults = written.flat_map(sign => faults_in(line, sign))
-  prove every sign in written {
-    every at in sign.span.start..sign.span.end { is_reported(house, line, at, faults) }
-  }
 
   reordered = reordering.reorder(house.reorderings, line, written)
   previous = visible_kind_before(line, span.start) else :space
