@@ -4,6 +4,7 @@
 import cli
 import io
 import system
+import unix { Stderr }
 import ./book
 import ./house_table { HouseTable }
 import ./layout
@@ -59,11 +60,10 @@ fn run(options: Options) -> Int {
   rows = book.typeset(house, read_text(options.manuscript), options.width)
   fault_count = report.fault_count(rows)
   if options.braille_only {
-    if fault_count > 0 {
-      io.print_error(report.fault_list(rows, options.height).trim_suffix("\n"))
-    }
-
+    // Each is still written if the other is lost.
+    is_listed = fault_count == 0 or Stderr.write(report.fault_list(rows, options.height)) is :done
     print(report.braille_pages(rows, options.height))
+    if not is_listed { fail Failure.write_failed("the fault list is incomplete") }
   } else {
     print(report.proof_pages(rows, options.height))
     print(report.fault_list(rows, options.height))

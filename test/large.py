@@ -7,6 +7,7 @@ import unicodedata
 from pathlib import Path
 
 TABLE = Path(__file__).parent.parent / "tables" / "nepali.txt"
+UNSAFE = ("Cc", "Cf", "Zl", "Zp")  # The categories that a terminal may act on.
 
 
 def run(manuscript):
@@ -44,6 +45,7 @@ def test_every_character():
     assert code == 1
     assert reported == [char for char in normalized if char not in has_rule and char not in " \t\n"]
     assert braille.count("⠻") == len(reported)
+    assert {char for char in set(faults) if unicodedata.category(char) in UNSAFE} == {"\n"}
     assert run(unicodedata.normalize("NFC", manuscript)) == (code, braille, faults)
 
 

@@ -28,3 +28,11 @@ expect_text out 'line 2, word 2 (page 1, row 2): doubled vowel sign'
 
 expect_exit 2 --table "$table" missing
 expect_text err 'no such file or folder'
+
+# A fault list that can't be written is lost output, and the pages are still printed.
+if [ -w /dev/full ]; then
+  code=0
+  "$PROGRAM" --table "$table" --braille-only manuscript > out 2> /dev/full || code=$?
+  [ "$code" = 3 ] || { echo "expected exit code 3 for a lost fault list, but got $code"; exit 1; }
+  expect_text out '⠅⠊⠊⠞⠜⠃'
+fi
