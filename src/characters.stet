@@ -26,6 +26,13 @@ pub fn text_of(characters: [Character]) -> Text {
 // The kind of the last character before `at` that shows in print, if there is one.
 pub fn visible_kind_before(line: [Character], at: Int) -> Kind? {
   require 0 <= at <= line.size
+  claim (result is none) == every place in 0..at { line[place].kind is :joiner | :invisible }
+  claim every place in 0..at {
+    if line[place].kind is not (:joiner | :invisible)
+        and every later in place + 1..at { line[later].kind is :joiner | :invisible } {
+      result == line[place].kind
+    }
+  }
 
   line[..at].last_where(character => not character.is_invisible())?.kind
 }

@@ -14,13 +14,23 @@ pub type HouseTable {
   // Stands in the braille for what couldn't be transcribed.
   pub readonly fault_mark: Cell,
 }
+  claim every key, _ in @cells { key.size <= @longest_key }
 
 // Cells that print has no character for, such as the number sign. They go at the start of a
 // syllable that begins with `before`, if it follows `after`, or wherever it is if that's none.
 data Insertion { cells: List<Cell>, after: Kind?, before: Kind }
 
+spec fn Insertion.applies(self, previous: Kind, first: Kind) -> Bool {
+  @before == first and if @after is some(kind) { kind == previous }
+}
+
 // The cells of the first insertion that applies to a syllable that begins with `first`.
 pub fn HouseTable.inserted_cells(self, previous: Kind, first: Kind) -> List<Cell> {
+  claim match @insertions.find_where(each => each.applies(previous, first)) {
+    some(at) => result == @insertions[at].cells
+    none => result.is_empty()
+  }
+
   insertion = @insertions.first_where(each => {
     each.before == first and (each.after is none or each.after == previous)
   })
@@ -44,6 +54,9 @@ pub table Mistake   | message: Str {
 pub type TableError = on_line(Int, Mistake) | no_fault_mark
 
 pub fn parse(source: Str) -> HouseTable {
+  // A reader can feel the fault mark.
+  claim if succeeds { result.fault_mark != braille.blank }
+
   var house = HouseTable { fault_mark: braille.blank }, reader = Reader()
   for index, line in source.lines() {
     words = line.words().list()

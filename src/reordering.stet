@@ -19,6 +19,34 @@ pub fn Rule.of(take patterns: List<Pattern>, take order: List<Int>) -> Rule? {
   Rule { patterns, order }
 }
 
+// The first of these signs are the ones that the rule names, in its order.
+spec fn Rule.applies(self, line: [Character], signs: [Sign]) -> Bool {
+  @patterns.size <= signs.size and every at, pattern in @patterns {
+    span = signs[at].span
+    span.end <= line.size and match pattern {
+      :of_kind(kind) => line[span.start].kind == kind
+      :exactly(wanted) => line[span.start..span.end] == wanted
+    }
+  }
+}
+
+spec fn Rule.picks(self, signs: [Sign]) -> [Sign] { @order.filter_map(at => signs.get(at)) }
+
+// At each sign the first rule that matches is applied, and the signs that it took aren't looked at
+// again.
+pub spec fn in_braille_order(rules: [Rule], line: [Character], signs: [Sign]) -> [Sign] {
+  decreases signs.size
+
+  first = signs.first() else return []
+  match rules.first_where(rule => rule.applies(line, signs)) {
+    some(rule) => {
+      size = rule.patterns.size
+      rule.picks(signs[..size]) + in_braille_order(rules, line, signs[size..])
+    }
+    none => [first] + in_braille_order(rules, line, signs[1..])
+  }
+}
+
 fn Pattern.matches(self, characters: [Character]) -> Bool {
   match self {
     :of_kind(kind) => characters.first()?.kind == kind
@@ -27,6 +55,8 @@ fn Pattern.matches(self, characters: [Character]) -> Bool {
 }
 
 fn Rule.matches_start(self, line: [Character], signs: [Sign]) -> Bool {
+  claim result == @applies(line, signs)
+
   @patterns.size <= signs.size and every at, pattern in @patterns {
     pattern.matches(line[signs[at].span.start..signs[at].span.end])
   }
@@ -34,6 +64,7 @@ fn Rule.matches_start(self, line: [Character], signs: [Sign]) -> Bool {
 
 fn Rule.apply(self, matched: [Sign]) -> List<Sign> {
   require matched.size == @patterns.size
+  claim result == @picks(matched)
   claim is_permutation(result, matched)
 
   picked = @order.map(at => matched[at])
@@ -56,14 +87,15 @@ proof fn picking_permutes(items: [Sign], order: [Int], picked: [Sign]) {
   prove order.map(at => items.get(at) else items[0]) == picked
 }
 
-// Goes once from left to right. At each sign the first rule that matches is applied, and the signs
-// that it took aren't looked at again.
 pub fn reorder(rules: [Rule], line: [Character], signs: [Sign]) -> List<Sign> {
+  claim result == in_braille_order(rules, line, signs)
   claim is_permutation(result, signs)
 
   var reordered = List<Sign>(), at = 0
   while at < signs.size {
     invariant 0 <= at <= signs.size and is_permutation(reordered, signs[..at])
+    invariant reordered + in_braille_order(rules, line, signs[at..])
+      == in_braille_order(rules, line, signs)
 
     if rules.first_where(rule => rule.matches_start(line, signs[at..])) is some(rule) {
       reordered.append(rule.apply(signs[at..at + rule.patterns.size]))

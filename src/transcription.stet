@@ -1,4 +1,6 @@
 // Turns one manuscript line into braille syllables, each with its faults.
+part proofs/transcription
+
 import ./braille { Cell }
 import ./characters { Character, visible_kind_before }
 import ./faults { Fault }
@@ -9,6 +11,64 @@ import ./spelling
 import ./syllables { Span }
 
 pub data Syllable { span: Span, starts_word: Bool, cells: List<Cell>, faults: List<Fault> }
+
+// The syllable has just the cells and the faults that the table and the spelling rules give it.
+pub spec fn is_transcribed(house: HouseTable, line: [Character], syllable: Syllable) -> Bool {
+  span = syllable.span
+  span.end <= line.size
+    and syllable.starts_word == starts_word(line, span)
+    and syllable.cells == cells_for(house, line, span)
+    and syllable.faults == faults_for(house, line, span)
+}
+
+pub spec fn starts_word(line: [Character], span: Span) -> Bool {
+  (line.get(span.start - 1)?.kind else :space) is :space
+}
+
+// Any inserted cells, and then the cells of each sign, in the house's order.
+pub spec fn cells_for(house: HouseTable, line: [Character], span: Span) -> [Cell] {
+  require span.end <= line.size
+
+  written = signs.signs_between(house, line, span.start, span.end)
+  reordered = reordering.in_braille_order(house.reorderings, line, written)
+  inserted_at(house, line, span.start) + reordered.flat_map(sign => cells_of(house, sign))
+}
+
+spec fn inserted_at(house: HouseTable, line: [Character], at: Size) -> [Cell] {
+  require at < line.size
+
+  house.inserted_cells(visible_kind_before(line, at) else :space, line[at].kind)
+}
+
+spec fn cells_of(house: HouseTable, sign: Sign) -> [Cell] {
+  if sign.cells is some(cells) { cells } else { [house.fault_mark] }
+}
+
+// How many times the cell is among these signs' cells.
+spec fn count_in(house: HouseTable, all: [Sign], cell: Cell) -> Int {
+  all.sum(sign => cells_of(house, sign).count_of(cell))
+}
+
+pub spec fn faults_for(house: HouseTable, line: [Character], span: Span) -> [Fault] {
+  require span.end <= line.size
+
+  signs.signs_between(house, line, span.start, span.end)
+    .flat_map(sign => faults_of_sign(line, sign))
+}
+
+spec fn faults_of_sign(line: [Character], sign: Sign) -> [Fault] {
+  opaque
+  range_list(sign.span.start, sign.span.end).flat_map(at => misspelling_at(line, at))
+    + if sign.cells is none { [Fault { at: sign.span.start, problem: :no_rule }] } else { [] }
+}
+
+spec fn misspelling_at(line: [Character], at: Int) -> [Fault] {
+  if 0 <= at < line.size and spelling.problem_at(line, at) is some(problem) {
+    [Fault { at, problem }]
+  } else {
+    []
+  }
+}
 
 // Some rule of the table matches the line at a place that includes this character.
 spec fn has_rule(house: HouseTable, line: [Character], at: Size) -> Bool {
@@ -35,6 +95,7 @@ pub spec fn accounts_for(
 
 pub fn transcribe(house: HouseTable, line: [Character]) -> List<Syllable> {
   claim every syllable in result { syllables.is_syllable(line, syllable.span) }
+  claim every syllable in result { is_transcribed(house, line, syllable) }
 
   // Only spaces are left out, and no fault goes unreported.
   claim every at in 0..line.size {
@@ -51,15 +112,30 @@ pub fn transcribe(house: HouseTable, line: [Character]) -> List<Syllable> {
 
 fn transcribe_syllable(house: HouseTable, line: [Character], span: Span) -> Syllable {
   require span.end <= line.size
-  claim result.span == span
+  claim result.span == span and is_transcribed(house, line, result)
+
+  // The cells of every sign are there once, however they're reordered.
+  spec as_written = signs.signs_between(house, line, span.start, span.end)
+  claim every cell: Cell {
+    result.cells.count_of(cell)
+      == inserted_at(house, line, span.start).count_of(cell) + count_in(house, as_written, cell)
+  }
+
+  // A character with no rule leaves a mark in the braille, as well as a fault.
+  claim every at in span.start..span.end {
+    has_rule(house, line, at) or result.cells.has(house.fault_mark)
+  }
+
   claim every at in span.start..span.end { is_reported(house, line, at, result.faults) }
 
   written = signs.signs_in(house, line, span)
   faults = written.flat_map(sign => faults_in(line, sign))
+  prove every at in span.start..span.end { is_reported(house, line, at, faults) }
 
   reordered = reordering.reorder(house.reorderings, line, written)
   previous = visible_kind_before(line, span.start) else :space
   inserted = house.inserted_cells(previous, line[span.start].kind)
+  proof reordering_keeps_cells(house, written, reordered)
   Syllable {
     span,
     starts_word: span.start == 0 or line[span.start - 1].kind is :space,
@@ -70,6 +146,7 @@ fn transcribe_syllable(house: HouseTable, line: [Character], span: Span) -> Syll
 
 fn faults_in(line: [Character], sign: Sign) -> List<Fault> {
   require sign.span.end <= line.size
+  claim result == faults_of_sign(line, sign)
   claim result.has(Fault { at: sign.span.start, problem: :no_rule }) or sign.cells is not none
   claim every at in sign.span.start..sign.span.end {
     if spelling.problem_at(line, at) is some(problem) { result.has(Fault { at, problem }) }
