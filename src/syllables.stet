@@ -3,6 +3,8 @@
 //
 // Grouping accepts anything: a misplaced sign stays with the syllable that it was typed in.
 // Each space is in a span by itself.
+part proofs/syllables
+
 import ./characters { Character, visible_kind_before }
 
 // The characters of a line from `start` up to `end`.
@@ -24,6 +26,16 @@ pub fn starts_syllable(line: [Character], at: Int) -> Bool {
 
   claim if line[at].kind is :space or (at > 0 and line[at - 1].kind is :space) { result }
 
+  // Anything else that isn't a sign begins a syllable, so a row can be broken there.
+  claim if at == 0 or line[at].kind is :vowel | :other { result }
+  claim if at > 0 and line[at - 1].kind is not (:joiner | :invisible) {
+    match line[at].kind {
+      :consonant => result or line[at - 1].kind is :virama
+      :digit => result or line[at - 1].kind is :digit
+      else => true
+    }
+  }
+
   if at == 0 or line[at - 1].kind is :space { return true }
   match line[at].kind {
     :vowel_sign | :nukta | :virama | :modifier | :accent | :joiner | :invisible => false
@@ -33,10 +45,41 @@ pub fn starts_syllable(line: [Character], at: Int) -> Bool {
   }
 }
 
+// The span runs from the start of one syllable to the start of the next, or to the line's end.
 pub spec fn is_syllable(line: [Character], span: Span) -> Bool {
+  is_in_one_syllable(line, span) and (span.end == line.size or starts_syllable(line, span.end))
+}
+
+spec fn is_in_one_syllable(line: [Character], span: Span) -> Bool {
   span.end <= line.size
     and starts_syllable(line, span.start)
     and every at in span.start + 1..span.end { not starts_syllable(line, at) }
+}
+
+pub spec fn places_in(spans: [Span]) -> [Int] {
+  spans.flat_map(span => range_list(span.start, span.end))
+}
+
+// The places of all the line's characters but its spaces.
+pub spec fn places_to_set(line: [Character]) -> [Int] {
+  range_list(0, line.size).filter(at => not is_space_at(line, at))
+}
+
+spec fn is_space_at(line: [Character], at: Int) -> Bool { line.get(at)?.kind == :space }
+
+// The line's syllables, without the spaces between its words.
+pub fn in_words(line: [Character]) -> List<Span> {
+  claim every span in result { is_syllable(line, span) }
+
+  // Only spaces are left out, and nothing is repeated or moved.
+  claim places_in(result) == places_to_set(line)
+  claim every at in 0..line.size {
+    line[at].kind is :space or any span in result { span.start <= at < span.end }
+  }
+
+  spans = split(line)
+  proof spaces_stand_alone(line, spans)
+  spans.filter(span => line[span.start].kind is not :space)
 }
 
 pub fn split(line: [Character]) -> List<Span> {
@@ -52,7 +95,7 @@ pub fn split(line: [Character]) -> List<Span> {
   var spans = List<Span>(), start = 0
   for end in 1..line.size + 1 {
     invariant spans.flat_map(span => range_list(span.start, span.end)) == range_list(0, start)
-    invariant start == line.size or is_syllable(line, Span { start, end })
+    invariant start == line.size or is_in_one_syllable(line, Span { start, end })
 
     if end == line.size or starts_syllable(line, end) {
       spans.push(Span { start, end })

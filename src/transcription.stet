@@ -98,16 +98,12 @@ pub fn transcribe(house: HouseTable, line: [Character]) -> List<Syllable> {
   claim every syllable in result { is_transcribed(house, line, syllable) }
 
   // Only spaces are left out, and no fault goes unreported.
+  claim syllables.places_in(result.map(syllable => syllable.span)) == syllables.places_to_set(line)
   claim every at in 0..line.size {
     line[at].kind is :space or any syllable in result { accounts_for(house, line, at, syllable) }
   }
 
-  spans = syllables.split(line).filter(span => line[span.start].kind is not :space)
-  prove every at in 0..line.size {
-    line[at].kind is :space or any span in spans { span.start <= at < span.end }
-  }
-
-  spans.map(span => transcribe_syllable(house, line, span))
+  syllables.in_words(line).map(span => transcribe_syllable(house, line, span))
 }
 
 fn transcribe_syllable(house: HouseTable, line: [Character], span: Span) -> Syllable {
