@@ -1,59 +1,190 @@
 // Sets a whole manuscript as rows of braille, each tied to the manuscript line that it came from.
+part proofs/book
+
 import ./braille { Cell }
 import ./characters { Character, Reader }
 import ./excerpts
-import ./faults { Problem }
+import ./faults { Fault, Problem }
 import ./house_table { HouseTable }
 import ./layout { Line, Width }
+import ./spelling
 import ./syllables
-import ./transcription
+import ./transcription { Syllable }
+import ./unicode_data { UnicodeData }
 
 // One braille line. `print` is the part of the manuscript that it holds.
-pub data Row { manuscript_line: Int, cells: List<Cell>, print: Text, findings: List<Finding> }
+pub data Row {
+  manuscript_line: Int,
+  cells: List<Cell>,
+  print: Text,
+  findings: List<Finding>,
+  syllables: ProofOnly<List<Syllable>>,
+}
 
 // A fault, in an editor's terms. Its place is a word and not a column, which normalizing can move.
 pub data Finding { problem: Problem, word_number: Int, character: Char, excerpt: Text }
 
+// The characters of each manuscript line so far, as Python normalized and classified them.
+spec fn lines_read() -> [List<Character>] { Reader.read.calls.map(call => call.result else []) }
+
+spec fn book_of(house: HouseTable, lines: [List<Character>], width: Width) -> [Row] {
+  last = lines.last() else return []
+  number = Int.of(lines.size) else 0
+  book_of(house, lines[..lines.size - 1], width) + rows_of(house, last, number, width)
+}
+
+// These rows hold the whole of one manuscript line, and nothing else.
+spec fn is_set(house: HouseTable, source: [Character], width: Width, rows: [Row]) -> Bool {
+  opaque
+  rows.size > 0
+    and holds_line(house, source, width, rows.flat_map(row => row.syllables))
+    and every row in rows { shows_its_syllables(row, source) }
+}
+
+// Every character but a space is there once and in order, in whole syllables with the right cells.
+spec fn holds_line(house: HouseTable, source: [Character], width: Width, all: [Syllable]) -> Bool {
+  syllables.places_in(all.map(syllable => syllable.span)) == syllables.places_to_set(source)
+    and every syllable in all {
+      syllables.is_syllable(source, syllable.span) and is_fitted(house, source, width, syllable)
+    }
+}
+
+// The syllable is as the table has it, or else it's too wide, and is marked and reported.
+spec fn is_fitted(
+  house: HouseTable,
+  source: [Character],
+  width: Width,
+  syllable: Syllable,
+) -> Bool {
+  span = syllable.span
+  span.end <= source.size
+    and if transcription.cells_for(house, source, span).size <= width {
+      transcription.is_transcribed(house, source, syllable)
+    } else {
+      syllable.starts_word == transcription.starts_word(source, span)
+        and syllable.cells == [house.fault_mark]
+        and syllable.faults
+          == transcription.faults_for(house, source, span)
+            + [Fault { at: span.start, problem: :too_wide }]
+    }
+}
+
+spec fn shows_its_syllables(row: Row, source: [Character]) -> Bool {
+  row.cells == layout.joined(row.syllables)
+    and row.findings.map(finding => (finding.problem, some(finding.character)))
+      == row.syllables.flat_map(
+        syllable => syllable.faults.map(fault => (fault.problem, source.get(fault.at)?.value))
+      )
+}
+
+// No character without a rule, and no misspelled one, is missing from these rows' findings.
+spec fn lists_every_fault(house: HouseTable, source: [Character], rows: [Row]) -> Bool {
+  opaque
+  every at, character in source {
+    character.kind is :space
+      or ((transcription.has_rule(house, source, at) or is_listed(rows, :no_rule, character.value))
+        and if spelling.problem_at(source, at) is some(problem) {
+          is_listed(rows, problem, character.value)
+        })
+  }
+}
+
+spec fn is_listed(rows: [Row], problem: Problem, character: Char) -> Bool {
+  any row in rows {
+    any finding in row.findings {
+      finding.problem == problem and finding.character == character
+    }
+  }
+}
+
+spec fn numbered(rows: [Row], number: Int) -> [Row] {
+  rows.filter(row => row.manuscript_line == number)
+}
+
 pub fn typeset(house: HouseTable, manuscript: Str, width: Width) -> List<Row> {
   claim every row in result { row.cells.size <= width }
 
+  // Every line of the manuscript is read, and each character has the kind that Python gave it.
+  claim UnicodeData.normalize.calls.map(call => call.args.text) == manuscript.lines()
+  claim lines_read().size == manuscript.lines().size
+  claim every source in lines_read() {
+    every character in source { characters.was_classified(character.value, character.kind) }
+  }
+
+  // The rows depend on nothing else in the manuscript, so equivalent ones give the same rows.
+  claim result == book_of(house, lines_read(), width)
+
+  // Every line is set in full, in order and under its own number.
+  claim every row in result { 1 <= row.manuscript_line <= lines_read().size }
+  claim every at in 1..result.size { result[at - 1].manuscript_line <= result[at].manuscript_line }
+  claim every index, source in lines_read() {
+    is_set(house, source, width, numbered(result, index + 1))
+  }
+
+  // Nothing is silently dropped, and each fault is listed under the line that it's on.
+  claim every index, source in lines_read() {
+    lists_every_fault(house, source, numbered(result, index + 1))
+  }
+
   var rows = List<Row>(), reader = Reader()
   for index, text in manuscript.lines() {
-    source = reader.read(text)
-    var word_number = 0
-    for line in set_line(house, source, width) {
-      rows.push(row_of(line, source, index + 1, edit word_number))
+    invariant lines_read().size == index and rows == book_of(house, lines_read(), width)
+    invariant every value, kind in reader.kinds { characters.was_classified(value, kind) }
+    invariant every row in rows { 1 <= row.manuscript_line <= index }
+    invariant every earlier, source in lines_read() {
+      is_set(house, source, width, numbered(rows, earlier + 1))
+        and lists_every_fault(house, source, numbered(rows, earlier + 1))
     }
+
+    added = rows_of(house, reader.read(text), index + 1, width)
+    proof numbers_stay_apart(rows, added, index + 1)
+    rows.append(added)
   }
 
   rows
 }
 
-fn set_line(house: HouseTable, source: [Character], width: Width) -> List<Line> {
-  claim every line in result { line.cells.size <= width }
-
-  // Lines are made of whole syllables of the manuscript.
-  claim every line in result {
-    every syllable in line.syllables { syllables.is_syllable(source, syllable.span) }
+fn rows_of(
+  house: HouseTable,
+  source: [Character],
+  manuscript_line: Int,
+  width: Width,
+) -> List<Row> {
+  claim every row in result {
+    row.cells.size <= width and row.manuscript_line == manuscript_line
   }
 
-  // Every character but a space is on a line, along with any fault that it has.
+  claim is_set(house, source, width, result) and lists_every_fault(house, source, result)
+
+  fitted = fitted_syllables(house, source, width)
+  lines = layout.wrap(fitted, width)
+  var rows = List<Row>(), word_number = 0
+  for at, line in lines {
+    invariant rows.flat_map(row => row.syllables) == lines[..at].flat_map(each => each.syllables)
+
+    rows.push(row_of(line, source, manuscript_line, edit word_number))
+  }
+
+  proof faults_reach_findings(house, source, fitted, rows)
+  rows
+}
+
+fn fitted_syllables(house: HouseTable, source: [Character], width: Width) -> List<Syllable> {
+  claim holds_line(house, source, width, result)
+  claim every syllable in result { syllable.cells.size <= width }
   claim every at in 0..source.size {
-    source[at].kind is :space or any line in result {
-      any syllable in line.syllables { transcription.accounts_for(house, source, at, syllable) }
-    }
+    source[at].kind is :space
+      or any syllable in result { transcription.accounts_for(house, source, at, syllable) }
   }
 
-  fitted = transcription.transcribe(house, source)
+  transcription.transcribe(house, source)
     .map(syllable => layout.fitted(syllable, width, house.fault_mark))
-  layout.wrap(fitted, width)
 }
 
 // `word_number` counts the words of the manuscript line so far.
 fn row_of(line: Line, source: [Character], manuscript_line: Int, edit word_number: Int) -> Row {
   claim result.cells == line.cells and result.manuscript_line == manuscript_line
-  claim result.findings.map(finding => finding.problem)
-    == line.syllables.flat_map(syllable => syllable.faults.map(fault => fault.problem))
+  claim result.syllables == line.syllables and shows_its_syllables(result, source)
 
   var findings = List<Finding>()
   for syllable in line.syllables {
@@ -70,5 +201,5 @@ fn row_of(line: Line, source: [Character], manuscript_line: Int, edit word_numbe
     else => ""
   }
 
-  Row { manuscript_line, cells: line.cells, print, findings }
+  Row { manuscript_line, cells: line.cells, print, findings, syllables: proof_only(line.syllables) }
 }

@@ -5,11 +5,31 @@ import ./unicode_data { Kind, UnicodeData }
 pub data Character { value: Char, kind: Kind }
 
 // Remembers Python's answers, since a book uses the same hundred characters throughout.
-pub type Reader { kinds: Map<Char, Kind> }
+pub type Reader { pub readonly kinds: Map<Char, Kind> }
 
-pub fn Reader.new() -> Reader { Reader { kinds: Map() } }
+pub fn Reader.new() -> Reader {
+  claim result.kinds.is_empty()
+
+  Reader { kinds: Map() }
+}
+
+pub spec fn was_classified(value: Char, kind: Kind) -> Bool {
+  any UnicodeData.classify(asked) returned answer { asked == value and answer == kind }
+}
 
 pub fn Reader.read(edit self, text: Str) -> List<Character> {
+  // The characters are those of Python's normal form of the text.
+  claim UnicodeData.normalize.calls.size == 1
+  claim any UnicodeData.normalize(asked) returned normal {
+    asked == text and result.map(character => character.value) == normal.char_list()
+  }
+
+  // Each has the kind that Python gave for it, in this call or an earlier one.
+  claim every character in result { @kinds.get(character.value) == character.kind }
+  claim every value, kind in @kinds {
+    (old @kinds).get(value) == kind or was_classified(value, kind)
+  }
+
   UnicodeData.normalize(text).char_list().map(value => {
     Character { value, kind: @kinds.get_or_insert_by(value, () => UnicodeData.classify(value)) }
   })

@@ -71,7 +71,7 @@ spec fn misspelling_at(line: [Character], at: Int) -> [Fault] {
 }
 
 // Some rule of the table matches the line at a place that includes this character.
-spec fn has_rule(house: HouseTable, line: [Character], at: Size) -> Bool {
+pub spec fn has_rule(house: HouseTable, line: [Character], at: Size) -> Bool {
   any span: Span {
     span.start <= at < span.end <= line.size and house.cells.has(line[span.start..span.end])
   }
