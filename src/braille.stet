@@ -27,8 +27,13 @@ pub fn parse_cells(text: Str) -> List<Cell>? {
   cells
 }
 
+// Each cell's own character in UTF-8, from U+2800 on.
+pub spec fn in_utf8(cells: [Cell]) -> [u8] { cells.flat_map(cell => [0xe2, 0xa0, u8(0x80 + cell)]) }
+
 // Writes one character for each cell.
 pub fn patterns(cells: [Cell]) -> Text {
+  claim result == in_utf8(cells)
+
   var text = ""
   for cell in cells {
     text.push_char(Char.of(0x2800 + u32(cell)) else panic("the block has every six-dot cell"))

@@ -6,17 +6,68 @@ import ./unicode_data { UnicodeData }
 
 pub type Height = Int where it >= 1, "has to be at least 1"
 
-// Shows each row of braille above its print, with its manuscript line and a ! if it has a fault.
+// Every row is on a page, once and in order, and only the last page may be short.
+spec fn pages_of(rows: [Row], height: Height) -> [List<Row>] {
+  decreases rows.size
+  claim result.flat_map(page => page) == rows
+  claim every at, page in result {
+    0 < page.size <= height and (page.size == height or at == result.size - 1)
+  }
+
+  claim result == rows.chunks(height).remaining()
+
+  if rows.size <= height {
+    return if rows.is_empty() { [] } else { [rows] }
+  }
+
+  [rows[..height]] + pages_of(rows[height..], height)
+}
+
+pub spec fn proof_of(rows: [Row], height: Height) -> [u8] {
+  pages = pages_of(rows, height)
+  proof_sheets(pages, pages.size)
+}
+
+spec fn proof_sheets(pages: [List<Row>], total: Int) -> [u8] {
+  last = pages.last() else return []
+  proof_sheets(pages[..pages.size - 1], total)
+    + "Page {pages.size} of {total}\nrow   line\n"
+    + proof_rows(last)
+    + "\n"
+}
+
+spec fn proof_rows(page: [Row]) -> [u8] {
+  last = page.last() else return []
+  proof_rows(page[..page.size - 1]) + shown(last, page.size)
+}
+
+spec fn shown(row: Row, number: Int) -> [u8] {
+  opaque
+  numbers = "{number}".pad_start(3, ' ') + " " + "{row.manuscript_line}".pad_start(6, ' ')
+  flag = if not row.findings.is_empty() { " !" } else if row.cells.is_empty() { "" } else { "  " }
+  cells = if row.cells.is_empty() { "" } else { " " + braille.in_utf8(row.cells) }
+  indent = repeated_byte(' ', numbers.size) + "   "
+  numbers
+    + flag
+    + cells
+    + (if row.print.is_empty() { "" } else { "\n" + indent + row.print })
+    + "\n"
+}
+
 pub fn proof_pages(rows: [Row], height: Height) -> Text {
+  claim result == proof_of(rows, height)
+
+  pages = rows.chunks(height).list()
   var text = ""
-  for index, page in rows.chunks(height).list() {
-    text.add("Page {index + 1} of {rows.size.ceil_div(height)}\nrow   line\n")
+  for index, page in pages {
+    invariant text == proof_sheets(pages[..index], pages.size)
+
+    text.add("Page {index + 1} of {pages.size}\nrow   line\n")
+    spec before = text
     for at, row in page {
-      flag = if row.findings.is_empty() { " " } else { "!" }
-      margin = "{"{at + 1}".pad_start(3)} {"{row.manuscript_line}".pad_start(6)} {flag} "
-      text.add("{margin}{braille.patterns(row.cells)}".trim_end())
-      if not row.print.is_empty() { text.add("\n{" ".repeat(margin.size)}{row.print}") }
-      text.add("\n")
+      invariant text == before + proof_rows(page[..at])
+
+      text.add(proof_row(row, at + 1))
     }
 
     text.add("\n")
@@ -25,14 +76,43 @@ pub fn proof_pages(rows: [Row], height: Height) -> Text {
   text
 }
 
+// Shows a row of braille above its print, with its manuscript line and a ! if it has a fault.
+fn proof_row(row: Row, number: Int) -> Text {
+  claim result == shown(row, number)
+
+  numbers = "{"{number}".pad_start(3)} {"{row.manuscript_line}".pad_start(6)}"
+  flag = if row.findings.is_empty() { " " } else { "!" }
+  var text = copy numbers
+  if not row.cells.is_empty() or not row.findings.is_empty() { text.add(" {flag}") }
+  if not row.cells.is_empty() { text.add(" {braille.patterns(row.cells)}") }
+  if not row.print.is_empty() { text.add("\n{" ".repeat(numbers.size)}   {row.print}") }
+  text.add("\n")
+  text
+}
+
+pub spec fn bare_pages(rows: [Row], height: Height) -> [u8] {
+  pages_of(rows, height).flat_map(page => bare_page(page))
+}
+
+spec fn bare_page(page: [Row]) -> [u8] {
+  page.flat_map(row => braille.in_utf8(row.cells) + "\n") + "\x0c"
+}
+
 // Just the braille, with a form feed after each page.
 pub fn braille_pages(rows: [Row], height: Height) -> Text {
-  var text = ""
-  for page in rows.chunks(height) {
-    for row in page { text.add("{braille.patterns(row.cells)}\n") }
-    text.add("\x0c")
-  }
+  claim result == bare_pages(rows, height)
 
+  var text = ""
+  for page in rows.chunks(height).list() { text.add(braille_page(page)) }
+  text
+}
+
+fn braille_page(page: [Row]) -> Text {
+  claim result == bare_page(page)
+
+  var text = ""
+  for row in page { text.add("{braille.patterns(row.cells)}\n") }
+  text.add("\x0c")
   text
 }
 
