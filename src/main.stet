@@ -31,6 +31,11 @@ type Failure = bad_input(Text) | write_failed(Text)
 
 // Reads standard input if there's no file.
 fn read_text(file: cli.File?) -> Text {
+  claim before io.reader_or_stdin(path) { identical(path, file?.path()) }
+  claim if succeeds {
+    any io.Reader.read_all(_, _) returned bytes { result == bytes }
+  }
+
   bytes = io.reader_or_stdin(file?.path()).read_all() catch e { fail Failure.bad_input("{e}") }
   if bytes.utf8() is some(text) { return text }
 
@@ -40,7 +45,16 @@ fn read_text(file: cli.File?) -> Text {
   fail Failure.bad_input("{name}: line {index + 1}: this isn't UTF-8")
 }
 
+spec fn was_read(file: cli.File?, text: Str) -> Bool {
+  any read_text(named) returned contents { identical(named, file) and contents == text }
+}
+
 fn read_table(file: cli.File) -> HouseTable {
+  claim before house_table.parse(source) { was_read(some(file), source) }
+  claim if succeeds {
+    any house_table.parse(_) returned house { identical(result, house) }
+  }
+
   source = read_text(file)
   house_table.parse(source) catch e {
     fail Failure.bad_input(match e {
@@ -54,8 +68,39 @@ fn print(text: Str) {
   io.write_stdout(text) catch e { fail Failure.write_failed("the output is incomplete: {e}") }
 }
 
+// All of these rows' pages and faults were written, and nothing else went to standard output.
+spec fn was_printed(rows: [book.Row], options: Options) -> Bool {
+  height = options.height
+  if options.braille_only {
+    io.printed() == report.bare_pages(rows, height)
+      and ((every row in rows { row.findings.is_empty() })
+        or any report.names_of_faults(_) returned names {
+          any Stderr.write(bytes) returned :done { bytes == report.listing(rows, height, names) }
+        })
+  } else {
+    any report.names_of_faults(_) returned names {
+      io.printed() == report.proof_of(rows, height) + report.listing(rows, height, names)
+    }
+  }
+}
+
 // Returns the number of faults.
 fn run(options: Options) -> Int {
+  // It sets the whole of the manuscript that was named, by the table and the width that were.
+  claim before book.typeset(house, manuscript, width) {
+    width == options.width
+      and was_read(options.manuscript, manuscript)
+      and any read_table(file) returned named {
+        identical(file, options.house) and identical(named, house)
+      }
+  }
+
+  claim if succeeds {
+    any book.typeset(_, _, _) returned rows {
+      was_printed(rows, options) and (result == 0) == every row in rows { row.findings.is_empty() }
+    }
+  }
+
   house = read_table(options.house)
   rows = book.typeset(house, read_text(options.manuscript), options.width)
   fault_count = report.fault_count(rows)
@@ -78,6 +123,21 @@ fn report_error(exit_code: u8, message: Str) -> u8 {
 }
 
 fn main() -> u8 {
+  claim before run(options) {
+    any cli.read<Options>(_, _, _, _, _) returned given { identical(options, given) }
+  }
+
+  claim never uses Stdout except [run, cli.read, cli.report]
+  claim run.calls.size <= 1
+
+  // Once it has its options it runs, and it only exits with 0 or 1 if all was read and written.
+  claim not cli.read<Options> returned _ or run called
+  claim every run(_) returned count {
+    result == if count == 0 { 0 } else { 1 }
+  }
+
+  claim if run failed _ { result >= 2 }
+
   options = cli.read<Options>("brailleproof") catch e { return cli.report(e) }
   fault_count = run(options) catch failure {
     return match failure {
