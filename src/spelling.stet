@@ -25,6 +25,11 @@ pub fn problem_at(line: [Character], at: Int) -> Problem? {
         and line[at + 1].kind is :consonant)
   }
 
+  // Anything else passes just where the grammar allows it.
+  claim if line[at].kind is not (:joiner | :invisible) {
+    (result is none) == may_follow(visible_kind_before(line, at) else :space, line[at].kind)
+  }
+
   character = line[at]
   if character.kind is :invisible { return :invisible }
   if character.kind is :joiner {
@@ -37,6 +42,18 @@ pub fn problem_at(line: [Character], at: Int) -> Problem? {
 
   // An invisible character is reported by itself, and doesn't put the next one at fault too.
   sequence_problem(visible_kind_before(line, at) else :space, character.kind)
+}
+
+// The grammar above, by what each kind may follow. An accent only needs something to be written on.
+spec fn may_follow(before: Kind, kind: Kind) -> Bool {
+  match kind {
+    :nukta => before is :consonant
+    :virama | :vowel_sign => before is :consonant | :nukta
+    :modifier => before is :consonant | :nukta | :vowel | :vowel_sign
+    :accent => before is not :space
+    :vowel => before is not :virama
+    :consonant | :digit | :space | :other | :joiner | :invisible => true
+  }
 }
 
 fn is_sign(kind: Kind) -> Bool { kind is :vowel_sign | :nukta | :virama | :modifier }
