@@ -1,0 +1,278 @@
+// Checks random manuscripts under random tables, which are read from their text. The model works on
+// one ASCII letter for each normalized character, and shares no code with the program.
+import random { Rng }
+import ./book
+import ./braille
+import ./house_table
+
+table Letter | ascii: Str | text: Str  | kind: Str {
+  ka         | "k"        | "क"        | "consonant"
+  ssa        | "s"        | "ष"        | "consonant"
+  vowel      | "V"        | "इ"        | "vowel"
+  vowel_sign | "i"        | "\u{93f}"  | "vowel_sign"
+  nukta      | "n"        | "\u{93c}"  | "nukta"
+  virama     | "h"        | "\u{94d}"  | "virama"
+  anusvara   | "m"        | "\u{902}"  | "modifier"
+  udatta     | "a"        | "\u{951}"  | "accent"
+  joiner     | "j"        | "\u{200d}" | "joiner"
+  digit      | "1"        | "१"        | "digit"
+  semicolon  | ";"        | ";"        | "other"
+  space      | " "        | " "        | "space"
+  line_end   | "\n"       | "\n"       | "space"
+}
+
+fn letter_of(ascii: Str) -> Letter {
+  Letter.all.first_where(letter => ascii.starts_with(letter.ascii)) else panic("it's a letter")
+}
+
+// The pairs of marks that normalizing swaps, and what it gives.
+const mark_orders: [(Str, Str); 3] = [("hn", "nh"), ("an", "na"), ("ah", "ha")]
+
+fn normalized(letters: Str) -> Text {
+  var text = copy letters
+  for _ in 0..letters.size {
+    for (from, to) in mark_orders { text = text.replace(from, to) }
+  }
+
+  text
+}
+
+// Types the letters in one of their canonically equivalent spellings.
+fn spelled(letters: Str, edit rng: Rng) -> Text {
+  var text = "", at = 0
+  while at < letters.size {
+    pair = letters[at..].first_bytes(2)
+    if pair == "kn" and rng.chance(0.5) {
+      text.add("\u{958}")
+      at += 2
+    } else if mark_orders.any(((_, to)) => pair == to) and rng.chance(0.5) {
+      text.add("{letter_of(pair[1..]).text}{letter_of(pair).text}")
+      at += 2
+    } else {
+      text.add(
+        if pair.starts_with(";") and rng.chance(0.5) { "\u{37e}" } else { letter_of(pair).text }
+      )
+      at += 1
+    }
+  }
+
+  text
+}
+
+// Cells are written as braille. A pattern is the name of a kind, or the letters of a cell rule.
+data Reordering { patterns: List<Text>, order: List<Int> }
+data Insertion { cells: Text, after: Text?, before: Text }
+
+data ModelTable {
+  cells: Map<Text, Text>,
+  reorderings: List<Reordering>,
+  insertions: List<Insertion>,
+  fault_mark: Text,
+}
+
+fn pick(words: Str, edit rng: Rng) -> Text {
+  rng.choice(words.words().list()) else panic("there are some")
+}
+
+fn random_cells(count: Int, lowest: Int, edit rng: Rng) -> Text {
+  List
+    .filled_by(count, _ => "{Char.of(u32(0x2800 + lowest + rng.below(64 - lowest))) else ' '}")
+    .join("")
+}
+
+fn random_table(edit rng: Rng) -> ModelTable {
+  var cells = Map<Text, Text>()
+  for key in "k s V i n h m a j 1 ; kh kn knh khs khsi hs ha ki im 11 shjk".words() {
+    if rng.chance(if key.size == 1 { 0.85 } else { 0.4 }) {
+      cells[key] = random_cells(rng.below(3), 0, edit rng)
+    }
+  }
+
+  patterns =
+    "consonant consonant virama virama vowel_sign nukta modifier digit {cells.keys().join(" ")}"
+  reorderings = List.filled_by(rng.below(12), _ => {
+    var order = List.filled_by(1 + rng.below(3), at => at)
+    rng.shuffle(edit order)
+    Reordering { patterns: order.map(_ => pick(patterns, edit rng)), order }
+  })
+
+  kinds = "consonant vowel digit other vowel_sign"
+  insertions = List.filled_by(rng.below(5), _ => Insertion {
+    cells: random_cells(rng.below(3), 0, edit rng),
+    after: if rng.chance(0.3) { none } else { pick("{kinds} space nukta", edit rng) },
+    before: pick(kinds, edit rng),
+  })
+
+  ModelTable { cells, reorderings, insertions, fault_mark: random_cells(1, 1, edit rng) }
+}
+
+fn random_manuscript(edit rng: Rng) -> Text {
+  pieces = "k k s kh kh sh kn knh khs shjk V i i m n h a j 1 11 ; _ _ _ _ /"
+  letters = List.filled_by(rng.below(80), _ => pick(pieces, edit rng)).join("")
+  normalized(letters.replace("_", " ").replace("/", "\n"))
+}
+
+fn dots_of(cells: Str) -> Text {
+  if cells.is_empty() { return "none" }
+  cells.char_list()
+    .map(cell => {
+      dots = [1, 2, 3, 4, 5, 6].filter(dot => ((Int(cell) >> (dot - 1)) & 1) == 1)
+      if dots.is_empty() { "0" } else { dots.map(dot => "{dot}").join("") }
+    })
+    .join("-")
+}
+
+// Any equivalent spelling of a key, as itself or by its code points.
+fn written_key(letters: Str, edit rng: Rng) -> Text {
+  key = spelled(letters, edit rng)
+  if rng.chance(0.5) {
+    key
+  } else {
+    key.char_list().map(char => "U+{Int(char).hex(4)}").join(",")
+  }
+}
+
+fn ModelTable.written(self, edit rng: Rng) -> Text {
+  var lines: List<Text> = ["fault-mark {dots_of(@fault_mark)}"]
+  for key, cells in @cells {
+    lines.push("cell {written_key(key, edit rng)} {dots_of(cells)}")
+  }
+
+  rng.shuffle(edit lines)
+
+  for rule in @reorderings {
+    patterns = rule.patterns.map(each => if @cells.has(each) {
+      written_key(each, edit rng)
+    } else {
+      copy each
+    })
+
+    lines.push("reorder {patterns.join(" ")} -> {rule.order.map(at => "{at + 1}").join(" ")}")
+  }
+
+  for rule in @insertions {
+    place = if rule.after is some(kind) { "between {kind}" } else { "before" }
+    lines.push("insert {dots_of(rule.cells)} {place} {rule.before}")
+  }
+
+  lines.join(pick("_ _#_a_comment", edit rng).replace("_", " ") + "\n")
+}
+
+// The kind of the last letter that shows in print.
+fn kind_at_end(letters: Str) -> Str { letter_of(" {letters}".replace("j", "").last_bytes(1)).kind }
+
+fn syllables_of(word: Str) -> List<Text> {
+  var syllables = List<Text>()
+  for at, letter in word.bytes {
+    continues = letter is 'i' | 'n' | 'h' | 'm' | 'a' | 'j'
+      or (letter is 'k' | 's' and kind_at_end(word[..at]) == "virama")
+      or (letter == '1' and kind_at_end(word[..at]) == "digit")
+    if at == 0 or not continues { syllables.push("") }
+    syllables[syllables.size - 1].add(word[at..at + 1])
+  }
+
+  syllables
+}
+
+fn ModelTable.signs_of(self, syllable: Str) -> List<Text> {
+  if syllable.is_empty() { return [] }
+  size = @cells.keys().filter(key => syllable.starts_with(key)).map(key => key.size).max() else 1
+  first: List<Text> = [syllable[..size]]
+  first + @signs_of(syllable[size..])
+}
+
+fn ModelTable.reordered(self, signs: [Text]) -> List<Text> {
+  if signs.is_empty() { return [] }
+  rule = @reorderings.first_where(each => {
+    each.patterns.size <= signs.size and every at, pattern in each.patterns {
+      pattern == signs[at] or pattern == letter_of(signs[at]).kind
+    }
+  })
+
+  order = rule?.order else [0]
+  order.map(at => copy signs[at]) + @reordered(signs[order.size..])
+}
+
+// A fault that depends on the table: its word, its problem and its character.
+type ModelFault = (Int, Text, Text)
+data ModelRow { cells: Text = "", letters: Text = "", faults: List<ModelFault> = [] }
+
+// A row with just this syllable in it, which follows `before` in its word.
+fn ModelTable.piece(self, word_number: Int, before: Str, syllable: Str, width: Int) -> ModelRow {
+  signs = @signs_of(syllable)
+  insertion = @insertions.first_where(each => {
+    each.before == letter_of(syllable).kind
+      and (each.after else kind_at_end(before)) == kind_at_end(before)
+  })
+
+  written = @reordered(signs).map(sign => copy @cells.get(sign) else @fault_mark).join("")
+  cells = "{insertion?.cells else ""}{written}"
+  var faults: List<ModelFault> = signs
+    .filter(sign => not @cells.has(sign))
+    .map(sign => (word_number, "no_rule", letter_of(sign).text))
+  if cells.char_count() <= width { return ModelRow { cells, letters: syllable, faults } }
+
+  faults.push((word_number, "too_wide", letter_of(syllable).text))
+  ModelRow { cells: @fault_mark, letters: syllable, faults }
+}
+
+fn ModelRow.add(edit self, piece: ModelRow) {
+  @cells.add(piece.cells)
+  @letters.add(piece.letters)
+  @faults.extend(piece.faults)
+}
+
+fn ModelTable.rows_of(self, line: Str, width: Int) -> List<ModelRow> {
+  var rows = List<ModelRow>(), row = ModelRow {}
+  for index, word in line.words().list() {
+    var pieces = List<ModelRow>(), before = ""
+    for syllable in syllables_of(word) {
+      pieces.push(@piece(index + 1, before, syllable, width))
+      before.add(syllable)
+    }
+
+    if index > 0 {
+      if row.cells.char_count() + 1 + pieces.sum(piece => piece.cells.char_count()) <= width {
+        row.add(ModelRow { cells: "\u{2800}", letters: " " })
+      } else {
+        rows.push(replace(edit row, ModelRow {}))
+      }
+    }
+
+    for piece in pieces {
+      if "{row.cells}{piece.cells}".char_count() > width {
+        rows.push(replace(edit row, ModelRow {}))
+      }
+
+      row.add(piece)
+    }
+  }
+
+  rows + [row]
+}
+
+// The program's row in the model's terms, with one space between words.
+fn as_model(row: book.Row) -> ModelRow {
+  var letters = row.print.replace("<U+200D>", "j").words().list().join(" ")
+  for letter in Letter.all { letters = letters.replace(letter.text, letter.ascii) }
+  faults: List<ModelFault> = row.findings
+    .filter(finding => finding.problem is :no_rule | :too_wide)
+    .map(finding => (finding.word_number, finding.problem.name, "{finding.character}"))
+  ModelRow { cells: braille.patterns(row.cells), letters, faults }
+}
+
+type Width = Int where 1 <= it <= 12
+
+test "the rows match a plain model, under any table" (seed: u64, width: Width) {
+  var rng = random.new(seed)
+  model = random_table(edit rng)
+  letters = random_manuscript(edit rng)
+  var expected = List<(Int, ModelRow)>()
+  for index, line in letters.lines() {
+    for row in model.rows_of(line, width) { expected.push((index + 1, row)) }
+  }
+
+  house = house_table.parse(model.written(edit rng))
+  rows = book.typeset(house, spelled(letters, edit rng), width)
+  expect rows.map(row => (row.manuscript_line, as_model(row))) == expected
+}
