@@ -1,9 +1,11 @@
 // Checks random manuscripts under random tables, which are read from their text. The model works on
 // one ASCII letter for each normalized character, and shares no code with the program.
 import random { Rng }
+import unicode
 import ./book
 import ./braille
 import ./house_table
+import ./report
 
 table Letter | ascii: Str | text: Str  | kind: Str {
   ka         | "k"        | "क"        | "consonant"
@@ -275,4 +277,19 @@ test "the rows match a plain model, under any table" (seed: u64, width: Width) {
   house = house_table.parse(model.written(edit rng))
   rows = book.typeset(house, spelled(letters, edit rng), width)
   expect rows.map(row => (row.manuscript_line, as_model(row))) == expected
+}
+
+test "equivalent manuscripts and tables print the same, under any table" (seed: u64, width: Width) {
+  var rng = random.new(seed)
+  model = random_table(edit rng)
+  letters = random_manuscript(edit rng)
+  outputs = List.filled_by(2, _ => {
+    house = house_table.parse(model.written(edit rng))
+    manuscript = spelled(letters, edit rng)
+    rows =
+      book.typeset(house, if rng.chance(0.3) { unicode.nfc(manuscript) } else { manuscript }, width)
+    report.braille_pages(rows, 5) + report.proof_pages(rows, 5) + report.fault_list(rows, 5)
+  })
+
+  expect outputs[0] == outputs[1]
 }

@@ -28,3 +28,17 @@ test "what only looks like a line end or a space is reported" {
   odd = each("\r", "\x0c", "\u{85}", "\u{2028}", "\u{a0}", "\u{feff}")
   expect places_of_faults(each("म\n{odd}म", "म\nम{odd}", "म\nम{odd}\r\n")).has((2, 1, :no_rule))
 }
+
+test "no character makes a line a comment" {
+  house = sample_house()
+  for code in 0x21..0x7f {
+    rows = typeset(house, "{Char(u8(code))}म", 40)
+    expect rows.map(row => row.print) == ["{Char(u8(code))}म"]
+    expect braille.patterns(rows[0].cells).ends_with("⠍")
+  }
+}
+
+test "a syllable of any length keeps every sign" {
+  rows = typeset(sample_house(), "{"म्".repeat(500)}म", 1001)
+  expect rows.map(row => braille.patterns(row.cells)) == ["{"⠈⠍".repeat(500)}⠍"]
+}

@@ -50,3 +50,17 @@ test "Python normalizes as Stet's own Unicode library does" (offsets: List<Devan
 
 expect UnicodeData.name('\u{200d}') == "ZERO WIDTH JOINER"
 expect UnicodeData.name('\0') is none
+
+// Lines are cut before they're normalized, so equivalent manuscripts need equivalent lines.
+test "normalizing never moves anything across a line end or a byte-order mark" {
+  marks = ["\u{951}", "\u{94d}", "\u{93c}", "\u{958}"]
+  edge = each("\n", "\r\n", "\r", "\u{feff}")
+  for before in marks {
+    for after in marks {
+      for text in ["{before}{edge}{after}", "{edge}{before}{after}"] {
+        expect UnicodeData.normalize(text).lines().map(line => copy line)
+          == text.lines().map(line => UnicodeData.normalize(line))
+      }
+    }
+  }
+}

@@ -144,3 +144,17 @@ test "any text is set within the width, and prints no controls" (text: Text, wid
   printed = proof_pages(rows, 1) + fault_list(rows, 1)
   expect not printed.replace("\n", "").has_controls()
 }
+
+test "a row of any length has every fault listed" {
+  rows = book.typeset(sample_house(), "x ".repeat(1000), 2000)
+  entries = List.filled_by(1000, at => {
+    "line 1, word {at + 1} (page 1, row 1): no rule in the table: U+0078 LATIN SMALL LETTER X in [x]\n"
+  })
+
+  expect fault_list(rows, 25) == "1,000 faults:\n{entries.join("")}"
+}
+
+test "a row whose characters print no cells is still flagged" {
+  expect proof_pages(book.typeset(sample_house(), "\u{200d}", 40), 25)
+    == "Page 1 of 1\nrow   line\n  1      1 !\n             <U+200D>\n\n"
+}
