@@ -39,6 +39,9 @@ spec fn is_set(house: HouseTable, source: [Character], width: Width, rows: [Row]
   rows.size > 0
     and holds_line(house, source, width, rows.flat_map(row => row.syllables))
     and every row in rows { shows_its_syllables(row, source) }
+    and every at in 1..rows.size {
+      layout.may_break(rows[at - 1].syllables, rows[at].syllables, width)
+    }
 }
 
 // Every character but a space is there once and in order, in whole syllables with the right cells.
@@ -161,6 +164,8 @@ fn rows_of(
   var rows = List<Row>(), word_number = 0
   for at, line in lines {
     invariant rows.flat_map(row => row.syllables) == lines[..at].flat_map(each => each.syllables)
+    invariant rows.size == at
+      and every done in 0..at { rows[done].syllables == lines[done].syllables }
 
     rows.push(row_of(line, source, manuscript_line, edit word_number))
   }

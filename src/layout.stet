@@ -44,14 +44,14 @@ pub fn fitted(take syllable: Syllable, width: Width, fault_mark: Cell) -> Syllab
 }
 
 // A word is only broken if it has a line to itself, and its next syllable still doesn't fit.
-spec fn may_break(line: Line, next: Line, width: Width) -> Bool {
-  next.syllables.first() is some(first)
+pub spec fn may_break(line: [Syllable], next: [Syllable], width: Width) -> Bool {
+  next.first() is some(first)
     and (first.starts_word
-      or (not has_second_word(line) and line.cells.size + first.cells.size > width))
+      or (not has_second_word(line) and joined(line).size + first.cells.size > width))
 }
 
-spec fn has_second_word(line: Line) -> Bool {
-  any at in 1..line.syllables.size { line.syllables[at].starts_word }
+spec fn has_second_word(line: [Syllable]) -> Bool {
+  any at in 1..line.size { line[at].starts_word }
 }
 
 // The number of cells before the next word starts.
@@ -78,12 +78,17 @@ pub fn wrap(syllables: [Syllable], width: Width) -> List<Line> {
     every line in result { line.syllables.size > 0 }
   }
 
-  claim every at in 1..result.size { may_break(result[at - 1], result[at], width) }
+  claim every at in 1..result.size {
+    may_break(result[at - 1].syllables, result[at].syllables, width)
+  }
 
   var lines = List<Line>(), line = Line {}
   for at, syllable in syllables {
-    invariant if has_second_word(line) { line.cells.size + rest_of_word(syllables[at..]) <= width }
-    invariant if lines.last() is some(last) { may_break(last, line, width) }
+    invariant if has_second_word(line.syllables) {
+      line.cells.size + rest_of_word(syllables[at..]) <= width
+    }
+
+    invariant if lines.last() is some(last) { may_break(last.syllables, line.syllables, width) }
 
     needed = if syllable.starts_word {
       1 + word_width(syllables[at..])
