@@ -18,7 +18,7 @@ pub data Row {
   cells: List<Cell>,
   print: Text,
   findings: List<Finding>,
-  syllables: ProofOnly<List<Syllable>>,
+  syllables: ProofOnly<List<Syllable>>,  // what the cells and the findings were made from
 }
 
 // A fault, in an editor's terms. Its place is a word and not a column, which normalizing can move.
@@ -27,6 +27,11 @@ pub data Finding { problem: Problem, word_number: Int, character: Char, excerpt:
 // The characters of each manuscript line so far, as Python normalized and classified them.
 spec fn lines_read() -> [List<Character>] { Reader.read.calls.map(call => call.result else []) }
 
+spec fn has_pythons_kinds(source: [Character]) -> Bool {
+  every character in source { characters.was_classified(character.value, character.kind) }
+}
+
+// The rows of each of these lines in turn, numbered from 1.
 spec fn book_of(house: HouseTable, lines: [List<Character>], width: Width) -> [Row] {
   last = lines.last() else return []
   number = Int.of(lines.size) else 0
@@ -72,6 +77,7 @@ spec fn is_fitted(
     }
 }
 
+// The row has its syllables' cells and no others, and one finding for each of their faults.
 spec fn shows_its_syllables(row: Row, source: [Character]) -> Bool {
   row.cells == layout.joined(row.syllables)
     and row.findings.map(finding => (finding.problem, some(finding.character)))
@@ -110,9 +116,7 @@ pub fn typeset(house: HouseTable, manuscript: Str, width: Width) -> List<Row> {
   // Every line of the manuscript is read, and each character has the kind that Python gave it.
   claim UnicodeData.normalize.calls.map(call => call.args.text) == manuscript.lines()
   claim lines_read().size == manuscript.lines().size
-  claim every source in lines_read() {
-    every character in source { characters.was_classified(character.value, character.kind) }
-  }
+  claim every source in lines_read() { has_pythons_kinds(source) }
 
   // The rows depend on nothing else in the manuscript, so equivalent ones give the same rows.
   claim result == book_of(house, lines_read(), width)
@@ -131,15 +135,21 @@ pub fn typeset(house: HouseTable, manuscript: Str, width: Width) -> List<Row> {
 
   var rows = List<Row>(), reader = Reader()
   for index, text in manuscript.lines() {
+    invariant UnicodeData.normalize.calls.map(call => call.args.text) == manuscript.lines()[..index]
     invariant lines_read().size == index and rows == book_of(house, lines_read(), width)
     invariant every value, kind in reader.kinds { characters.was_classified(value, kind) }
+    invariant every source in lines_read() { has_pythons_kinds(source) }
     invariant every row in rows { 1 <= row.manuscript_line <= index }
     invariant every earlier, source in lines_read() {
       is_set(house, source, width, numbered(rows, earlier + 1))
         and lists_every_fault(house, source, numbered(rows, earlier + 1))
     }
 
-    added = rows_of(house, reader.read(text), index + 1, width)
+    line = reader.read(text)
+
+    // Without this step, a fresh search may not find the proof about kinds.
+    prove has_pythons_kinds(line)
+    added = rows_of(house, line, index + 1, width)
     proof numbers_stay_apart(rows, added, index + 1)
     rows.append(added)
   }

@@ -86,7 +86,7 @@ spec fn was_printed(rows: [book.Row], options: Options) -> Bool {
 
 // Returns the number of faults.
 fn run(options: Options) -> Int {
-  // It sets the whole of the manuscript that was named, by the table and the width that were.
+  // It sets the whole of the manuscript that was named, with the given table and width.
   claim before book.typeset(house, manuscript, width) {
     width == options.width
       and was_read(options.manuscript, manuscript)

@@ -150,6 +150,8 @@ fn faults_in(line: [Character], sign: Sign) -> List<Fault> {
 
   var faults = List<Fault>()
   for at in sign.span.start..sign.span.end {
+    invariant faults == range_list(sign.span.start, at).flat_map(done => misspelling_at(line, done))
+
     if spelling.problem_at(line, at) is some(problem) { faults.push(Fault { at, problem }) }
   }
 
