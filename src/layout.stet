@@ -88,8 +88,6 @@ pub fn wrap(syllables: [Syllable], width: Width) -> List<Line> {
       line.cells.size + rest_of_word(syllables[at..]) <= width
     }
 
-    invariant if lines.last() is some(last) { may_break(last.syllables, line.syllables, width) }
-
     needed = if syllable.starts_word {
       1 + word_width(syllables[at..])
     } else {

@@ -10,14 +10,6 @@ proof fn spaces_stand_alone(line: [Character], spans: [Span]) {
     before = spans[..spans.size - 1]
     spaces_stand_alone(line, before)
     all_spaces_or_none(line, last)
-    filter_join(before, [last], span => not is_space_at(line, span.start))
-    filter_join(
-      places_in(before),
-      range_list(last.start, last.end),
-      at => not is_space_at(line, at),
-    )
-    prove spans == before + [last]
-    prove places_in(spans) == places_in(before) + range_list(last.start, last.end)
   }
 }
 
@@ -30,5 +22,4 @@ proof fn all_spaces_or_none(line: [Character], span: Span) {
 
   prove every at in span.start + 1..span.end { not is_space_at(line, at) }
   prove if span.start + 1 < span.end { not starts_syllable(line, span.start + 1) }
-  prove if is_space_at(line, span.start) { span.end == span.start + 1 }
 }

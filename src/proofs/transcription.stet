@@ -8,7 +8,6 @@ proof fn reordering_keeps_cells(house: HouseTable, written: [Sign], reordered: [
       == count_in(house, written, cell)
   } by {
     counts_add_up(house, reordered, cell)
-    permutation_sum(reordered, written, sign => cells_of(house, sign).count_of(cell))
   }
 
   claim if any sign in written { sign.cells is none } {
