@@ -38,6 +38,15 @@ test "no character makes a line a comment" {
   }
 }
 
+test "a row isn't broken inside a conjunct that has an accent" {
+  table_text = helpers.sample_table.utf8_lossy()
+  house = house_table.parse("{table_text}cell U+0951 none")
+
+  // Normalizing puts the accent after the virama, whichever was typed first.
+  rows = typeset(house, each("नमस\u{951}\u{94d}ते", "नमस\u{94d}\u{951}ते"), 4)
+  expect rows.map(row => braille.patterns(row.cells)) == ["⠝⠍", "⠈⠎⠞⠑"]
+}
+
 test "a syllable of any length keeps every sign" {
   rows = typeset(sample_house(), "{"म्".repeat(500)}म", 1001)
   expect rows.map(row => braille.patterns(row.cells)) == ["{"⠈⠍".repeat(500)}⠍"]
