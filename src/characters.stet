@@ -56,3 +56,14 @@ pub fn visible_kind_before(line: [Character], at: Int) -> Kind? {
 
   line[..at].last_where(character => not character.is_invisible())?.kind
 }
+
+// There's a virama before `at`, with only accents and invisible characters since. An accent that's
+// typed before a virama is normalized to after it, so it can't be what ends a conjunct.
+pub spec fn has_open_virama(line: [Character], at: Int) -> Bool {
+  require 0 <= at <= line.size
+
+  any virama in 0..at {
+    line[virama].kind is :virama
+      and every between in virama + 1..at { line[between].kind is :accent | :joiner | :invisible }
+  }
+}

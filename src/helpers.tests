@@ -7,6 +7,20 @@ pub fn characters_of(text: Str) -> List<Character> {
   reader.read(text)
 }
 
+// One character of each kind that can be in a word, and a second accent that has no combining class.
+pub const one_of_each_kind = "कइ\u{93f}\u{93c}\u{94d}\u{902}\u{951}\u{34f}\u{200d}\u{200b}१।"
+
+// Every word of up to `max_size` characters from the alphabet.
+pub fn words_over(alphabet: [Character], max_size: Int) -> List<List<Character>> {
+  if max_size == 0 { return [[]] }
+  var words: List<List<Character>> = [[]]
+  for rest in words_over(alphabet, max_size - 1) {
+    for first in alphabet { words.push([first] + rest) }
+  }
+
+  words
+}
+
 pub const sample_table: [u8] = embed "../tables/nepali.txt"
 
 pub fn sample_house() -> HouseTable {

@@ -20,21 +20,21 @@ pub fn starts_syllable(line: [Character], at: Int) -> Bool {
       and not (line[at - 1].kind is :digit and line[at].kind is :digit)
   }
 
-  claim if at > 1 and line[at - 2].kind is :virama and line[at - 1].kind is :joiner {
-    not (result and line[at].kind is :consonant)
+  // A consonant begins a syllable just if no virama joins it on, however far back that is.
+  claim if line[at].kind is :consonant { result == not characters.has_open_virama(line, at) }
+
+  // Nor does anything invisible cut a number in two.
+  claim if line[at].kind is :digit {
+    result == not any digit in 0..at {
+      line[digit].kind is :digit
+        and every between in digit + 1..at { line[between].kind is :joiner | :invisible }
+    }
   }
 
   claim if line[at].kind is :space or (at > 0 and line[at - 1].kind is :space) { result }
 
-  // Anything else that isn't a sign begins a syllable, so a row can be broken there.
+  // Any other letter or symbol begins a syllable, so a row can be broken there.
   claim if at == 0 or line[at].kind is :vowel | :other { result }
-  claim if at > 0 and line[at - 1].kind is not (:joiner | :invisible) {
-    match line[at].kind {
-      :consonant => result or line[at - 1].kind is :virama
-      :digit => result or line[at - 1].kind is :digit
-      else => true
-    }
-  }
 
   if at == 0 or line[at - 1].kind is :space { return true }
   match line[at].kind {

@@ -1,5 +1,7 @@
+import unicode
 import ./characters { text_of }
-import ./helpers { characters_of }
+import ./helpers { characters_of, one_of_each_kind, words_over }
+import ./spelling
 
 fn syllables_of(text: Str) -> Text {
   line = characters_of(text)
@@ -31,3 +33,15 @@ test "a malformed syllable is kept together" {
 }
 
 test "nothing joins across a space" { expect syllables_of("छन् त  ि१ २") == "छ|न्| |त| | |ि|१| |२" }
+
+// Unicode's own rules (UAX 29) keep a conjunct together too, and owe nothing to this program's.
+test "a word with no faults is never cut inside one of Unicode's grapheme clusters" {
+  for word in words_over(characters_of(one_of_each_kind), 5) {
+    if any at in 0..word.size { spelling.problem_at(word, at) is not none } { continue }
+    text = text_of(word)
+    for span in split(word) {
+      cut = text_of(word[..span.start]).size
+      expect (text, unicode.grapheme_start(text, cut)) == (text, cut)
+    }
+  }
+}
