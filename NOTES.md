@@ -30,8 +30,8 @@
   end in a virama, or in an optional vowel sign and an optional modifier. A consonant may have a nukta.
 - An independent vowel straight after a virama is a fault, since र्इ is a common slip for ई. So is a
   second modifier. Both are right in a few Sanskrit words.
-- Any other combining mark, such as a Vedic accent, is only misplaced at the start of a word. It ends
-  a conjunct, and a vowel sign or a modifier after it is a fault.
+- Any other combining mark, such as a Vedic accent, is only misplaced at the start of a word. It doesn't
+  end a conjunct, but a vowel sign or a modifier after it is a fault.
 - A joiner is only right between a virama and a consonant. Any other control or format character is
   always a fault, and is a second one if it has no rule.
 - A character with no rule is set as the fault mark. Faults don't stop the pages from being printed.

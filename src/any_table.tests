@@ -167,7 +167,7 @@ fn syllables_of(word: Str) -> List<Text> {
   var syllables = List<Text>()
   for at, letter in word.bytes {
     continues = letter is 'i' | 'n' | 'h' | 'm' | 'a' | 'j'
-      or (letter is 'k' | 's' and kind_at_end(word[..at]) == "virama")
+      or (letter is 'k' | 's' and kind_at_end(word[..at].replace("a", "")) == "virama")
       or (letter == '1' and kind_at_end(word[..at]) == "digit")
     if at == 0 or not continues { syllables.push("") }
     syllables[syllables.size - 1].add(word[at..at + 1])

@@ -67,3 +67,10 @@ pub spec fn has_open_virama(line: [Character], at: Int) -> Bool {
       and every between in virama + 1..at { line[between].kind is :accent | :joiner | :invisible }
   }
 }
+
+pub fn follows_virama(line: [Character], at: Int) -> Bool {
+  require 0 <= at <= line.size
+  claim result == has_open_virama(line, at)
+
+  line[..at].last_where(each => each.kind is not (:accent | :joiner | :invisible))?.kind == :virama
+}

@@ -39,7 +39,7 @@ pub fn starts_syllable(line: [Character], at: Int) -> Bool {
   if at == 0 or line[at - 1].kind is :space { return true }
   match line[at].kind {
     :vowel_sign | :nukta | :virama | :modifier | :accent | :joiner | :invisible => false
-    :consonant => visible_kind_before(line, at) != :virama
+    :consonant => not characters.follows_virama(line, at)
     :digit => visible_kind_before(line, at) != :digit
     :vowel | :space | :other => true
   }
