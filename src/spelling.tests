@@ -31,6 +31,10 @@ test "sequences that look like something else in print" {
   expect problems_in("ह\u{901}\u{941}") == [(2, :misplaced_sign)]
 }
 
+test "an accent doesn't hide a vowel that was typed after a virama" {
+  expect problems_in("लार\u{951}\u{94d}इ") == [(5, :vowel_after_virama)]
+}
+
 test "signs with no letter" {
   expect problems_in("िक") == [(0, :no_letter)]
   expect problems_in("क ि") == [(2, :no_letter)]
