@@ -25,9 +25,11 @@ pub fn problem_at(line: [Character], at: Int) -> Problem? {
         and line[at + 1].kind is :consonant)
   }
 
-  // Anything else passes just where the grammar allows it.
+  // Anything else passes just where the grammar allows it, apart from a vowel after a virama.
   claim if line[at].kind is not (:joiner | :invisible) {
-    (result is none) == may_follow(visible_kind_before(line, at) else :space, line[at].kind)
+    (result is none)
+      == (may_follow(visible_kind_before(line, at) else :space, line[at].kind)
+        and not (line[at].kind is :vowel and characters.has_open_virama(line, at)))
   }
 
   character = line[at]
@@ -51,8 +53,7 @@ spec fn may_follow(before: Kind, kind: Kind) -> Bool {
     :virama | :vowel_sign => before is :consonant | :nukta
     :modifier => before is :consonant | :nukta | :vowel | :vowel_sign
     :accent => before is not :space
-    :vowel => before is not :virama
-    :consonant | :digit | :space | :other | :joiner | :invisible => true
+    :consonant | :vowel | :digit | :space | :other | :joiner | :invisible => true
   }
 }
 

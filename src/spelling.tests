@@ -1,4 +1,4 @@
-import ./helpers { characters_of }
+import ./helpers { characters_of, one_of_each_kind, words_over }
 
 fn problems_in(text: Str) -> List<(Int, Problem)> {
   word = characters_of(text)
@@ -83,6 +83,22 @@ test "a word of up to five characters passes exactly when it fits the grammar" {
 
       passes = every at in 0..size { problem_at(word, at) is none }
       expect (shape, passes) == (shape, fits_grammar(shape))
+    }
+  }
+}
+
+fn is_misspelled(word: [Character]) -> Bool {
+  any at in 0..word.size { problem_at(word, at) is not none }
+}
+
+test "an accent never hides a misspelling, wherever it's put" {
+  accent = characters_of("\u{951}")
+  for word in words_over(characters_of(one_of_each_kind), 4) {
+    if not is_misspelled(word) { continue }
+    for at in 0..=word.size {
+      accented = word[..at] + accent + word[at..]
+      text = characters.text_of(accented)
+      expect (text, is_misspelled(accented)) == (text, true)
     }
   }
 }
