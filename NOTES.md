@@ -28,8 +28,8 @@
 - A run of digits is one syllable. A comma or a point ends it, so the number sign comes again.
 - A well-formed syllable is a vowel with an optional modifier, or consonants joined by viramas that
   end in a virama, or in an optional vowel sign and an optional modifier. A consonant may have a nukta.
-- An independent vowel straight after a virama is a fault, since र्इ is a common slip for ई. So is a
-  second modifier. Both are right in a few Sanskrit words.
+- An independent vowel after a virama is a fault, even with an accent between them, since र्इ is a
+  common slip for ई. So is a second modifier. Both are right in a few Sanskrit words.
 - Any other combining mark, such as a Vedic accent, is only misplaced at the start of a word. It doesn't
   end a conjunct, but a vowel sign or a modifier after it is a fault.
 - A joiner is only right between a virama and a consonant. Any other control or format character is

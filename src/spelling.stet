@@ -42,6 +42,9 @@ pub fn problem_at(line: [Character], at: Int) -> Problem? {
     return if character.kind is :vowel_sign { :doubled_vowel_sign } else { :doubled_sign }
   }
 
+  // र् before इ looks like ई in print.
+  if character.kind is :vowel and characters.follows_virama(line, at) { return :vowel_after_virama }
+
   // An invisible character is reported by itself, and doesn't put the next one at fault too.
   sequence_problem(visible_kind_before(line, at) else :space, character.kind)
 }
@@ -65,10 +68,9 @@ fn joins_conjunct(line: [Character], at: Int) -> Bool {
   line.get(at - 1)?.kind == :virama and line.get(at + 1)?.kind == :consonant
 }
 
-// Many of these look right in print. अ with the sign for aa looks like आ, half of ख with that sign
-// looks like ख, and र् before इ looks like ई.
+// Many of these look right in print. अ with the sign for aa looks like आ, and half of ख with that
+// sign looks like ख.
 table sequence_problem(before: Kind, kind: Kind) -> Problem? {
-  :virama               | :vowel                              => :vowel_after_virama
   _                     | :consonant or :vowel or :digit or :space or :other or :joiner or :invisible => none
   :space                | _                                   => :no_letter
   _                     | :accent                             => none
