@@ -19,6 +19,11 @@ test "characters can be given by their code points" {
   expect house.braille_for("#") == "⠂"
 }
 
+test "a rule can begin in the middle of a conjunct" {
+  house = parse("fault-mark 35\ncell U+200D,U+092F 1")
+  expect house.braille_for("\u{200d}य") == "⠁"
+}
+
 test "a rule is for every equivalent spelling" {
   expect parse("fault-mark 35\ncell U+095B 1356").braille_for("ज\u{93c}") == "⠵"
   expect parse("cell \u{95b} 1\ncell ज\u{93c} 2") fails :on_line(2, :second_rule)
