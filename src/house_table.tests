@@ -1,4 +1,5 @@
-import ./helpers { characters_of }
+import ./characters { text_of }
+import ./helpers { characters_of, one_of_each_kind, words_over }
 
 fn HouseTable.braille_for(self, text: Str) -> Text? {
   braille.patterns(try @cells.get(characters_of(text)))
@@ -36,6 +37,27 @@ test "a mistake is refused, with its line" {
     "cell {each("U+", "U+D800", "U+110000", "U+100000915", "U+915,94D")} 1"
   ) fails :on_line(1, :bad_code_point)
   expect parse("cell {each("कम", "...", "U+0020")} 1") fails :on_line(1, :never_matches)
+}
+
+test "a cell rule is accepted just if some word has its characters within a syllable" {
+  alphabet = characters_of(one_of_each_kind)
+  var possible = Set<Text>()
+  for word in words_over(alphabet, 4) {
+    for span in syllables.split(word) {
+      for start in span.start..span.end { possible.add(text_of(word[start..span.end])) }
+    }
+  }
+
+  for word in words_over(alphabet, 3) {
+    if word.is_empty() { continue }
+    key = text_of(characters_of(text_of(word)))
+    source = "fault-mark 35\ncell {key} 1"
+    if possible.has(key) {
+      expect parse(source).braille_for(key) == "⠁"
+    } else {
+      expect parse(source) fails :on_line(2, :never_matches)
+    }
+  }
 }
 
 test "a table has one fault mark, which a reader can feel" {
