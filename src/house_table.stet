@@ -122,7 +122,7 @@ fn parse_key(written: Str, edit reader: Reader) -> List<Character> {
     reader.read(written)
   }
 
-  if syllables.split(key).size != 1 or key[0].kind is :space { fail Mistake.never_matches }
+  if not syllables.can_share_one(key) or key[0].kind is :space { fail Mistake.never_matches }
   key
 }
 

@@ -45,6 +45,20 @@ pub fn starts_syllable(line: [Character], at: Int) -> Bool {
   }
 }
 
+// What a joiner or an accent can carry on from: a conjunct's virama, or a number's digit.
+const openers: [Character; 2] = [
+  Character { value: '\u{94d}', kind: :virama },
+  Character { value: '१', kind: :digit },
+]
+
+// Whether these characters can be within one syllable, which they needn't begin.
+pub fn can_share_one(run: [Character]) -> Bool {
+  openers.any(opener => {
+    line: List<Character> = [opener] + run
+    every at in 2..line.size { not starts_syllable(line, at) }
+  })
+}
+
 // The span runs from the start of one syllable to the start of the next, or to the line's end.
 pub spec fn is_syllable(line: [Character], span: Span) -> Bool {
   is_in_one_syllable(line, span) and (span.end == line.size or starts_syllable(line, span.end))
