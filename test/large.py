@@ -10,10 +10,10 @@ TABLE = Path(__file__).parent.parent / "tables" / "nepali.txt"
 UNSAFE = ("Cc", "Cf", "Zl", "Zp")  # The categories that a terminal may act on.
 
 
-def run(manuscript):
+def run(manuscript, timeout=None):
     """Returns the exit code, the braille and the fault list, after checking the pages' size."""
     command = [os.environ["PROGRAM"], "--table", TABLE, "--braille-only"]
-    result = subprocess.run(command, input=manuscript.encode(), capture_output=True)
+    result = subprocess.run(command, input=manuscript.encode(), capture_output=True, timeout=timeout)
     braille = result.stdout.decode()
     pages = [page.splitlines() for page in braille.split("\f")[:-1]]
     assert all(len(page) == 25 for page in pages[:-1]) and 1 <= len(pages[-1]) <= 25
@@ -31,6 +31,11 @@ def test_long_book():
 def test_long_word():
     code, braille, faults = run("क" * 500_000)
     assert (code, braille.count("⠅"), faults) == (0, 500_000, "")
+
+
+def test_long_run_of_marks():
+    code, _, faults = run("क" + "\u094d" * 100_000 + "\u093c" * 100_000, timeout=30)
+    assert code == 1 and faults.startswith("199,999 faults:\n")
 
 
 def test_every_character():
@@ -51,4 +56,5 @@ def test_every_character():
 
 test_long_book()
 test_long_word()
+test_long_run_of_marks()
 test_every_character()
