@@ -1,8 +1,10 @@
 #!/usr/bin/env python3
-"""Runs the built program, $PROGRAM, on a very long book and on every Unicode character."""
+"""Runs the built program, $PROGRAM, on very long manuscripts and on every Unicode character."""
+import itertools
 import os
 import re
 import subprocess
+import time
 import unicodedata
 from pathlib import Path
 
@@ -38,6 +40,28 @@ def test_long_run_of_marks():
     assert code == 1 and faults.startswith("199,999 faults:\n")
 
 
+def seconds_for(manuscript):
+    start = time.monotonic()
+    run(manuscript)
+    return time.monotonic() - start
+
+
+def test_no_run_is_slow():
+    """A long run of one character and then of another costs about as much as any line of faults."""
+    size = 20_000
+    all_faults = "\x1b" * (2 * size)
+
+    # U+0F73 isn't reordered itself, but decomposes into two marks that are.
+    alphabet = "क१ \u093f\u093c\u094d\u0951\u200d\u0f73"
+    limit = 3 * seconds_for(all_faults)
+    for first, second in itertools.product(alphabet, repeat=2):
+        manuscript = "क" + first * size + second * size
+        if seconds_for(manuscript) > limit:
+            # The machine may have got busier, so time the two side by side.
+            ratio = min(seconds_for(manuscript) / seconds_for(all_faults) for _ in range(3))
+            assert ratio <= 3, f"{first!a} and then {second!a} take {ratio:.0f} times as long"
+
+
 def test_every_character():
     keys = re.findall(r"^cell (\S+)", TABLE.read_text(encoding="utf-8"), re.MULTILINE)
     has_rule = {chr(int(key[2:], 16)) if key.startswith("U+") else key for key in keys}
@@ -57,4 +81,5 @@ def test_every_character():
 test_long_book()
 test_long_word()
 test_long_run_of_marks()
+test_no_run_is_slow()
 test_every_character()
