@@ -1,4 +1,5 @@
 // These tests call the real Python.
+import random
 import unicode
 import ./helpers { characters_of }
 
@@ -46,6 +47,18 @@ test "Python normalizes as Stet's own Unicode library does" (offsets: List<Devan
   }
 
   expect text_of(characters_of(text)) == unicode.nfd(text)
+}
+
+// The glue cuts a long line into pieces. U+0951 and U+0953 tie, so they have to stay as they were.
+test "a long line is normalized as a whole" (seed: u64) {
+  var rng = random.new(seed), text = ""
+  alphabet = "कि\u{958}\u{f73}\u{93c}\u{94d}\u{951}\u{952}\u{953}".char_list()
+  first = rng.below(4)  // Without the first three, it's all one run of marks.
+  for _ in 0..rng.below(2000) {
+    text.push_char(rng.choice(alphabet[first..]) else panic("there are some"))
+  }
+
+  expect UnicodeData.normalize(text) == unicode.nfd(text)
 }
 
 expect UnicodeData.name('\u{200d}') == "ZERO WIDTH JOINER"

@@ -1,4 +1,5 @@
 """The Python side of unicode_data.stet."""
+import itertools
 import re
 import unicodedata
 
@@ -8,9 +9,19 @@ from stet import Kind
 INDEPENDENT_VOWEL = re.compile(r"DEVANAGARI LETTER (VOCALIC .*|(SHORT |CANDRA )?[AEIOU]+[WY]?)")
 MODIFIER = re.compile(r"DEVANAGARI SIGN ((INVERTED )?CANDRABINDU|ANUSVARA|VISARGA)")
 
+# unicodedata takes quadratic time to put a run of marks in order, so it gets this much at a time.
+PIECE_SIZE = 500
+
 
 def normalize(text):
-    return unicodedata.normalize("NFD", text)
+    pieces = (text[at:at + PIECE_SIZE] for at in range(0, len(text), PIECE_SIZE))
+    decomposed = "".join(unicodedata.normalize("NFD", piece) for piece in pieces)
+    if unicodedata.is_normalized("NFD", decomposed):
+        return decomposed
+
+    # Some marks are out of order across a cut. Canonical order is a stable sort of each run.
+    runs = itertools.groupby(decomposed, key=lambda char: unicodedata.combining(char) == 0)
+    return "".join(char for _, run in runs for char in sorted(run, key=unicodedata.combining))
 
 
 def classify(char):
