@@ -36,6 +36,11 @@ fn read_text(file: cli.File?) -> Text {
     any io.Reader.read_all(_, _) returned bytes { result == bytes }
   }
 
+  // Nothing is taken from the input beforehand.
+  claim never uses files except [io.reader_or_stdin, io.Reader.read_all]
+  claim never uses Stdin except [io.reader_or_stdin, io.Reader.read_all]
+  claim io.Reader.read_all.calls.size <= 1
+
   bytes = io.reader_or_stdin(file?.path()).read_all() catch e { fail Failure.bad_input("{e}") }
   if bytes.utf8() is some(text) { return text }
 
@@ -131,12 +136,15 @@ fn main() -> u8 {
   claim run.calls.size <= 1
 
   // Once it has its options it runs, and it only exits with 0 or 1 if all was read and written.
-  claim not cli.read<Options> returned _ or run called
+  claim cli.read<Options> called and (not cli.read<Options> returned _ or run called)
   claim every run(_) returned count {
     result == if count == 0 { 0 } else { 1 }
   }
 
   claim if run failed _ { result >= 2 }
+  claim if result < 2 {
+    run returned _ or any cli.read<Options>(_, _, _, _, _) failed e { e.reason is :help }
+  }
 
   options = cli.read<Options>("brailleproof") catch e { return cli.report(e) }
   fault_count = run(options) catch failure {
