@@ -8,6 +8,16 @@
 - **Should a malformed syllable be mended?** It isn't. It's reported, and transcribed as it was typed.
 - **Are the pages ready for an embosser?** They're Unicode braille, with no page numbers, indents or
   hyphens, since the spec names none. The house may want those, or Braille ASCII.
+- **Should `insert … between` look past an accent?** It looks past joiners and invisible characters,
+  but an accent counts as a kind of its own. So if `cell U+0951 none` is added to the sample table,
+  ग॑ई gets the braille of गी, and १॑ब that of १२, with no fault. The sample has no rule for any accent,
+  so it reports them all. Settle this before a table gives one a rule.
+- **Is a doubled accent a fault, or an accent on a virama?** Neither is, if the accent has a rule.
+- **Should an `insert` rule that can't apply be refused?** It's accepted and does nothing, as with
+  `between virama consonant`, which is inside a syllable. A `cell` rule across syllables is refused.
+- **Which version of Unicode?** It's that of the Python that the program was built with, which is 14
+  for Python 3.11. A newer character isn't normalized, so U+105C9 gives one fault mark and its
+  equivalent spelling two. That breaks rule 2 below, though not for Devanagari, and both are reported.
 
 ## Rules that must always hold
 1. A character that the table has no rule for is in the fault list, and never just disappears.
@@ -24,6 +34,8 @@
 - Lines end at LF or CR LF, and a byte-order mark at the start of the file is ignored.
 - Spaces and tabs part words. A run of them is one blank cell, or nothing at either end of a row. Any
   other space, such as a no-break space, needs a rule. A danda typed after a space is a word.
+- A word whose rules give it no cells still has its blanks, so a row can have two together or one at
+  its end, or be empty.
 - A word is broken only if it's wider than a row. It then starts on a new row.
 - A run of digits is one syllable. A comma or a point ends it, so the number sign comes again.
 - A well-formed syllable is a vowel with an optional modifier, or consonants joined by viramas that
@@ -32,8 +44,9 @@
   common slip for ई. So is a second modifier. Both are right in a few Sanskrit words.
 - Any other combining mark, such as a Vedic accent, is only misplaced at the start of a word. It doesn't
   end a conjunct, but a vowel sign or a modifier after it is a fault.
-- A joiner is only right between a virama and a consonant. Any other control or format character is
-  always a fault, and is a second one if it has no rule.
+- A vowel sign or a modifier after a virama is a fault, and ends the conjunct, so a row may break after it.
+- A joiner is only right directly between a virama and a consonant, so not beside an accent. Any other
+  control or format character is always a fault, and is a second one if it has no rule.
 - A character with no rule is set as the fault mark. Faults don't stop the pages from being printed.
 - Faults quote the normalized (NFD) text, up to 20 characters on each side within the word.
 - With `--braille-only`, a fault list that can't be written is lost output. The pages are still printed.
