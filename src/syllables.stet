@@ -23,7 +23,7 @@ pub fn starts_syllable(line: [Character], at: Int) -> Bool {
   // A consonant begins a syllable just if no virama joins it on, however far back that is.
   claim if line[at].kind is :consonant { result == not characters.has_open_virama(line, at) }
 
-  // Nor does anything invisible cut a number in two.
+  // A digit does just if it begins a number, which nothing invisible can cut in two.
   claim if line[at].kind is :digit {
     result == not any digit in 0..at {
       line[digit].kind is :digit
