@@ -73,6 +73,61 @@ test "bare pages go to standard output, and their faults to standard error" with
   })
 }
 
+// Enough of a table for a few words of Sanskrit. Each test adds its own rules for the accents.
+const sanskrit_table = """
+  fault-mark 12456
+  cell क 13
+  cell ग 1245
+  cell प 1234
+  cell ब 12
+  cell र 1235
+  cell ई 35
+  cell उ 136
+  cell U+093E 345
+  cell U+093C 5
+  cell U+094D 4
+  cell १ 1
+  cell २ 12
+  reorder consonant virama -> 2 1
+  insert 1 between consonant vowel
+  insert 1 between nukta vowel
+  insert 3456 before digit
+  insert 56 between digit consonant
+  """
+
+const silent_accents = "cell U+0951 none\ncell U+0952 none"
+
+fn run_sanskrit(input: Str, more_rules: Str, options: Str = "") -> CommandResult {
+  write_file("sanskrit", "{sanskrit_table}\n{more_rules}\n")
+  run_command("--table sanskrit {options}".trim(), input: input)
+}
+
+test "an insertion looks back past accents" with scenarios {
+  with_tool(() => {
+    expect run_sanskrit("ग\u{951}ई प्र\u{952}उग\n", silent_accents, "--braille-only")
+      == CommandResult { stdout: "⠛⠁⠔\u{2800}⠈⠏⠗⠁⠥⠛\n\x0c" }
+
+    words = "१\u{951}ब १\u{951}२ गा\u{951}ई ग\u{93c}\u{951}\u{952}ई\n"
+    expect run_sanskrit(words, silent_accents, "--braille-only")
+      == CommandResult { stdout: "⠼⠁⠰⠃\u{2800}⠼⠁⠼⠃\u{2800}⠛⠜⠔\u{2800}⠛⠐⠁⠔\n\x0c" }
+  })
+}
+
+test "inserted cells follow an accent's own, and stay with the later syllable" with scenarios {
+  with_tool(() => {
+    expect run_sanskrit("ग\u{951}ई\n", "cell U+0951 45", "--braille-only --width 3")
+      == CommandResult { stdout: "⠛⠘\n⠁⠔\n\x0c" }
+  })
+}
+
+test "an insertion that can never apply is accepted, and does nothing" with scenarios {
+  with_tool(() => {
+    rules = "{silent_accents}\ninsert 6 between accent vowel\ninsert 6 between virama consonant"
+    expect run_sanskrit("गा\u{951}ई क्क\n", rules, "--braille-only")
+      == CommandResult { stdout: "⠛⠜⠔\u{2800}⠈⠅⠅\n\x0c" }
+  })
+}
+
 test "input that can't be read is refused, and nothing is printed" with scenarios {
   with_tool(() => {
     expect run_command("-t table x") == refusal("\"x\": no such file or folder")
