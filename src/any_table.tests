@@ -98,7 +98,7 @@ fn random_table(edit rng: Rng) -> ModelTable {
     Reordering { patterns: order.map(_ => pick(patterns, edit rng)), order }
   })
 
-  kinds = "consonant vowel digit other vowel_sign"
+  kinds = "consonant vowel digit other vowel_sign accent"
   insertions = List.filled_by(rng.below(5), _ => Insertion {
     cells: random_cells(rng.below(3), 0, edit rng),
     after: if rng.chance(0.3) { none } else { pick("{kinds} space nukta", edit rng) },
@@ -163,11 +163,13 @@ fn ModelTable.written(self, edit rng: Rng) -> Text {
 // The kind of the last letter that shows in print.
 fn kind_at_end(letters: Str) -> Str { letter_of(" {letters}".replace("j", "").last_bytes(1)).kind }
 
+fn unaccented(letters: Str) -> Text { letters.replace("a", "") }
+
 fn syllables_of(word: Str) -> List<Text> {
   var syllables = List<Text>()
   for at, letter in word.bytes {
     continues = letter is 'i' | 'n' | 'h' | 'm' | 'a' | 'j'
-      or (letter is 'k' | 's' and kind_at_end(word[..at].replace("a", "")) == "virama")
+      or (letter is 'k' | 's' and kind_at_end(unaccented(word[..at])) == "virama")
       or (letter == '1' and kind_at_end(word[..at]) == "digit")
     if at == 0 or not continues { syllables.push("") }
     syllables[syllables.size - 1].add(word[at..at + 1])
@@ -202,9 +204,9 @@ data ModelRow { cells: Text = "", letters: Text = "", faults: List<ModelFault> =
 // A row with just this syllable in it, which follows `before` in its word.
 fn ModelTable.piece(self, word_number: Int, before: Str, syllable: Str, width: Int) -> ModelRow {
   signs = @signs_of(syllable)
+  previous = copy kind_at_end(unaccented(before))
   insertion = @insertions.first_where(each => {
-    each.before == letter_of(syllable).kind
-      and (each.after else kind_at_end(before)) == kind_at_end(before)
+    each.before == letter_of(syllable).kind and (each.after else previous) == previous
   })
 
   written = @reordered(signs).map(sign => copy @cells.get(sign) else @fault_mark).join("")

@@ -37,6 +37,19 @@ pub spec fn cells_for(house: HouseTable, line: [Character], span: Span) -> [Cell
 spec fn inserted_at(house: HouseTable, line: [Character], at: Size) -> [Cell] {
   require at < line.size
 
+  // Accents and invisible characters never hide what the table inserts after a character.
+  claim every place in 0..at {
+    if line[place].kind is not (:accent | :joiner | :invisible)
+        and every later in place + 1..at { line[later].kind is :accent | :joiner | :invisible } {
+      result == house.inserted_cells(line[place].kind, line[at].kind)
+    }
+  }
+
+  // Nor what it inserts at the start of a line, which counts as a space.
+  claim if every place in 0..at { line[place].kind is :accent | :joiner | :invisible } {
+    result == house.inserted_cells(:space, line[at].kind)
+  }
+
   house.inserted_cells(visible_kind_before(line, at) else :space, line[at].kind)
 }
 

@@ -1,4 +1,5 @@
-import ./helpers { characters_of }
+import ./helpers { characters_of, one_of_each_kind, words_over }
+import ./unicode_data { Kind }
 
 const cell_rules = """
   fault-mark 35
@@ -97,6 +98,41 @@ test "a number gets one number sign" {
 test "only the first insertion that applies is made" {
   rules = "insert 1 between space consonant\ninsert 2 before consonant"
   expect braille_of("मम म", rules) == "⠁⠍|⠂⠍ ⠁⠍"
+}
+
+// A table that inserts different cells between each pair of kinds, and has no cells for U+0951.
+fn house_with_every_insertion() -> HouseTable {
+  var source = "fault-mark 35\ncell U+0951 none\ncell U+200D none\ncell U+200B none\n"
+  for row, after in Kind.all {
+    for column, before in Kind.all {
+      dots = "{"1-".repeat(row)}{"2-".repeat(column)}3"
+      source.add("insert {dots} between {after.name} {before.name}\n")
+    }
+  }
+
+  house_table.parse(source)
+}
+
+fn cells_in(house: HouseTable, line: [Character]) -> Text {
+  braille.patterns(transcribe(house, line).flat_map(syllable => syllable.cells))
+}
+
+test "a silent accent between two syllables never changes their braille" {
+  house = house_with_every_insertion()
+  mix = characters_of(each("\u{951}", "\u{951}\u{200d}\u{951}", "\u{200b}\u{951}\u{200b}"))
+  for word in words_over(characters_of(one_of_each_kind), 3) {
+    for span in syllables.split(word) {
+      if span.start == 0 { continue }
+      accented = word[..span.start] + mix + word[span.start..]
+      text = characters.text_of(accented)
+      expect (text, cells_in(house, accented)) == (text, cells_in(house, word))
+    }
+  }
+}
+
+test "a syllable with only accents before it in its word follows a space" {
+  rules = "cell U+0951 none\ninsert 1 between space vowel\ninsert 2 between consonant vowel"
+  expect braille_of("\u{951}इ क \u{951}\u{200d}\u{951}इ", rules) == "|⠁⠊ ⠅ |⠁⠊"
 }
 
 test "the sample table writes everyday Nepali" {
