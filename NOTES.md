@@ -8,10 +8,6 @@
 - **Should a malformed syllable be mended?** It isn't. It's reported, and transcribed as it was typed.
 - **Are the pages ready for an embosser?** They're Unicode braille, with no page numbers, indents or
   hyphens, since the spec names none. The house may want those, or Braille ASCII.
-- **Should `insert … between` look past an accent?** It looks past joiners and invisible characters,
-  but an accent counts as a kind of its own. So if `cell U+0951 none` is added to the sample table,
-  ग॑ई gets the braille of गी, and १॑ब that of १२, with no fault. The sample has no rule for any accent,
-  so it reports them all. Settle this before a table gives one a rule.
 - **Is a doubled accent a fault, or an accent on a virama?** Neither is, if the accent has a rule.
 - **Should an `insert` rule that can't apply be refused?** It's accepted and does nothing, as with
   `between virama consonant`, which is inside a syllable. A `cell` rule across syllables is refused.
@@ -27,6 +23,7 @@
 5. Reordering and layout never lose or repeat any braille.
 6. A doubled vowel sign, a stray joiner or any other misplaced sign is reported, with its
    manuscript line.
+7. An accent between two syllables never hides a cell that the table inserts between them.
 
 ## Other rules
 - Each manuscript line starts a new row, and a blank line gives a blank row. Rows aren't padded, and
@@ -37,7 +34,8 @@
 - A word whose rules give it no cells still has its blanks, so a row can have two together or one at
   its end, or be empty.
 - A word is broken only if it's wider than a row. It then starts on a new row.
-- A run of digits is one syllable. A comma or a point ends it, so the number sign comes again.
+- A run of digits is one syllable. A comma or a point ends it, so the number sign comes again. So
+  does an accent.
 - A well-formed syllable is a vowel with an optional modifier, or consonants joined by viramas that
   end in a virama, or in an optional vowel sign and an optional modifier. A consonant may have a nukta.
 - An independent vowel after a virama is a fault, even with an accent between them, since र्इ is a

@@ -57,6 +57,13 @@ pub fn visible_kind_before(line: [Character], at: Int) -> Kind? {
   line[..at].last_where(character => not character.is_invisible())?.kind
 }
 
+// The same, but it looks past accents too.
+pub fn unaccented_kind_before(line: [Character], at: Int) -> Kind? {
+  require 0 <= at <= line.size
+
+  line[..at].last_where(each => each.kind is not (:accent | :joiner | :invisible))?.kind
+}
+
 // There's a virama before `at`, with only accents and invisible characters since. An accent that's
 // typed before a virama is normalized to after it, so it can't be what ends a conjunct.
 pub spec fn has_open_virama(line: [Character], at: Int) -> Bool {
@@ -72,5 +79,5 @@ pub fn follows_virama(line: [Character], at: Int) -> Bool {
   require 0 <= at <= line.size
   claim result == has_open_virama(line, at)
 
-  line[..at].last_where(each => each.kind is not (:accent | :joiner | :invisible))?.kind == :virama
+  unaccented_kind_before(line, at) == :virama
 }

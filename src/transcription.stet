@@ -2,7 +2,7 @@
 part proofs/transcription
 
 import ./braille { Cell }
-import ./characters { Character, visible_kind_before }
+import ./characters { Character, unaccented_kind_before }
 import ./faults { Fault }
 import ./house_table { HouseTable }
 import ./reordering
@@ -50,7 +50,7 @@ spec fn inserted_at(house: HouseTable, line: [Character], at: Size) -> [Cell] {
     result == house.inserted_cells(:space, line[at].kind)
   }
 
-  house.inserted_cells(visible_kind_before(line, at) else :space, line[at].kind)
+  house.inserted_cells(unaccented_kind_before(line, at) else :space, line[at].kind)
 }
 
 spec fn cells_of(house: HouseTable, sign: Sign) -> [Cell] {
@@ -142,7 +142,7 @@ fn transcribe_syllable(house: HouseTable, line: [Character], span: Span) -> Syll
   prove every at in span.start..span.end { is_reported(house, line, at, faults) }
 
   reordered = reordering.reorder(house.reorderings, line, written)
-  previous = visible_kind_before(line, span.start) else :space
+  previous = unaccented_kind_before(line, span.start) else :space
   inserted = house.inserted_cells(previous, line[span.start].kind)
   proof reordering_keeps_cells(house, written, reordered)
   Syllable {
