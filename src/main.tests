@@ -128,6 +128,62 @@ test "an insertion that can never apply is accepted, and does nothing" with scen
   })
 }
 
+const udatta = "U+0951 DEVANAGARI STRESS SIGN UDATTA"
+
+test "a doubled accent is reported, and two different ones aren't" with scenarios {
+  with_tool(() => {
+    stdout = """
+      Page 1 of 1
+      row   line
+        1      1   ⠅
+                   क\u{952}\u{951}
+        2      2 ! ⠛\u{2800}⠅
+                   ग क\u{951}\u{951}
+
+      1 fault:
+      line 2, word 2 (page 1, row 2): doubled sign: {udatta} in क\u{951}[◌\u{951}]
+
+      """
+    expect run_sanskrit("क\u{951}\u{952}\nग क\u{951}\u{951}\n", silent_accents)
+      == CommandResult { exit_code: 1, stdout }
+  })
+}
+
+test "an accent is doubled if normalizing puts it beside the same one" with scenarios {
+  with_tool(() => {
+    stdout = """
+      Page 1 of 1
+      row   line
+        1      1 ! ⠅
+                   क\u{952}\u{951}\u{951}
+
+      1 fault:
+      line 1, word 1 (page 1, row 1): doubled sign: {udatta} in क\u{952}\u{951}[◌\u{951}]
+
+      """
+    expect run_sanskrit("क\u{951}\u{952}\u{951}\n", silent_accents)
+      == CommandResult { exit_code: 1, stdout }
+  })
+}
+
+test "a doubled accent with no rule is reported for both, the doubling first" with scenarios {
+  with_tool(() => {
+    stdout = """
+      Page 1 of 1
+      row   line
+        1      1 ! ⠛⠻⠻⠁⠔
+                   ग\u{951}\u{951}ई
+
+      3 faults:
+      line 1, word 1 (page 1, row 1): no rule in the table: {udatta} in ग[◌\u{951}]\u{951}ई
+      line 1, word 1 (page 1, row 1): doubled sign: {udatta} in ग\u{951}[◌\u{951}]ई
+      line 1, word 1 (page 1, row 1): no rule in the table: {udatta} in ग\u{951}[◌\u{951}]ई
+
+      """
+    expect run_sanskrit("ग\u{951}\u{951}ई\n", "") == CommandResult { exit_code: 1, stdout }
+  })
+}
+
 test "input that can't be read is refused, and nothing is printed" with scenarios {
   with_tool(() => {
     expect run_command("-t table x") == refusal("\"x\": no such file or folder")
