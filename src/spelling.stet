@@ -9,12 +9,16 @@ import ./unicode_data { Kind }
 pub fn problem_at(line: [Character], at: Int) -> Problem? {
   require 0 <= at < line.size
 
-  // Two vowel signs in a row never pass, and nor does any Devanagari sign that's typed twice.
+  // Two vowel signs in a row never pass.
   claim if at > 0 and line[at - 1].kind is :vowel_sign and line[at].kind is :vowel_sign {
     result is not none
   }
 
-  claim if at > 0 and line[at - 1] == line[at] and is_sign(line[at].kind) { result is not none }
+  // A combining mark of any kind is reported as doubled just if it directly follows the same one.
+  spec is_doubled = at > 0
+    and line[at - 1] == line[at]
+    and line[at].kind is :vowel_sign | :nukta | :virama | :modifier | :accent
+  claim is_doubled == (result is some(:doubled_vowel_sign | :doubled_sign))
 
   // The only invisible character that passes is a joiner inside a conjunct.
   claim if line[at].kind is :joiner | :invisible {
@@ -25,10 +29,12 @@ pub fn problem_at(line: [Character], at: Int) -> Problem? {
         and line[at + 1].kind is :consonant)
   }
 
-  // Anything else passes just where the grammar allows it, apart from a vowel after a virama.
+  // Anything else passes just where the grammar allows it, unless it's doubled or is a vowel after
+  // a virama.
   claim if line[at].kind is not (:joiner | :invisible) {
     (result is none)
       == (may_follow(visible_kind_before(line, at) else :space, line[at].kind)
+        and not is_doubled
         and not (line[at].kind is :vowel and characters.has_open_virama(line, at)))
   }
 

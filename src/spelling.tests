@@ -23,6 +23,22 @@ test "doubled signs" {
   expect problems_in("\u{95b}\u{93c}") == [(2, :doubled_sign)]
 }
 
+test "each repeat of an accent is doubled, wherever it is" {
+  accent = characters_of(each("\u{951}", "\u{952}", "\u{301}", "\u{34f}"))
+  for word in words_over(characters_of(one_of_each_kind), 3) {
+    for at in 0..=word.size {
+      tripled = word[..at] + accent + accent + accent + word[at..]
+      text = characters.text_of(tripled)
+      expect (text, problem_at(tripled, at + 1), problem_at(tripled, at + 2))
+        == (text, :doubled_sign, :doubled_sign)
+    }
+  }
+}
+
+test "different accents, and an accent on a virama, are no fault" {
+  expect problems_in("क\u{951}\u{952} क\u{951}\u{953}\u{951} क\u{951}क\u{951} क्\u{951}") == []
+}
+
 test "sequences that look like something else in print" {
   expect problems_in("क\u{93e}\u{947}") == [(2, :second_vowel_sign)]
   expect problems_in("अ\u{93e}मा") == [(1, :sign_on_vowel)]

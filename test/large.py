@@ -78,8 +78,20 @@ def test_every_character():
     assert run(unicodedata.normalize("NFC", manuscript)) == (code, braille, faults)
 
 
+def test_every_mark_typed_twice():
+    """NOTES.md has a question about the few marks that are left out, which decompose into several."""
+    characters = (chr(code) for code in range(0x110000))
+    marks = [char for char in characters if unicodedata.category(char).startswith("M")]
+    marks = [mark for mark in marks if len(unicodedata.normalize("NFD", mark)) == 1]
+
+    _, _, faults = run("".join(f"क{mark}{mark}\n" for mark in marks))
+    lines = re.findall(r"^line (\d+), [^:]*: doubled ", faults, re.MULTILINE)
+    assert [int(line) for line in lines] == list(range(1, len(marks) + 1))
+
+
 test_long_book()
 test_long_word()
 test_long_run_of_marks()
 test_no_run_is_slow()
 test_every_character()
+test_every_mark_typed_twice()
