@@ -1,6 +1,10 @@
 # Notes
 
 ## Open questions about the spec
+- **Is a mark doubled if it's typed twice, but normalizes to different marks?** U+0344 typed twice
+  becomes U+0308, U+0301, U+0308, U+0301, where no accent directly follows the same one. So it isn't
+  reported as doubled, though rule 8 below could be read to ask for that. Unicode 14 has 45 such marks,
+  and none is Devanagari or Vedic. They only pass unreported if the table has rules for their parts.
 - **What is the house's table?** The spec doesn't give it, so it's a file that every run names.
   tables/nepali.txt is a sample after Bharati Braille, and no braille reader has checked it.
 - **What if one syllable is wider than a line?** It can be neither broken nor set whole. It's
@@ -8,7 +12,7 @@
 - **Should a malformed syllable be mended?** It isn't. It's reported, and transcribed as it was typed.
 - **Are the pages ready for an embosser?** They're Unicode braille, with no page numbers, indents or
   hyphens, since the spec names none. The house may want those, or Braille ASCII.
-- **Is a doubled accent a fault, or an accent on a virama?** Neither is, if the accent has a rule.
+- **Is an accent on a virama a fault?** It isn't, if the accent has a rule.
 - **Should an `insert` rule that can't apply be refused?** It's accepted and does nothing, as with
   `between virama consonant`, which is inside a syllable. A `cell` rule across syllables is refused.
 - **Which version of Unicode?** It's that of the Python that the program was built with, which is 14
@@ -24,6 +28,7 @@
 6. A doubled vowel sign, a stray joiner or any other misplaced sign is reported, with its
    manuscript line.
 7. An accent between two syllables never hides a cell that the table inserts between them.
+8. An accent that's typed twice in a row is reported, with its manuscript line.
 
 ## Other rules
 - Each manuscript line starts a new row, and a blank line gives a blank row. Rows aren't padded, and
@@ -42,6 +47,9 @@
   common slip for ई. So is a second modifier. Both are right in a few Sanskrit words.
 - Any other combining mark, such as a Vedic accent, is only misplaced at the start of a word. It doesn't
   end a conjunct, but a vowel sign or a modifier after it is a fault.
+- An accent is a "doubled sign" if the character directly before it in the normalized text is the same
+  accent. So U+0951, U+0952, U+0951 has one, and three of the same have two. Two different accents are
+  no fault. If a doubled accent has no rule, it's reported for that too, after the doubling.
 - A vowel sign or a modifier after a virama is a fault, and ends the conjunct, so a row may break after it.
 - A joiner is only right directly between a virama and a consonant, so not beside an accent. Any other
   control or format character is always a fault, and is a second one if it has no rule.

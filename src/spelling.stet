@@ -66,7 +66,7 @@ spec fn may_follow(before: Kind, kind: Kind) -> Bool {
   }
 }
 
-fn is_sign(kind: Kind) -> Bool { kind is :vowel_sign | :nukta | :virama | :modifier }
+fn is_sign(kind: Kind) -> Bool { kind is :vowel_sign | :nukta | :virama | :modifier | :accent }
 
 fn joins_conjunct(line: [Character], at: Int) -> Bool {
   require 0 <= at < line.size

@@ -107,14 +107,22 @@ fn is_misspelled(word: [Character]) -> Bool {
   any at in 0..word.size { problem_at(word, at) is not none }
 }
 
-test "an accent never hides a misspelling, wherever it's put" {
+// The word's only fault is that the accent at this place is doubled.
+fn only_doubles_accent(word: [Character], at: Int) -> Bool {
+  at < word.size and word[at].kind is :accent and every place in 0..word.size {
+    problem_at(word, place) == if place == at { :doubled_sign } else { none }
+  }
+}
+
+test "an accent never hides a misspelling, unless it parts a different accent from its double" {
   accent = characters_of("\u{951}")
   for word in words_over(characters_of(one_of_each_kind), 4) {
     if not is_misspelled(word) { continue }
     for at in 0..=word.size {
       accented = word[..at] + accent + word[at..]
       text = characters.text_of(accented)
-      expect (text, is_misspelled(accented)) == (text, true)
+      is_parted = only_doubles_accent(word, at) and word[at] != accent[0]
+      expect (text, is_misspelled(accented)) == (text, not is_parted)
     }
   }
 }

@@ -34,10 +34,15 @@ test "a malformed syllable is kept together" {
 
 test "nothing joins across a space" { expect syllables_of("छन् त  ि१ २") == "छ|न्| |त| | |ि|१| |२" }
 
+fn is_well_formed_or_doubled_accent(word: [Character], at: Int) -> Bool {
+  problem = spelling.problem_at(word, at)
+  problem is none or (problem == :doubled_sign and word[at].kind is :accent)
+}
+
 // Unicode's own rules (UAX 29) keep a conjunct together too, and owe nothing to this program's.
-test "a word with no faults is never cut inside one of Unicode's grapheme clusters" {
+test "a word with no faults but doubled accents is never cut inside a grapheme cluster" {
   for word in words_over(characters_of(one_of_each_kind), 5) {
-    if any at in 0..word.size { spelling.problem_at(word, at) is not none } { continue }
+    if any at in 0..word.size { not is_well_formed_or_doubled_accent(word, at) } { continue }
     text = text_of(word)
     for span in split(word) {
       cut = text_of(word[..span.start]).size
