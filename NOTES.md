@@ -5,23 +5,11 @@
   becomes U+0308, U+0301, U+0308, U+0301, where no accent directly follows the same one. So it isn't
   reported as doubled, though rule 8 below could be read to ask for that. Unicode 14 has 45 such marks,
   and none is Devanagari or Vedic. They only pass unreported if the table has rules for their parts.
-- **What is the house's table?** The spec doesn't give it, so it's a file that every run names.
-  tables/nepali.txt is a sample after Bharati Braille, and no braille reader has checked it.
-- **What if one syllable is wider than a line?** It can be neither broken nor set whole. It's
-  reported as a fault, and the table's fault mark stands in its place.
-- **Should a malformed syllable be mended?** It isn't. It's reported, and transcribed as it was typed.
-- **Are the pages ready for an embosser?** They're Unicode braille, with no page numbers, indents or
-  hyphens, since the spec names none. The house may want those, or Braille ASCII.
-- **Is an accent on a virama a fault?** It isn't, if the accent has a rule.
-- **Should an `insert` rule that can't apply be refused?** It's accepted and does nothing, as with
-  `between virama consonant`, which is inside a syllable. A `cell` rule across syllables is refused.
-- **Which version of Unicode?** It's that of the Python that the program was built with, which is 14
-  for Python 3.11. A newer character isn't normalized, so U+105C9 gives one fault mark and its
-  equivalent spelling two. That breaks rule 2 below, though not for Devanagari, and both are reported.
 
 ## Rules that must always hold
 1. A character that the table has no rule for is in the fault list, and never just disappears.
-2. Two manuscripts that are canonically equivalent give the same braille.
+2. Two manuscripts that are canonically equivalent give the same braille, within the limit on
+   Unicode's version that README.md gives.
 3. No braille line has more cells than the limit.
 4. No line breaks inside a syllable.
 5. Reordering and layout never lose or repeat any braille.
@@ -39,6 +27,8 @@
 - A word whose rules give it no cells still has its blanks, so a row can have two together or one at
   its end, or be empty.
 - A word is broken only if it's wider than a row. It then starts on a new row.
+- A syllable that's wider than a row is a fault, and the table's fault mark stands in its place.
+- A malformed syllable, or a doubled accent, is reported and transcribed as it was typed. It's never mended.
 - A run of digits is one syllable. A comma or a point ends it, so the number sign comes again. So
   does an accent.
 - A well-formed syllable is a vowel with an optional modifier, or consonants joined by viramas that
@@ -46,7 +36,7 @@
 - An independent vowel after a virama is a fault, even with an accent between them, since र्इ is a
   common slip for ई. So is a second modifier. Both are right in a few Sanskrit words.
 - Any other combining mark, such as a Vedic accent, is only misplaced at the start of a word. It doesn't
-  end a conjunct, but a vowel sign or a modifier after it is a fault.
+  end a conjunct, and is no fault on a virama, but a vowel sign or a modifier after it is a fault.
 - An accent is a "doubled sign" if the character directly before it in the normalized text is the same
   accent. So U+0951, U+0952, U+0951 has one, and three of the same have two. Two different accents are
   no fault. If a doubled accent has no rule, it's reported for that too, after the doubling.
