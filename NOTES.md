@@ -1,13 +1,11 @@
 # Notes
 
 ## Open questions about the spec
-- **Is a mark doubled if it's typed twice, but normalizes to different marks?** U+0344 typed twice
-  becomes U+0308, U+0301, U+0308, U+0301, where no accent directly follows the same one. So it isn't
-  reported as doubled, though rule 8 below could be read to ask for that. Unicode 14 has 45 such marks,
-  and none is Devanagari or Vedic. They only pass unreported if the table has rules for their parts.
+None.
 
 ## Rules that must always hold
-1. A character that the table has no rule for is in the fault list, and never just disappears.
+1. A character that the table has no rule for is in the fault list, and never just disappears. The
+   one exception is a heading's marker, with `--book`.
 2. Two manuscripts that are canonically equivalent give the same braille, within the limit on
    Unicode's version that README.md gives.
 3. No braille line has more cells than the limit.
@@ -16,11 +14,18 @@
 6. A doubled vowel sign, a stray joiner or any other misplaced sign is reported, with its
    manuscript line.
 7. An accent between two syllables never hides a cell that the table inserts between them.
-8. An accent that's typed twice in a row is reported, with its manuscript line.
+8. An accent that directly follows the same one in the normalized text is reported, with its
+   manuscript line.
+9. The book, the proof and the embosser's file have the same cells on the same pages and rows, within
+   the width and the height, and the pages are numbered without a gap.
+10. Apart from headings' markers, `--book` keeps every syllable's braille once and in order, and adds
+    only blanks and page numbers.
+11. Apart from those markers, `--book` reports the same faults, under the same lines and words, each
+    with the page and row where it's embossed.
 
 ## Other rules
-- Each manuscript line starts a new row, and a blank line gives a blank row. Rows aren't padded, and
-  nor is the last page. An empty manuscript has no pages.
+- Without `--book`, each manuscript line starts a new row, and a blank line gives a blank row. Rows
+  aren't padded, and nor is the last page. An empty manuscript has no pages.
 - Lines end at LF or CR LF, and a byte-order mark at the start of the file is ignored.
 - Spaces and tabs part words. A run of them is one blank cell, or nothing at either end of a row. Any
   other space, such as a no-break space, needs a rule. A danda typed after a space is a word.
@@ -45,5 +50,15 @@
   control or format character is always a fault, and is a second one if it has no rule.
 - A character with no rule is set as the fault mark. Faults don't stop the pages from being printed.
 - Faults quote the normalized (NFD) text, up to 20 characters on each side within the word.
-- With `--braille-only`, a fault list that can't be written is lost output. The pages are still printed.
+- With `--braille-only` or `--brf`, a fault list that can't be written is lost output. The pages are
+  still printed.
 - A manuscript that isn't UTF-8, or a table with a mistake, is refused with the first bad line.
+
+With `--book`:
+- A heading's marker may have spaces before it. The text after a heading starts a new paragraph.
+- A section needs room for one more row even if none follows it, as at the end of the book.
+- Indents and centering go by the cells that are set, so a syllable that's too wide counts as its one
+  fault mark, and a word with no cells as none.
+- In the print under a row, a line end is one space, and other spaces stay as they were typed.
+- Only the numbers of the book's own pages need rules and room, and they may run past 9999. If one is
+  refused, the manuscript's faults aren't listed.

@@ -79,7 +79,7 @@ def test_every_character():
 
 
 def test_every_mark_typed_twice():
-    """NOTES.md has a question about the few marks that are left out, which decompose into several."""
+    """The few marks that decompose into several are left out, which README.md gives as a limit."""
     characters = (chr(code) for code in range(0x110000))
     marks = [char for char in characters if unicodedata.category(char).startswith("M")]
     marks = [mark for mark in marks if len(unicodedata.normalize("NFD", mark)) == 1]
