@@ -42,6 +42,24 @@ pub fn patterns(cells: [Cell]) -> Text {
   text
 }
 
+// North American Braille ASCII, by cell.
+const ascii_chart = ` A1B'K2L@CIF/MSP"E3H9O6R^DJG>NTQ,*5<-U8V.%[$+X!&;:4\0Z7(_?W]#Y)=`
+
+pub spec fn in_ascii(cells: [Cell]) -> [u8] { cells.map(cell => ascii_chart[cell]) }
+
+// Writes one ASCII character for each cell, as an embosser reads them.
+pub fn ascii(cells: [Cell]) -> Text {
+  claim result == in_ascii(cells)
+
+  var text = ""
+  for cell in cells { text.push(ascii_chart[cell]) }
+  text
+}
+
+// Each cell has a character of its own, and none of them can end a row or a page.
+expect ascii(List.filled_by(64, at => Cell(at))).bytes.sorted()
+  == List.filled_by(64, at => u8(0x20 + at))
+
 expect patterns(parse_cells("5-1235-0-654321") else []) == "⠐⠗\u{2800}⠿"
 expect parse_cells("none") == []
 expect parse_cells(each("", "7", "11", "01", "1-", "-1", "a")) is none

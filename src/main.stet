@@ -1,4 +1,4 @@
-// brailleproof --table TABLE [--width CELLS] [--height ROWS] [--braille-only] [MANUSCRIPT]
+// brailleproof --table TABLE [--width CELLS] [--height ROWS] [--braille-only] [--brf] [MANUSCRIPT]
 //
 // Prints a braille proof of a Nepali manuscript, and then a list of its faults.
 import cli
@@ -17,6 +17,7 @@ data Options {
   width: layout.Width = 40,    // the most cells on a line
   height: report.Height = 25,  // the lines on a page
   braille_only: Bool,          // print bare pages, and list any faults on standard error
+  brf: Bool,                   // the same, but in Braille ASCII for an embosser
 }
 
 Options is cli.Cli {
@@ -24,6 +25,11 @@ Options is cli.Cli {
   house as "-t --table TABLE",
   width as "--width CELLS",
   height as "--height ROWS"
+}
+
+// Returns none if the proof is wanted.
+fn Options.bare_format(self) -> report.Format? {
+  if @brf { :brf } else if @braille_only { :unicode } else { none }
 }
 
 // The ways that a run can fail. Each one holds the message for the user.
@@ -76,8 +82,8 @@ fn print(text: Str) {
 // All of these rows' pages and faults were written, and nothing else went to standard output.
 spec fn was_printed(rows: [book.Row], options: Options) -> Bool {
   height = options.height
-  if options.braille_only {
-    io.printed() == report.bare_pages(rows, height)
+  if options.bare_format() is some(format) {
+    io.printed() == report.bare_pages(rows, height, format)
       and ((every row in rows { row.findings.is_empty() })
         or any report.names_of_faults(_) returned names {
           any Stderr.write(bytes) returned :done { bytes == report.listing(rows, height, names) }
@@ -109,10 +115,10 @@ fn run(options: Options) -> Int {
   house = read_table(options.house)
   rows = book.typeset(house, read_text(options.manuscript), options.width)
   fault_count = report.fault_count(rows)
-  if options.braille_only {
+  if options.bare_format() is some(format) {
     // Each is still written if the other is lost.
     is_listed = fault_count == 0 or Stderr.write(report.fault_list(rows, options.height)) is :done
-    print(report.braille_pages(rows, options.height))
+    print(report.braille_pages(rows, options.height, format))
     if not is_listed { fail Failure.write_failed("the fault list is incomplete") }
   } else {
     print(report.proof_pages(rows, options.height))

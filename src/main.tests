@@ -73,6 +73,22 @@ test "bare pages go to standard output, and their faults to standard error" with
   })
 }
 
+test "the embosser's file is in Braille ASCII, and wins over bare pages" with scenarios {
+  with_tool(() => {
+    options = each("--brf", "--brf --braille-only", "--braille-only --brf")
+    expect run_command("-t table {options} --height 2", input: "# नेपाल १२\n\nप्रेम।\n")
+      == CommandResult {
+        exit_code: 1,
+        stdout: "] NEP>L #AB\r\n\r\n\x0c@PREM4\r\n\x0c",
+        stderr: """
+          1 fault:
+          line 1, word 1 (page 1, row 1): no rule in the table: U+0023 NUMBER SIGN in [#]
+
+          """,
+      }
+  })
+}
+
 // Enough of a table for a few words of Sanskrit. Each test adds its own rules for the accents.
 const sanskrit_table = """
   fault-mark 12456

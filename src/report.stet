@@ -90,28 +90,44 @@ fn proof_row(row: Row, number: Int) -> Text {
   text
 }
 
-pub spec fn bare_pages(rows: [Row], height: Height) -> [u8] {
-  pages_of(rows, height).flat_map(page => bare_page(page))
+// How bare pages are written: as Unicode braille, or as an embosser's file.
+pub type Format = unicode | brf
+
+pub spec fn bare_pages(rows: [Row], height: Height, format: Format) -> [u8] {
+  pages_of(rows, height).flat_map(page => bare_page(page, format))
 }
 
-spec fn bare_page(page: [Row]) -> [u8] {
-  page.flat_map(row => braille.in_utf8(row.cells) + "\n") + "\x0c"
+spec fn bare_page(page: [Row], format: Format) -> [u8] {
+  page.flat_map(row => bare_row(row, format)) + "\x0c"
+}
+
+spec fn bare_row(row: Row, format: Format) -> [u8] {
+  match format {
+    :unicode => braille.in_utf8(row.cells) + "\n"
+    :brf => braille.in_ascii(row.cells) + "\r\n"
+  }
 }
 
 // Just the braille, with a form feed after each page.
-pub fn braille_pages(rows: [Row], height: Height) -> Text {
-  claim result == bare_pages(rows, height)
+pub fn braille_pages(rows: [Row], height: Height, format: Format = :unicode) -> Text {
+  claim result == bare_pages(rows, height, format)
 
   var text = ""
-  for page in rows.chunks(height).list() { text.add(braille_page(page)) }
+  for page in rows.chunks(height).list() { text.add(braille_page(page, format)) }
   text
 }
 
-fn braille_page(page: [Row]) -> Text {
-  claim result == bare_page(page)
+fn braille_page(page: [Row], format: Format) -> Text {
+  claim result == bare_page(page, format)
 
   var text = ""
-  for row in page { text.add("{braille.patterns(row.cells)}\n") }
+  for row in page {
+    text.add(match format {
+      :unicode => "{braille.patterns(row.cells)}\n"
+      :brf => "{braille.ascii(row.cells)}\r\n"
+    })
+  }
+
   text.add("\x0c")
   text
 }
