@@ -5,6 +5,7 @@ import unicode
 import ./book
 import ./braille
 import ./house_table
+import ./paging
 import ./report
 
 table Letter | ascii: Str | text: Str  | kind: Str {
@@ -290,7 +291,8 @@ test "equivalent manuscripts and tables print the same, under any table" (seed: 
     manuscript = spelled(letters, edit rng)
     rows =
       book.typeset(house, if rng.chance(0.3) { unicode.nfc(manuscript) } else { manuscript }, width)
-    report.braille_pages(rows, 5) + report.proof_pages(rows, 5) + report.fault_list(rows, 5)
+    pages = paging.plain(rows, 5)
+    report.braille_pages(pages) + report.proof_pages(pages) + report.fault_list(pages)
   })
 
   expect outputs[0] == outputs[1]

@@ -8,6 +8,7 @@ import unix { Stderr }
 import ./book
 import ./house_table { HouseTable }
 import ./layout
+import ./paging { Page }
 import ./report
 
 // Prints a braille proof of a Nepali manuscript, and then a list of its faults.
@@ -15,7 +16,7 @@ data Options {
   manuscript: cli.File?,       // UTF-8 text, or standard input if it's left out
   house: cli.File,             // the house's cells and reordering rules
   width: layout.Width = 40,    // the most cells on a line
-  height: report.Height = 25,  // the lines on a page
+  height: paging.Height = 25,  // the lines on a page
   braille_only: Bool,          // print bare pages, and list any faults on standard error
   brf: Bool,                   // the same, but in Braille ASCII for an embosser
 }
@@ -79,27 +80,37 @@ fn print(text: Str) {
   io.write_stdout(text) catch e { fail Failure.write_failed("the output is incomplete: {e}") }
 }
 
-// All of these rows' pages and faults were written, and nothing else went to standard output.
-spec fn was_printed(rows: [book.Row], options: Options) -> Bool {
-  height = options.height
+// All of these pages and their faults were written, and nothing else went to standard output.
+spec fn was_printed(pages: [Page], options: Options) -> Bool {
   if options.bare_format() is some(format) {
-    io.printed() == report.bare_pages(rows, height, format)
-      and ((every row in rows { row.findings.is_empty() })
-        or any report.names_of_faults(_) returned names {
-          any Stderr.write(bytes) returned :done { bytes == report.listing(rows, height, names) }
-        })
+    io.printed() == report.bare_pages(pages, format)
+      and (report.has_no_faults(pages) or any report.names_of_faults(_) returned names {
+        any Stderr.write(bytes) returned :done { bytes == report.listing(pages, names) }
+      })
   } else {
     any report.names_of_faults(_) returned names {
-      io.printed() == report.proof_of(rows, height) + report.listing(rows, height, names)
+      io.printed() == report.proof_of(pages) + report.listing(pages, names)
     }
   }
 }
 
+fn set_pages(house: HouseTable, manuscript: Str, options: Options) -> List<Page> {
+  // They're the pages of this table and manuscript, in the size that was asked for.
+  claim any book.typeset(its_house, its_manuscript, width) returned rows {
+    identical(its_house, house)
+      and its_manuscript == manuscript
+      and width == options.width
+      and result == paging.plain(rows, options.height)
+  }
+
+  paging.plain(book.typeset(house, manuscript, options.width), options.height)
+}
+
 // Returns the number of faults.
 fn run(options: Options) -> Int {
-  // It sets the whole of the manuscript that was named, with the given table and width.
-  claim before book.typeset(house, manuscript, width) {
-    width == options.width
+  // It sets the whole of the manuscript that was named, with the given table and options.
+  claim before set_pages(house, manuscript, given) {
+    identical(given, options)
       and was_read(options.manuscript, manuscript)
       and any read_table(file) returned named {
         identical(file, options.house) and identical(named, house)
@@ -107,22 +118,22 @@ fn run(options: Options) -> Int {
   }
 
   claim if succeeds {
-    any book.typeset(_, _, _) returned rows {
-      was_printed(rows, options) and (result == 0) == every row in rows { row.findings.is_empty() }
+    any set_pages(_, _, _) returned pages {
+      was_printed(pages, options) and (result == 0) == report.has_no_faults(pages)
     }
   }
 
   house = read_table(options.house)
-  rows = book.typeset(house, read_text(options.manuscript), options.width)
-  fault_count = report.fault_count(rows)
+  pages = set_pages(house, read_text(options.manuscript), options)
+  fault_count = report.fault_count(pages)
   if options.bare_format() is some(format) {
     // Each is still written if the other is lost.
-    is_listed = fault_count == 0 or Stderr.write(report.fault_list(rows, options.height)) is :done
-    print(report.braille_pages(rows, options.height, format))
+    is_listed = fault_count == 0 or Stderr.write(report.fault_list(pages)) is :done
+    print(report.braille_pages(pages, format))
     if not is_listed { fail Failure.write_failed("the fault list is incomplete") }
   } else {
-    print(report.proof_pages(rows, options.height))
-    print(report.fault_list(rows, options.height))
+    print(report.proof_pages(pages))
+    print(report.fault_list(pages))
   }
 
   fault_count

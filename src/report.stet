@@ -2,37 +2,19 @@
 import ./book { Finding, Row }
 import ./braille
 import ./excerpts
+import ./paging { Page }
 import ./unicode_data { UnicodeData }
 
-pub type Height = Int where it >= 1, "has to be at least 1"
-
-// Every row is on a page, once and in order, and only the last page may be short.
-spec fn pages_of(rows: [Row], height: Height) -> [List<Row>] {
-  decreases rows.size
-  claim result.flat_map(page => page) == rows
-  claim every at, page in result {
-    0 < page.size <= height and (page.size == height or at == result.size - 1)
-  }
-
-  claim result == rows.chunks(height).remaining()
-
-  if rows.size <= height {
-    return if rows.is_empty() { [] } else { [rows] }
-  }
-
-  [rows[..height]] + pages_of(rows[height..], height)
-}
-
-pub spec fn proof_of(rows: [Row], height: Height) -> [u8] {
-  pages = pages_of(rows, height)
-  proof_sheets(pages, pages.size)
-}
-
-spec fn proof_sheets(pages: [List<Row>], total: Int) -> [u8] {
+pub spec fn proof_of(pages: [Page]) -> [u8] {
   last = pages.last() else return []
-  proof_sheets(pages[..pages.size - 1], total)
-    + "Page {pages.size} of {total}\nrow   line\n"
-    + proof_rows(last)
+  proof_sheets(pages, last.number)
+}
+
+spec fn proof_sheets(pages: [Page], last_number: Int) -> [u8] {
+  page = pages.last() else return []
+  proof_sheets(pages[..pages.size - 1], last_number)
+    + "Page {page.number} of {last_number}\nrow   line\n"
+    + proof_rows(page.rows)
     + "\n"
 }
 
@@ -54,18 +36,18 @@ spec fn shown(row: Row, number: Int) -> [u8] {
     + "\n"
 }
 
-pub fn proof_pages(rows: [Row], height: Height) -> Text {
-  claim result == proof_of(rows, height)
+pub fn proof_pages(pages: [Page]) -> Text {
+  claim result == proof_of(pages)
 
-  pages = rows.chunks(height).list()
+  last_number = pages.last()?.number else return ""
   var text = ""
   for index, page in pages {
-    invariant text == proof_sheets(pages[..index], pages.size)
+    invariant text == proof_sheets(pages[..index], last_number)
 
-    text.add("Page {index + 1} of {pages.size}\nrow   line\n")
+    text.add("Page {page.number} of {last_number}\nrow   line\n")
     spec before = text
-    for at, row in page {
-      invariant text == before + proof_rows(page[..at])
+    for at, row in page.rows {
+      invariant text == before + proof_rows(page.rows[..at])
 
       text.add(proof_row(row, at + 1))
     }
@@ -93,8 +75,8 @@ fn proof_row(row: Row, number: Int) -> Text {
 // How bare pages are written: as Unicode braille, or as an embosser's file.
 pub type Format = unicode | brf
 
-pub spec fn bare_pages(rows: [Row], height: Height, format: Format) -> [u8] {
-  pages_of(rows, height).flat_map(page => bare_page(page, format))
+pub spec fn bare_pages(pages: [Page], format: Format) -> [u8] {
+  pages.flat_map(page => bare_page(page.rows, format))
 }
 
 spec fn bare_page(page: [Row], format: Format) -> [u8] {
@@ -109,11 +91,11 @@ spec fn bare_row(row: Row, format: Format) -> [u8] {
 }
 
 // Just the braille, with a form feed after each page.
-pub fn braille_pages(rows: [Row], height: Height, format: Format = :unicode) -> Text {
-  claim result == bare_pages(rows, height, format)
+pub fn braille_pages(pages: [Page], format: Format = :unicode) -> Text {
+  claim result == bare_pages(pages, format)
 
   var text = ""
-  for page in rows.chunks(height).list() { text.add(braille_page(page, format)) }
+  for page in pages { text.add(braille_page(page.rows, format)) }
   text
 }
 
@@ -132,21 +114,27 @@ fn braille_page(page: [Row], format: Format) -> Text {
   text
 }
 
-pub fn fault_count(rows: [Row]) -> Int {
-  claim (result == 0) == every row in rows { row.findings.is_empty() }
+pub spec fn has_no_faults(pages: [Page]) -> Bool {
+  every row in paging.rows_on(pages) { row.findings.is_empty() }
+}
 
-  rows.sum(row => row.findings.size)
+pub fn fault_count(pages: [Page]) -> Int {
+  claim (result == 0) == has_no_faults(pages)
+
+  pages.sum(page => page.rows.sum(row => row.findings.size))
 }
 
 // Python's name for each character that's at fault, if it has one. They're looked up first, since a
 // claim can't call Python.
 pub type Names = Map<Char, Text?>
 
-fn names_of_faults(rows: [Row]) -> Names {
+fn names_of_faults(pages: [Page]) -> Names {
   var names = Names()
-  for row in rows {
-    for finding in row.findings {
-      _ = names.get_or_insert_by(finding.character, () => UnicodeData.name(finding.character))
+  for page in pages {
+    for row in page.rows {
+      for finding in row.findings {
+        _ = names.get_or_insert_by(finding.character, () => UnicodeData.name(finding.character))
+      }
     }
   }
 
@@ -154,66 +142,70 @@ fn names_of_faults(rows: [Row]) -> Names {
 }
 
 // A heading, and then one entry for each finding of each row, in order.
-pub spec fn listing(rows: [Row], height: Height, names: Names) -> [u8] {
-  count = rows.sum(row => row.findings.size)
+pub spec fn listing(pages: [Page], names: Names) -> [u8] {
+  count = pages.sum(page => page.rows.sum(row => row.findings.size))
   if count == 0 { return "No faults.\n" }
   decimal_with_commas(count)
     + (if count == 1 { " fault:\n" } else { " faults:\n" })
-    + entries(rows, height, names)
+    + pages.flat_map(page => entries(page.number, page.rows, names))
 }
 
-spec fn entries(rows: [Row], height: Height, names: Names) -> [u8] {
+spec fn entries(page: Int, rows: [Row], names: Names) -> [u8] {
   row = rows.last() else return []
-  before = rows[..rows.size - 1]
-  entries(before, height, names) + row.findings.flat_map(
-    finding => entry(row.manuscript_line, before.size, height, finding, names)
-  )
+  entries(page, rows[..rows.size - 1], names)
+    + row.findings.flat_map(finding => entry(row.manuscript_line, page, rows.size, finding, names))
 }
 
-spec fn entry(line: Int, index: Int, height: Height, finding: Finding, names: Names) -> [u8] {
+spec fn entry(line: Int, page: Int, row: Int, finding: Finding, names: Names) -> [u8] {
   opaque
-  "line {line}, word {finding.word_number} (page {index / height + 1}, row {index % height + 1}): "
+  "line {line}, word {finding.word_number} (page {page}, row {row}): "
     + "{finding.problem.message}: {describe(finding.character, names)} in {finding.excerpt}\n"
 }
 
-pub fn fault_list(rows: [Row], height: Height) -> Text {
-  claim any names_of_faults(_) returned names { result == listing(rows, height, names) }
+pub fn fault_list(pages: [Page]) -> Text {
+  claim any names_of_faults(_) returned names { result == listing(pages, names) }
 
-  list_faults(rows, height, names_of_faults(rows))
+  list_faults(pages, names_of_faults(pages))
 }
 
-fn list_faults(rows: [Row], height: Height, names: Names) -> Text {
-  claim result == listing(rows, height, names)
+fn list_faults(pages: [Page], names: Names) -> Text {
+  claim result == listing(pages, names)
 
-  count = fault_count(rows)
+  count = fault_count(pages)
   if count == 0 { return "No faults.\n" }
 
   var text = "{count.with_noun("fault", "faults")}:\n"
-  spec heading = text
-  for index, row in rows {
-    invariant text == heading + entries(rows[..index], height, names)
+  for page in pages { text.add(entries_for(page, names)) }
+  text
+}
+
+fn entries_for(page: Page, names: Names) -> Text {
+  claim result == entries(page.number, page.rows, names)
+
+  var text = ""
+  for index, row in page.rows {
+    invariant text == entries(page.number, page.rows[..index], names)
 
     spec before = text
     for at, finding in row.findings {
       invariant text
         == before + row.findings[..at].flat_map(
-          each => entry(row.manuscript_line, index, height, each, names)
+          each => entry(row.manuscript_line, page.number, index + 1, each, names)
         )
 
-      text.add(entry_for(row.manuscript_line, index, height, finding, names))
+      text.add(entry_for(row.manuscript_line, page.number, index + 1, finding, names))
     }
   }
 
   text
 }
 
-fn entry_for(line: Int, index: Size, height: Height, finding: Finding, names: Names) -> Text {
-  claim result == entry(line, index, height, finding, names)
+fn entry_for(line: Int, page: Int, row: Int, finding: Finding, names: Names) -> Text {
+  claim result == entry(line, page, row, finding, names)
 
   in_print = "line {line}, word {finding.word_number}"
-  in_braille = "page {index / height + 1}, row {index % height + 1}"
   problem = "{finding.problem.message}: {describe(finding.character, names)}"
-  "{in_print} ({in_braille}): {problem} in {finding.excerpt}\n"
+  "{in_print} (page {page}, row {row}): {problem} in {finding.excerpt}\n"
 }
 
 fn describe(char: Char, names: Names) -> Text {

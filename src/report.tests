@@ -91,10 +91,10 @@ test "the pages match a plain model" (typed: List<Typed>, width: SmallSize, heig
   pages = expected.chunks(height).map(page => "{page.join("\n")}\n\x0c")
 
   rows = book.typeset(sample_house(), typed.map(each => each.text).join(""), width)
-  expect braille_pages(rows, height) == pages.join("")
+  expect braille_pages(paging.plain(rows, height)) == pages.join("")
 
   // Each character with no rule is listed once, under its own line and word.
-  listed = fault_list(rows, height)
+  listed = fault_list(paging.plain(rows, height))
   expect listed.count("no rule") == letters.count("x")
   for line_index, line in letters.lines() {
     for word_index, word in line.words().list() {
@@ -131,17 +131,17 @@ test "equivalent manuscripts give the same proof and faults" (
   expected = book.typeset(house, one, width)
   for manuscript in [other, unicode.nfc(one), unicode.nfd(one)] {
     rows = book.typeset(house, manuscript, width)
-    expect proof_pages(rows, 5) == proof_pages(expected, 5)
-    expect fault_list(rows, 5) == fault_list(expected, 5)
+    expect proof_pages(paging.plain(rows, 5)) == proof_pages(paging.plain(expected, 5))
+    expect fault_list(paging.plain(rows, 5)) == fault_list(paging.plain(expected, 5))
   }
 }
 
 test "any text is set within the width, and prints no controls" (text: Text, width: SmallSize) {
   rows = book.typeset(sample_house(), text, width)
-  expect braille_pages(rows, 1)
+  expect braille_pages(paging.plain(rows, 1))
     .split('\x0c')
     .all(page => page.trim_suffix("\n").char_count() <= width)
-  printed = proof_pages(rows, 1) + fault_list(rows, 1)
+  printed = proof_pages(paging.plain(rows, 1)) + fault_list(paging.plain(rows, 1))
   expect not printed.replace("\n", "").has_controls()
 }
 
@@ -151,10 +151,10 @@ test "a row of any length has every fault listed" {
     "line 1, word {at + 1} (page 1, row 1): no rule in the table: U+0078 LATIN SMALL LETTER X in [x]\n"
   })
 
-  expect fault_list(rows, 25) == "1,000 faults:\n{entries.join("")}"
+  expect fault_list(paging.plain(rows, 25)) == "1,000 faults:\n{entries.join("")}"
 }
 
 test "a row whose characters print no cells is still flagged" {
-  expect proof_pages(book.typeset(sample_house(), "\u{200d}", 40), 25)
+  expect proof_pages(paging.plain(book.typeset(sample_house(), "\u{200d}", 40), 25))
     == "Page 1 of 1\nrow   line\n  1      1 !\n             <U+200D>\n\n"
 }
