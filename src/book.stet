@@ -4,9 +4,9 @@ part proofs/book
 import ./braille { Cell }
 import ./characters { Character, Reader }
 import ./excerpts
-import ./faults { Fault, Problem }
+import ./faults { Fault, Finding, Problem }
 import ./house_table { HouseTable }
-import ./layout { Line, Width }
+import ./layout { Line, Piece, Width }
 import ./spelling
 import ./syllables
 import ./transcription { Syllable }
@@ -18,11 +18,8 @@ pub data Row {
   cells: List<Cell>,
   print: Text,
   findings: List<Finding>,
-  syllables: ProofOnly<List<Syllable>>,  // what the cells and the findings were made from
+  pieces: ProofOnly<List<Piece>>,  // what the cells and the findings were made from
 }
-
-// A fault, in an editor's terms. Its place is a word and not a column, which normalizing can move.
-pub data Finding { problem: Problem, word_number: Int, character: Char, excerpt: Text }
 
 // The characters of each manuscript line so far, as Python normalized and classified them.
 spec fn lines_read() -> [List<Character>] { Reader.read.calls.map(call => call.result else []) }
@@ -42,12 +39,15 @@ spec fn book_of(house: HouseTable, lines: [List<Character>], width: Width) -> [R
 spec fn is_set(house: HouseTable, source: [Character], width: Width, rows: [Row]) -> Bool {
   opaque
   rows.size > 0
-    and holds_line(house, source, width, rows.flat_map(row => row.syllables))
-    and every row in rows { shows_its_syllables(row, source) }
+    and holds_line(house, source, width, pieces_in(rows).map(piece => piece.syllable))
+    and every piece in pieces_in(rows) { reports_its_faults(piece, source) }
+    and every row in rows { shows_its_pieces(row) }
     and every at in 1..rows.size {
-      layout.may_break(rows[at - 1].syllables, rows[at].syllables, width)
+      layout.may_break(rows[at - 1].pieces, rows[at].pieces, width)
     }
 }
+
+pub spec fn pieces_in(rows: [Row]) -> [Piece] { rows.flat_map(row => row.pieces) }
 
 // Every character but a space is there once and in order, in whole syllables with the right cells.
 spec fn holds_line(house: HouseTable, source: [Character], width: Width, all: [Syllable]) -> Bool {
@@ -77,13 +77,17 @@ spec fn is_fitted(
     }
 }
 
-// The row has its syllables' cells and no others, and one finding for each of their faults.
-spec fn shows_its_syllables(row: Row, source: [Character]) -> Bool {
-  row.cells == layout.joined(row.syllables)
-    and row.findings.map(finding => (finding.problem, some(finding.character)))
-      == row.syllables.flat_map(
-        syllable => syllable.faults.map(fault => (fault.problem, source.get(fault.at)?.value))
-      )
+// The piece has one finding for each of its syllable's faults, under its own line.
+spec fn reports_its_faults(piece: Piece, source: [Character]) -> Bool {
+  piece.findings.map(finding => (finding.problem, some(finding.character)))
+      == piece.syllable.faults.map(fault => (fault.problem, source.get(fault.at)?.value))
+    and every finding in piece.findings { finding.manuscript_line == piece.manuscript_line }
+}
+
+// The row has its pieces' cells and findings, and no others.
+spec fn shows_its_pieces(row: Row) -> Bool {
+  row.cells == layout.joined(row.pieces)
+    and row.findings == row.pieces.flat_map(piece => piece.findings)
 }
 
 // No character without a rule, and no misspelled one, is missing from these rows' findings.
@@ -169,19 +173,39 @@ fn rows_of(
 
   claim is_set(house, source, width, result) and lists_every_fault(house, source, result)
 
-  fitted = fitted_syllables(house, source, width)
-  lines = layout.wrap(fitted, width)
-  var rows = List<Row>(), word_number = 0
-  for at, line in lines {
-    invariant rows.flat_map(row => row.syllables) == lines[..at].flat_map(each => each.syllables)
-    invariant rows.size == at
-      and every done in 0..at { rows[done].syllables == lines[done].syllables }
+  pieces = pieces_of(house, source, manuscript_line, width)
+  layout.wrap(pieces, width).map(line => row_of(line, manuscript_line))
+}
 
-    rows.push(row_of(line, source, manuscript_line, edit word_number))
+// The syllables of one manuscript line, each with its print and its findings.
+fn pieces_of(
+  house: HouseTable,
+  source: [Character],
+  manuscript_line: Int,
+  width: Width,
+) -> List<Piece> {
+  claim result.map(piece => piece.syllable) == fitted_syllables(house, source, width)
+  claim every piece in result {
+    piece.manuscript_line == manuscript_line and reports_its_faults(piece, source)
   }
 
-  proof faults_reach_findings(house, source, fitted, rows)
-  rows
+  var pieces = List<Piece>(), word_number = 0, quoted = 0
+  for syllable in take fitted_syllables(house, source, width) {
+    if syllable.starts_word { word_number += 1 }
+    findings = syllable.faults.map(fault => Finding {
+      problem: fault.problem,
+      manuscript_line,
+      word_number,
+      character: source[fault.at].value,
+      excerpt: excerpts.point_at(source, fault.at),
+    })
+
+    print = excerpts.quote(source, quoted, syllable.span.end)
+    quoted = syllable.span.end
+    pieces.push(Piece { syllable, manuscript_line, print, findings })
+  }
+
+  pieces
 }
 
 fn fitted_syllables(house: HouseTable, source: [Character], width: Width) -> List<Syllable> {
@@ -196,25 +220,15 @@ fn fitted_syllables(house: HouseTable, source: [Character], width: Width) -> Lis
     .map(syllable => layout.fitted(syllable, width, house.fault_mark))
 }
 
-// `word_number` counts the words of the manuscript line so far.
-fn row_of(line: Line, source: [Character], manuscript_line: Int, edit word_number: Int) -> Row {
-  claim result.cells == line.cells and result.manuscript_line == manuscript_line
-  claim result.syllables == line.syllables and shows_its_syllables(result, source)
+fn row_of(line: Line, manuscript_line: Int) -> Row {
+  claim result.manuscript_line == manuscript_line
+  claim result.pieces == line.pieces and shows_its_pieces(result)
 
-  var findings = List<Finding>()
-  for syllable in line.syllables {
-    if syllable.starts_word { word_number += 1 }
-    for fault in syllable.faults {
-      character = source[fault.at].value
-      excerpt = excerpts.point_at(source, fault.at)
-      findings.push(Finding { problem: fault.problem, word_number, character, excerpt })
-    }
+  var print = ""
+  for at, piece in line.pieces {
+    print.add(if at == 0 { piece.print.trim_start() } else { piece.print })
   }
 
-  print = match (line.syllables.first()?.span, line.syllables.last()?.span) {
-    (some(first), some(last)) => excerpts.quote(source, first.start, last.end)
-    else => ""
-  }
-
-  Row { manuscript_line, cells: line.cells, print, findings, syllables: proof_only(line.syllables) }
+  findings = line.pieces.flat_map(piece => piece.findings)
+  Row { manuscript_line, cells: line.cells, print, findings, pieces: proof_only(line.pieces) }
 }

@@ -17,3 +17,12 @@ pub table Problem    | message: Str {
 
 // `at` counts the characters of the normalized manuscript line.
 pub data Fault { at: Size, problem: Problem }
+
+// A fault, in an editor's terms. Its place is a word and not a column, which normalizing can move.
+pub data Finding {
+  problem: Problem,
+  manuscript_line: Int,
+  word_number: Int,
+  character: Char,
+  excerpt: Text,
+}

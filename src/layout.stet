@@ -1,26 +1,42 @@
-// Breaks the syllables of one manuscript line into braille lines.
+// Breaks a run of syllables into braille lines.
 import ./braille { Cell }
-import ./faults { Fault }
+import ./faults { Fault, Finding }
 import ./transcription { Syllable }
 
 pub type Width = Int where it >= 1, "has to be at least 1"
 
-pub type Line { pub readonly syllables: List<Syllable> = [], pub readonly cells: List<Cell> = [] }
-  // A line holds whole syllables, and nothing else but a blank between words.
-  claim @cells == joined(@syllables)
-
-pub spec fn joined(syllables: [Syllable]) -> [Cell] {
-  last = syllables.last() else return []
-  before = syllables[..syllables.size - 1]
-  joined(before)
-    + (if last.starts_word and before.size > 0 { [braille.blank] } else { [] })
-    + last.cells
+// A syllable, with all that the proof says about it, so that layout can't change any of that.
+pub data Piece {
+  syllable: Syllable,
+  manuscript_line: Int,
+  print: Text,  // with the spaces before it
+  findings: List<Finding>,
 }
 
-fn Line.add(edit self, take syllable: Syllable) {
-  if syllable.starts_word and not @syllables.is_empty() { @cells.push(braille.blank) }
-  @cells.extend(syllable.cells)
-  @syllables.push(syllable)
+pub type Line { pub readonly pieces: [Piece], pub readonly cells: List<Cell> }
+  // A line holds whole syllables, and nothing else but a blank between words.
+  claim @cells == joined(@pieces)
+
+pub spec fn joined(pieces: [Piece]) -> [Cell] {
+  last = pieces.last() else return []
+  before = pieces[..pieces.size - 1]
+  joined(before)
+    + (if last.syllable.starts_word and before.size > 0 { [braille.blank] } else { [] })
+    + last.syllable.cells
+}
+
+fn Line.new(pieces: [Piece]) -> Line {
+  claim result.pieces == pieces
+
+  var cells = List<Cell>()
+  for at, piece in pieces {
+    invariant cells == joined(pieces[..at])
+
+    if piece.syllable.starts_word and at > 0 { cells.push(braille.blank) }
+    cells.extend(piece.syllable.cells)
+  }
+
+  Line { pieces, cells }
 }
 
 // A syllable that's wider than a line can be neither broken nor set, so it becomes a fault.
@@ -44,73 +60,70 @@ pub fn fitted(take syllable: Syllable, width: Width, fault_mark: Cell) -> Syllab
 }
 
 // A word is only broken if it has a line to itself, and its next syllable still doesn't fit.
-pub spec fn may_break(line: [Syllable], next: [Syllable], width: Width) -> Bool {
+pub spec fn may_break(line: [Piece], next: [Piece], width: Width) -> Bool {
   next.first() is some(first)
-    and (first.starts_word
-      or (not has_second_word(line) and joined(line).size + first.cells.size > width))
+    and (first.syllable.starts_word
+      or (not has_second_word(line) and joined(line).size + first.syllable.cells.size > width))
 }
 
-spec fn has_second_word(line: [Syllable]) -> Bool {
-  any at in 1..line.size { line[at].starts_word }
+spec fn has_second_word(line: [Piece]) -> Bool {
+  any at in 1..line.size { line[at].syllable.starts_word }
 }
 
 // The number of cells before the next word starts.
-spec fn rest_of_word(syllables: [Syllable]) -> Int {
+spec fn rest_of_word(pieces: [Piece]) -> Int {
   claim result >= 0
   claim result
-    == syllables[..syllables.find_where(each => each.starts_word) else syllables.size].sum(
-      each => each.cells.size
+    == pieces[..pieces.find_where(each => each.syllable.starts_word) else pieces.size].sum(
+      each => each.syllable.cells.size
     )
 
-  first = syllables.first() else return 0
-  if first.starts_word { 0 } else { first.cells.size + rest_of_word(syllables[1..]) }
+  first = pieces.first() else return 0
+  if first.syllable.starts_word { 0 } else { first.syllable.cells.size + rest_of_word(pieces[1..]) }
 }
 
 // A word that doesn't fit starts a new line, and is only broken if it's wider than that too.
 // No syllables give one empty line.
-pub fn wrap(syllables: [Syllable], width: Width) -> List<Line> {
-  proved require every syllable in syllables { syllable.cells.size <= width }
+pub fn wrap(pieces: [Piece], width: Width) -> List<Line> {
+  proved require every piece in pieces { piece.syllable.cells.size <= width }
   claim every line in result { line.cells.size <= width }
-  claim result.flat_map(line => line.syllables) == syllables
-  claim if syllables.is_empty() {
+  claim result.flat_map(line => line.pieces) == pieces
+  claim if pieces.is_empty() {
     result.size == 1
   } else {
-    every line in result { line.syllables.size > 0 }
+    every line in result { line.pieces.size > 0 }
   }
 
-  claim every at in 1..result.size {
-    may_break(result[at - 1].syllables, result[at].syllables, width)
+  claim every at in 1..result.size { may_break(result[at - 1].pieces, result[at].pieces, width) }
+
+  // The line that's being filled begins at `start`, and has `used` cells so far.
+  var lines = List<Line>(), start = 0, used = 0
+  for at, piece in pieces {
+    invariant 0 <= start <= at and used == joined(pieces[start..at]).size
+    invariant if has_second_word(pieces[start..at]) { used + rest_of_word(pieces[at..]) <= width }
+
+    syllable = piece.syllable
+    needed = if syllable.starts_word { 1 + word_width(pieces[at..]) } else { syllable.cells.size }
+    if at > start and needed > width - used {
+      lines.push(Line(pieces[start..at]))
+      start = at
+      used = 0
+    }
+
+    if syllable.starts_word and at > start { used += 1 }
+    used += syllable.cells.size
   }
 
-  var lines = List<Line>(), line = Line {}
-  for at, syllable in syllables {
-    invariant if has_second_word(line.syllables) {
-      line.cells.size + rest_of_word(syllables[at..]) <= width
-    }
-
-    needed = if syllable.starts_word {
-      1 + word_width(syllables[at..])
-    } else {
-      syllable.cells.size
-    }
-
-    if not line.syllables.is_empty() and needed > width - line.cells.size {
-      lines.push(replace(edit line, Line {}))
-    }
-
-    line.add(syllable)
-  }
-
-  lines.push(line)
+  lines.push(Line(pieces[start..]))
   lines
 }
 
 // The number of cells in the word that these syllables begin with.
-fn word_width(syllables: [Syllable]) -> Int {
-  require syllables.size > 0
-  claim result == syllables[0].cells.size + rest_of_word(syllables[1..])
+fn word_width(pieces: [Piece]) -> Int {
+  require pieces.size > 0
+  claim result == pieces[0].syllable.cells.size + rest_of_word(pieces[1..])
 
-  rest = syllables[1..]
-  end = rest.find_where(syllable => syllable.starts_word) else rest.size
-  syllables[0].cells.size + rest[..end].sum(syllable => syllable.cells.size)
+  rest = pieces[1..]
+  end = rest.find_where(piece => piece.syllable.starts_word) else rest.size
+  pieces[0].syllable.cells.size + rest[..end].sum(piece => piece.syllable.cells.size)
 }

@@ -7,12 +7,15 @@ fn syllable_of(size: Size, starts_word: Bool) -> Syllable {
 
 // Each digit is a syllable of that many cells, and spaces part the words.
 fn wrapped(words: Str, width: Width) -> List<Text> {
-  var syllables = List<Syllable>()
+  var pieces = List<Piece>()
   for word in words.words() {
-    for at, digit in word.bytes { syllables.push(syllable_of(Int(digit - '0'), at == 0)) }
+    for at, digit in word.bytes {
+      syllable = syllable_of(Int(digit - '0'), at == 0)
+      pieces.push(Piece { syllable, manuscript_line: 1, print: "", findings: [] })
+    }
   }
 
-  wrap(syllables, width).map(line => {
+  wrap(pieces, width).map(line => {
     line.cells.map(cell => if cell == braille.blank { " " } else { "x" }).join("")
   })
 }

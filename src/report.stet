@@ -1,7 +1,8 @@
 // Writes out a book's pages and its faults.
-import ./book { Finding, Row }
+import ./book { Row }
 import ./braille
 import ./excerpts
+import ./faults { Finding }
 import ./paging { Page }
 import ./unicode_data { UnicodeData }
 
@@ -153,12 +154,12 @@ pub spec fn listing(pages: [Page], names: Names) -> [u8] {
 spec fn entries(page: Int, rows: [Row], names: Names) -> [u8] {
   row = rows.last() else return []
   entries(page, rows[..rows.size - 1], names)
-    + row.findings.flat_map(finding => entry(row.manuscript_line, page, rows.size, finding, names))
+    + row.findings.flat_map(finding => entry(page, rows.size, finding, names))
 }
 
-spec fn entry(line: Int, page: Int, row: Int, finding: Finding, names: Names) -> [u8] {
+spec fn entry(page: Int, row: Int, finding: Finding, names: Names) -> [u8] {
   opaque
-  "line {line}, word {finding.word_number} (page {page}, row {row}): "
+  "line {finding.manuscript_line}, word {finding.word_number} (page {page}, row {row}): "
     + "{finding.problem.message}: {describe(finding.character, names)} in {finding.excerpt}\n"
 }
 
@@ -189,21 +190,19 @@ fn entries_for(page: Page, names: Names) -> Text {
     spec before = text
     for at, finding in row.findings {
       invariant text
-        == before + row.findings[..at].flat_map(
-          each => entry(row.manuscript_line, page.number, index + 1, each, names)
-        )
+        == before + row.findings[..at].flat_map(each => entry(page.number, index + 1, each, names))
 
-      text.add(entry_for(row.manuscript_line, page.number, index + 1, finding, names))
+      text.add(entry_for(page.number, index + 1, finding, names))
     }
   }
 
   text
 }
 
-fn entry_for(line: Int, page: Int, row: Int, finding: Finding, names: Names) -> Text {
-  claim result == entry(line, page, row, finding, names)
+fn entry_for(page: Int, row: Int, finding: Finding, names: Names) -> Text {
+  claim result == entry(page, row, finding, names)
 
-  in_print = "line {line}, word {finding.word_number}"
+  in_print = "line {finding.manuscript_line}, word {finding.word_number}"
   problem = "{finding.problem.message}: {describe(finding.character, names)}"
   "{in_print} (page {page}, row {row}): {problem} in {finding.excerpt}\n"
 }
