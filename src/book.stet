@@ -178,7 +178,7 @@ fn rows_of(
 }
 
 // The syllables of one manuscript line, each with its print and its findings.
-fn pieces_of(
+pub fn pieces_of(
   house: HouseTable,
   source: [Character],
   manuscript_line: Int,
@@ -220,15 +220,17 @@ fn fitted_syllables(house: HouseTable, source: [Character], width: Width) -> Lis
     .map(syllable => layout.fitted(syllable, width, house.fault_mark))
 }
 
-fn row_of(line: Line, manuscript_line: Int) -> Row {
+pub fn row_of(line: Line, manuscript_line: Int, indent: Size = 0) -> Row {
   claim result.manuscript_line == manuscript_line
-  claim result.pieces == line.pieces and shows_its_pieces(result)
+  claim result.pieces == line.pieces and if indent == 0 { shows_its_pieces(result) }
 
   var print = ""
   for at, piece in line.pieces {
+    if at > 0 and piece.manuscript_line != line.pieces[at - 1].manuscript_line { print.push(' ') }
     print.add(if at == 0 { piece.print.trim_start() } else { piece.print })
   }
 
   findings = line.pieces.flat_map(piece => piece.findings)
-  Row { manuscript_line, cells: line.cells, print, findings, pieces: proof_only(line.pieces) }
+  cells = braille.indented(line.cells, indent)
+  Row { manuscript_line, cells, print, findings, pieces: proof_only(line.pieces) }
 }

@@ -5,6 +5,9 @@ pub type Cell = u8 where it < 64
 
 pub const blank: Cell = 0
 
+// The cells, after that many blank ones.
+pub fn indented(cells: [Cell], indent: Size) -> List<Cell> { List.filled(indent, blank) + cells }
+
 // Reads one cell by its dots, such as "1245", or "0" for the blank one.
 pub fn parse_cell(dots: Str) -> Cell? {
   if dots == "0" { return blank }

@@ -83,10 +83,12 @@ spec fn rest_of_word(pieces: [Piece]) -> Int {
 }
 
 // A word that doesn't fit starts a new line, and is only broken if it's wider than that too.
-// No syllables give one empty line.
-pub fn wrap(pieces: [Piece], width: Width) -> List<Line> {
+// The first line leaves room for an indent. No syllables give one empty line.
+pub fn wrap(pieces: [Piece], width: Width, indent: Size = 0) -> List<Line> {
   proved require every piece in pieces { piece.syllable.cells.size <= width }
+  proved require indent == 0 or (pieces.size > 0 and indent + word_width(pieces) <= width)
   claim every line in result { line.cells.size <= width }
+  claim result.size > 0 and indent + result[0].cells.size <= width
   claim result.flat_map(line => line.pieces) == pieces
   claim if pieces.is_empty() {
     result.size == 1
@@ -97,7 +99,7 @@ pub fn wrap(pieces: [Piece], width: Width) -> List<Line> {
   claim every at in 1..result.size { may_break(result[at - 1].pieces, result[at].pieces, width) }
 
   // The line that's being filled begins at `start`, and has `used` cells so far.
-  var lines = List<Line>(), start = 0, used = 0
+  var lines = List<Line>(), start = 0, used = Int(indent)
   for at, piece in pieces {
     invariant 0 <= start <= at and used == joined(pieces[start..at]).size
     invariant if has_second_word(pieces[start..at]) { used + rest_of_word(pieces[at..]) <= width }
@@ -119,7 +121,7 @@ pub fn wrap(pieces: [Piece], width: Width) -> List<Line> {
 }
 
 // The number of cells in the word that these syllables begin with.
-fn word_width(pieces: [Piece]) -> Int {
+pub fn word_width(pieces: [Piece]) -> Int {
   require pieces.size > 0
   claim result == pieces[0].syllable.cells.size + rest_of_word(pieces[1..])
 

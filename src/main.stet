@@ -1,10 +1,12 @@
-// brailleproof --table TABLE [--width CELLS] [--height ROWS] [--braille-only] [--brf] [MANUSCRIPT]
+// brailleproof --table TABLE [--width CELLS] [--height ROWS] [--book]
+//              [--braille-only] [--brf] [MANUSCRIPT]
 //
 // Prints a braille proof of a Nepali manuscript, and then a list of its faults.
 import cli
 import io
 import system
 import unix { Stderr }
+import ./blocks
 import ./book
 import ./house_table { HouseTable }
 import ./layout
@@ -17,6 +19,7 @@ data Options {
   house: cli.File,             // the house's cells and reordering rules
   width: layout.Width = 40,    // the most cells on a line
   height: paging.Height = 25,  // the lines on a page
+  is_book: Bool,               // set a finished book
   braille_only: Bool,          // print bare pages, and list any faults on standard error
   brf: Bool,                   // the same, but in Braille ASCII for an embosser
 }
@@ -25,7 +28,8 @@ Options is cli.Cli {
   manuscript as "MANUSCRIPT",
   house as "-t --table TABLE",
   width as "--width CELLS",
-  height as "--height ROWS"
+  height as "--height ROWS",
+  is_book as "--book"
 }
 
 // Returns none if the proof is wanted.
@@ -96,14 +100,18 @@ spec fn was_printed(pages: [Page], options: Options) -> Bool {
 
 fn set_pages(house: HouseTable, manuscript: Str, options: Options) -> List<Page> {
   // They're the pages of this table and manuscript, in the size that was asked for.
-  claim any book.typeset(its_house, its_manuscript, width) returned rows {
+  claim options.is_book or any book.typeset(its_house, its_manuscript, width) returned rows {
     identical(its_house, house)
       and its_manuscript == manuscript
       and width == options.width
       and result == paging.plain(rows, options.height)
   }
 
-  paging.plain(book.typeset(house, manuscript, options.width), options.height)
+  if options.is_book {
+    paging.plain(blocks.typeset(house, manuscript, options.width), options.height)
+  } else {
+    paging.plain(book.typeset(house, manuscript, options.width), options.height)
+  }
 }
 
 // Returns the number of faults.

@@ -89,6 +89,13 @@ test "the embosser's file is in Braille ASCII, and wins over bare pages" with sc
   })
 }
 
+test "a book's lines run together as paragraphs" with scenarios {
+  with_tool(() => {
+    expect run_command("-t table --book --brf", input: "कलम\nघर\n\nनाम\n")
+      == CommandResult { stdout: "  KLM <R\r\n  N>M\r\n\x0c" }
+  })
+}
+
 // Enough of a table for a few words of Sanskrit. Each test adds its own rules for the accents.
 const sanskrit_table = """
   fault-mark 12456
