@@ -272,7 +272,7 @@ test "the rows match a plain model, under any table" (seed: u64, width: Width) {
   var rng = random.new(seed)
   model = random_table(edit rng)
   letters = random_manuscript(edit rng)
-  var expected = List<(Int, ModelRow)>()
+  var expected = List<(Int?, ModelRow)>()
   for index, line in letters.lines() {
     for row in model.rows_of(line, width) { expected.push((index + 1, row)) }
   }

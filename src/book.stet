@@ -14,11 +14,16 @@ import ./unicode_data { UnicodeData }
 
 // One braille line. `print` is the part of the manuscript that it holds.
 pub data Row {
-  manuscript_line: Int,
+  manuscript_line: Int?,  // the one that it begins on, if it's from the manuscript
   cells: List<Cell>,
   print: Text,
   findings: List<Finding>,
   pieces: ProofOnly<List<Piece>>,  // what the cells and the findings were made from
+}
+
+// A row that isn't from the manuscript, such as a page number's.
+pub fn added_row(take cells: List<Cell>) -> Row {
+  Row { manuscript_line: none, cells, print: "", findings: [], pieces: proof_only([]) }
 }
 
 // The characters of each manuscript line so far, as Python normalized and classified them.
@@ -110,6 +115,8 @@ spec fn is_listed(rows: [Row], problem: Problem, character: Char) -> Bool {
   }
 }
 
+spec fn line_of(row: Row) -> Int { row.manuscript_line else 0 }
+
 spec fn numbered(rows: [Row], number: Int) -> [Row] {
   rows.filter(row => row.manuscript_line == number)
 }
@@ -126,8 +133,8 @@ pub fn typeset(house: HouseTable, manuscript: Str, width: Width) -> List<Row> {
   claim result == book_of(house, lines_read(), width)
 
   // Every line is set in full, in order and under its own number.
-  claim every row in result { 1 <= row.manuscript_line <= lines_read().size }
-  claim every at in 1..result.size { result[at - 1].manuscript_line <= result[at].manuscript_line }
+  claim every row in result { 1 <= line_of(row) <= lines_read().size }
+  claim every at in 1..result.size { line_of(result[at - 1]) <= line_of(result[at]) }
   claim every index, source in lines_read() {
     is_set(house, source, width, numbered(result, index + 1))
   }
@@ -143,7 +150,7 @@ pub fn typeset(house: HouseTable, manuscript: Str, width: Width) -> List<Row> {
     invariant lines_read().size == index and rows == book_of(house, lines_read(), width)
     invariant every value, kind in reader.kinds { characters.was_classified(value, kind) }
     invariant every source in lines_read() { has_pythons_kinds(source) }
-    invariant every row in rows { 1 <= row.manuscript_line <= index }
+    invariant every row in rows { 1 <= line_of(row) <= index }
     invariant every earlier, source in lines_read() {
       is_set(house, source, width, numbered(rows, earlier + 1))
         and lists_every_fault(house, source, numbered(rows, earlier + 1))

@@ -2,7 +2,7 @@ import ./helpers { sample_house }
 
 fn places_of_faults(manuscript: Str, width: Width = 40) -> List<(Int, Int, Problem)> {
   typeset(sample_house(), manuscript, width).flat_map(row => {
-    row.findings.map(finding => (row.manuscript_line, finding.word_number, finding.problem))
+    row.findings.map(finding => (finding.manuscript_line, finding.word_number, finding.problem))
   })
 }
 

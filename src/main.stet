@@ -1,4 +1,4 @@
-// brailleproof --table TABLE [--width CELLS] [--height ROWS] [--book]
+// brailleproof --table TABLE [--width CELLS] [--height ROWS] [--book [--first-page N]]
 //              [--braille-only] [--brf] [MANUSCRIPT]
 //
 // Prints a braille proof of a Nepali manuscript, and then a list of its faults.
@@ -8,6 +8,7 @@ import system
 import unix { Stderr }
 import ./blocks
 import ./book
+import ./excerpts
 import ./house_table { HouseTable }
 import ./layout
 import ./paging { Page }
@@ -15,21 +16,25 @@ import ./report
 
 // Prints a braille proof of a Nepali manuscript, and then a list of its faults.
 data Options {
-  manuscript: cli.File?,       // UTF-8 text, or standard input if it's left out
-  house: cli.File,             // the house's cells and reordering rules
-  width: layout.Width = 40,    // the most cells on a line
-  height: paging.Height = 25,  // the lines on a page
-  is_book: Bool,               // set a finished book
-  braille_only: Bool,          // print bare pages, and list any faults on standard error
-  brf: Bool,                   // the same, but in Braille ASCII for an embosser
+  manuscript: cli.File?,          // UTF-8 text, or standard input if it's left out
+  house: cli.File,                // the house's cells and reordering rules
+  width: layout.Width = 40,       // the most cells on a line
+  height: paging.Height = 25,     // the lines on a page
+  is_book: Bool,                  // set a finished book
+  first_page: paging.FirstPage?,  // the number of the book's first page, or else 1
+  braille_only: Bool,             // print bare pages, and list any faults on standard error
+  brf: Bool,                      // the same, but in Braille ASCII for an embosser
 }
+  where is_book or first_page is none, "--first-page needs --book",
+    not is_book or height >= 2, "--height has to be at least 2 with --book"
 
 Options is cli.Cli {
   manuscript as "MANUSCRIPT",
   house as "-t --table TABLE",
   width as "--width CELLS",
   height as "--height ROWS",
-  is_book as "--book"
+  is_book as "--book",
+  first_page as "--first-page N"
 }
 
 // Returns none if the proof is wanted.
@@ -100,17 +105,26 @@ spec fn was_printed(pages: [Page], options: Options) -> Bool {
 
 fn set_pages(house: HouseTable, manuscript: Str, options: Options) -> List<Page> {
   // They're the pages of this table and manuscript, in the size that was asked for.
-  claim options.is_book or any book.typeset(its_house, its_manuscript, width) returned rows {
-    identical(its_house, house)
-      and its_manuscript == manuscript
-      and width == options.width
-      and result == paging.plain(rows, options.height)
+  claim if not options.is_book {
+    succeeds and any book.typeset(its_house, its_manuscript, width) returned rows {
+      identical(its_house, house)
+        and its_manuscript == manuscript
+        and width == options.width
+        and result == paging.plain(rows, options.height)
+    }
   }
 
-  if options.is_book {
-    paging.plain(blocks.typeset(house, manuscript, options.width), options.height)
-  } else {
-    paging.plain(book.typeset(house, manuscript, options.width), options.height)
+  if not options.is_book {
+    return paging.plain(book.typeset(house, manuscript, options.width), options.height)
+  }
+
+  rows = blocks.typeset(house, manuscript, options.width)
+  paging.numbered(house, rows, options.width, options.height, options.first_page else 1) catch e {
+    fail Failure.bad_input(match e {
+      :no_rule(number, digit) =>
+        "page number {number}: no rule in the table: {excerpts.code_point(digit)}"
+      :too_wide(number) => "page number {number} is wider than a row"
+    })
   }
 }
 

@@ -89,13 +89,6 @@ test "the embosser's file is in Braille ASCII, and wins over bare pages" with sc
   })
 }
 
-test "a book's lines run together as paragraphs" with scenarios {
-  with_tool(() => {
-    expect run_command("-t table --book --brf", input: "कलम\nघर\n\nनाम\n")
-      == CommandResult { stdout: "  KLM <R\r\n  N>M\r\n\x0c" }
-  })
-}
-
 // Enough of a table for a few words of Sanskrit. Each test adds its own rules for the accents.
 const sanskrit_table = """
   fault-mark 12456
@@ -248,5 +241,92 @@ test "output that's lost is an error" with scenarios {
     process = start_command("-t table clean")
     process.close_output()
     expect process.wait_for_exit(1m) == 3
+  })
+}
+
+// Enough of a table for a short book. It has no rule for #, or for the digits from 4 to 8.
+const book_table = """
+  fault-mark 12456
+  cell क 13
+  cell ग 1245
+  cell घ 126
+  cell त 2345
+  cell न 1345
+  cell प 1234
+  cell ब 12
+  cell म 134
+  cell र 1235
+  cell ल 123
+  cell U+093E 345
+  cell U+093F 24
+  cell U+0947 15
+  cell U+094B 135
+  cell U+094D 4
+  cell । 256
+  reorder consonant virama -> 2 1
+  insert 3456 before digit
+  cell ० 245
+  cell १ 1
+  cell २ 12
+  cell ३ 14
+  cell ९ 24
+  """
+
+fn run_book(options: Str, input: Str) -> CommandResult {
+  write_file("house", book_table)
+  run_command("--table house --book {options}", input: input)
+}
+
+// A clean run's result, from its pages' rows with _ for each blank cell.
+fn bare(pages: [List<Str>]) -> CommandResult {
+  text = pages.map(rows => "{rows.join("\n")}\n\x0c").join("")
+  CommandResult { stdout: text.replace("_", "\u{2800}") }
+}
+
+test "a book's lines run together as paragraphs, on numbered pages" with scenarios {
+  with_tool(() => {
+    manuscript = "\nमेरो घर\nनेपाल मा।\n \t\n\nकिताब\n  कलम र\nकिताब\n"
+    expect run_book("--braille-only --width 12 --height 4", manuscript) == bare([
+      ["__________⠼⠁", "__⠍⠑⠗⠕_⠣⠗", "⠝⠑⠏⠜⠇_⠍⠜⠲", "__⠅⠊⠞⠜⠃"],
+      ["__________⠼⠃", "__⠅⠇⠍_⠗", "⠅⠊⠞⠜⠃"],
+    ])
+    expect run_book("--braille-only --width 5", "कलम\n\nमेरो\n\nकिताबमा र\n")
+      == bare([["___⠼⠁", "__⠅⠇⠍", "⠍⠑⠗⠕", "⠅⠊⠞⠜⠃", "⠍⠜_⠗"]])
+  })
+}
+
+test "a book with no words has no pages" with scenarios {
+  with_tool(() => {
+    expect run_book("--first-page 4", " \n\n") == CommandResult { stdout: "No faults.\n" }
+    expect run_book("--first-page 4 --brf", " \n\n") == CommandResult {}
+  })
+}
+
+test "a page number that can't be set is refused, and nothing is printed" with scenarios {
+  with_tool(() => {
+    options = "--height 2 {each("", "--braille-only", "--brf")} --first-page"
+    expect run_book("{options} 3", "घर\n कलम x\n")
+      == refusal("page number 4: no rule in the table: U+096A")
+    expect run_book("{options} 9 --width 2", "घर\n घर\n")
+      == refusal("page number 10 is wider than a row")
+  })
+}
+
+test "a book's options are checked" with scenarios {
+  with_tool(() => {
+    for (options, named) in [
+      ("--first-page 2", "--first-page"),
+      ("--first-page 1", "--first-page"),
+      ("--book --first-page 0", "--first-page"),
+      ("--book --first-page 10000", "--first-page"),
+      ("--book --height 1", "--height"),
+    ] {
+      result = run_command("-t table {options} clean")
+      expect result.exit_code == 2 and result.stdout == ""
+      expect result.stderr.lines()[0].contains(named)
+    }
+
+    expect run_command("-t table --book --height 2 --first-page 9999 clean").exit_code == 0
+    expect run_command("-t table --height 1 clean").exit_code == 0
   })
 }

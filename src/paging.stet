@@ -1,7 +1,11 @@
 // Divides rows into numbered pages, which the proof, the braille and the fault list all share.
 import ./book { Row }
+import ./house_table { HouseTable }
+import ./layout { Width }
+import ./page_numbers
 
 pub type Height = Int where it >= 1, "has to be at least 1"
+pub type FirstPage = Int where 1 <= it <= 9999, "has to be from 1 to 9999"
 
 pub data Page { number: Int, rows: List<Row> }
 
@@ -27,5 +31,26 @@ pub fn plain(take rows: List<Row>, height: Height) -> List<Page> {
   }
 
   if not filling.is_empty() { pages.push(Page { number: pages.size + 1, rows: filling }) }
+  pages
+}
+
+// The pages of a finished book, each of which begins with a row for its number.
+pub fn numbered(
+  house: HouseTable,
+  take rows: List<Row>,
+  width: Width,
+  height: Height,
+  first: FirstPage,
+) -> List<Page> {
+  require height >= 2
+
+  var pages = List<Page>()
+  for body in take plain(rows, height - 1) {
+    number = first + pages.size
+    var page = Page { number, rows: body.rows }
+    page.rows.insert(0, book.added_row(page_numbers.row_cells(house, number, width)))
+    pages.push(page)
+  }
+
   pages
 }

@@ -26,7 +26,8 @@ spec fn proof_rows(page: [Row]) -> [u8] {
 
 spec fn shown(row: Row, number: Int) -> [u8] {
   opaque
-  numbers = "{number}".pad_start(3, ' ') + " " + "{row.manuscript_line}".pad_start(6, ' ')
+  line = if row.manuscript_line is some(begun) { "{begun}" } else { "-" }
+  numbers = "{number}".pad_start(3, ' ') + " " + line.pad_start(6, ' ')
   flag = if not row.findings.is_empty() { " !" } else if row.cells.is_empty() { "" } else { "  " }
   cells = if row.cells.is_empty() { "" } else { " " + braille.in_utf8(row.cells) }
   indent = repeated_byte(' ', numbers.size) + "   "
@@ -63,7 +64,8 @@ pub fn proof_pages(pages: [Page]) -> Text {
 fn proof_row(row: Row, number: Int) -> Text {
   claim result == shown(row, number)
 
-  numbers = "{"{number}".pad_start(3)} {"{row.manuscript_line}".pad_start(6)}"
+  line = if row.manuscript_line is some(begun) { "{begun}" } else { "-" }
+  numbers = "{"{number}".pad_start(3)} {line.pad_start(6)}"
   flag = if row.findings.is_empty() { " " } else { "!" }
   var text = copy numbers
   if not row.cells.is_empty() or not row.findings.is_empty() { text.add(" {flag}") }

@@ -1,0 +1,38 @@
+// Sets a page's number, as the table has it in Devanagari digits.
+import ./braille { Cell }
+import ./characters { Character }
+import ./house_table { HouseTable }
+import ./layout { Width }
+import ./transcription
+
+// Why a page's number can't be set.
+pub type BadNumber = no_rule(Int, Char) | too_wide(Int)
+
+const digits: [Char; 10] = ['०', '१', '२', '३', '४', '५', '६', '७', '८', '९']
+
+// These digits are their own normal form, so Python needn't be asked.
+fn in_devanagari(number: Int) -> List<Character> {
+  require number >= 0
+
+  "{number}".bytes.map(digit => Character { value: digits[digit - '0'], kind: :digit })
+}
+
+// The number's cells, with blanks before them to fill the width.
+pub fn row_cells(house: HouseTable, number: Int, width: Width) -> List<Cell> {
+  require number >= 0
+  claim if succeeds { result.size == width }
+
+  word = in_devanagari(number)
+  var cells = List<Cell>()
+  for syllable in transcription.transcribe(house, word) {
+    // Digits can't be misspelled, so their only fault is to have no rule.
+    if syllable.faults.first() is some(fault) {
+      fail BadNumber.no_rule(number, word[fault.at].value)
+    }
+
+    cells.extend(syllable.cells)
+  }
+
+  if cells.size > width { fail BadNumber.too_wide(number) }
+  braille.indented(cells, width - cells.size)
+}

@@ -1,0 +1,31 @@
+import ./blocks
+import ./braille
+import ./helpers { sample_house }
+
+// Each page as its rows in Braille ASCII, with | between them.
+fn pages_for(
+  manuscript: Str,
+  height: Height,
+  first: FirstPage = 1,
+  width: Width = 5,
+) -> List<Text> {
+  house = sample_house()
+  numbered(house, blocks.typeset(house, manuscript, width), width, height, first)
+    .map(page => page.rows.map(row => braille.ascii(row.cells)).join("|"))
+}
+
+test "the number's row counts toward the height, and a short page isn't padded" {
+  expect pages_for("क\n म\n र", 3) == ["   #A|  K|  M", "   #B|  R"]
+  expect pages_for("क\n म", 2) == ["   #A|  K", "   #B|  M"]
+}
+
+test "no page holds only its number" {
+  expect pages_for("क\n म\n\n", 3) == ["   #A|  K|  M"]
+  expect pages_for(each("", "\n \t\n"), 3, 9999, 1) == []
+}
+
+test "the numbers run on from the first page's, for as long as they fit" {
+  expect pages_for("क\n म", 2, 9999, 6) == [" #IIII|  K", "#AJJJJ|  M"]
+  expect pages_for("क", 2, 9999) == ["#IIII|  K"]
+  expect pages_for("क\n म", 2, 9999) fails :too_wide(10000)
+}
