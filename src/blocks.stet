@@ -1,36 +1,58 @@
-// Sets a manuscript as the paragraphs of a finished book.
+// Sets a manuscript as the paragraphs and headings of a finished book.
 import ./book { Row }
 import ./characters { Character, Reader }
 import ./house_table { HouseTable }
 import ./layout { Line, Piece, Width }
 
-// What a manuscript line does in a book.
-type Role = blank | indented | running_on
+pub type Style = paragraph | chapter | section
 
-fn role_of(source: [Character]) -> Role {
-  start = source.find_where(character => character.kind is not :space) else return :blank
-  if start > 0 { :indented } else { :running_on }
+pub data Block { style: Style, rows: List<Row> }
+
+// The first word of a heading, which ends just before `end`.
+data Marker { style: Style, end: Size }
+
+// Returns none if the line isn't a heading.
+fn marker_of(source: [Character]) -> Marker? {
+  start = try source.find_where(each => each.kind is not :space)
+  end = start + try source[start..].find_where(each => each.kind is :space)
+  if source[end..].all(each => each.kind is :space) { return none }
+  match source[start..end] {
+    [only] if only.value == '#' => Marker { style: :chapter, end }
+    [first, second] if first.value == '#' and second.value == '#' => Marker { style: :section, end }
+    else => none
+  }
 }
 
-pub fn typeset(house: HouseTable, manuscript: Str, width: Width) -> List<Row> {
-  var rows = List<Row>(), paragraph = List<Piece>(), reader = Reader()
+// The line is empty, or begins with a space. Either way, it doesn't carry on a paragraph.
+fn ends_paragraph(source: [Character]) -> Bool { source.is_empty() or source[0].kind is :space }
+
+pub fn typeset(house: HouseTable, manuscript: Str, width: Width) -> List<Block> {
+  var blocks = List<Block>(), open = List<Piece>(), reader = Reader()
   for index, text in manuscript.lines() {
     source = reader.read(text)
-    if role_of(source) is not :running_on {
-      rows.append(paragraph_rows(replace(edit paragraph, []), width))
+    marker = marker_of(source)
+    if not open.is_empty() and (marker is not none or ends_paragraph(source)) {
+      blocks.push(paragraph(open, width))
+      open.clear()
     }
 
-    paragraph.append(book.pieces_of(house, source, index + 1, width))
+    var pieces = book.pieces_of(house, source, index + 1, width)
+    if marker is some(found) {
+      pieces.retain(piece => piece.syllable.span.start >= found.end)
+      blocks.push(heading(found.style, pieces, width))
+    } else {
+      open.append(pieces)
+    }
   }
 
-  rows.append(paragraph_rows(paragraph, width))
-  rows
+  if not open.is_empty() { blocks.push(paragraph(open, width)) }
+  blocks
 }
 
 const paragraph_indent = 2
 
-fn paragraph_rows(pieces: [Piece], width: Width) -> List<Row> {
-  if pieces.is_empty() { return [] }
+fn paragraph(pieces: [Piece], width: Width) -> Block {
+  require pieces.size > 0
 
   indent = if layout.word_width(pieces) <= width - paragraph_indent { paragraph_indent } else { 0 }
   var rows = List<Row>()
@@ -38,7 +60,14 @@ fn paragraph_rows(pieces: [Piece], width: Width) -> List<Row> {
     rows.push(row_of(line, if at == 0 { indent } else { 0 }))
   }
 
-  rows
+  Block { style: :paragraph, rows }
+}
+
+fn heading(style: Style, pieces: [Piece], width: Width) -> Block {
+  require pieces.size > 0
+
+  rows = layout.wrap(pieces, width).map(line => row_of(line, (width - line.cells.size) / 2))
+  Block { style, rows }
 }
 
 // A row is shown under the manuscript line that it begins on.

@@ -2,7 +2,7 @@ import ./braille
 import ./helpers { sample_house }
 
 fn rows_for(manuscript: Str, width: Width) -> List<Row> {
-  typeset(sample_house(), manuscript, width)
+  typeset(sample_house(), manuscript, width).flat_map(block => block.rows)
 }
 
 // The rows' braille, with _ for a blank cell.
@@ -49,3 +49,36 @@ test "a row has the line that it begins on, and a fault keeps its own" {
 test "a syllable never runs on across a line end" {
   expect braille_for("१\n२ क्\nष") == ["__⠼⠁_⠼⠃_⠈⠅_⠯"]
 }
+
+fn styles_for(manuscript: Str) -> List<Style> {
+  typeset(sample_house(), manuscript, 40).map(block => block.style)
+}
+
+test "a heading is a line by itself" {
+  expect styles_for("क\n# म\nर\nल\n## म\n \t#\tम \nर")
+    == [:paragraph, :chapter, :paragraph, :section, :chapter, :paragraph]
+  expect styles_for("\u{feff}## म\r\n") == [:section]
+}
+
+test "any other # is ordinary text" {
+  line = each("#", "## \t", "#म", "#म र", "### म", "म # र", "#\u{200d} म", "#\u{951} म", "#\u{a0}म")
+  expect styles_for("क\n{line}\nर") == [:paragraph]
+  findings = rows_for(line, 40).flat_map(row => row.findings)
+  expect findings.count(finding => finding.character == '#') == line.count("#")
+}
+
+test "each row of a heading is centered" {
+  expect braille_for("# कलम", 8) == ["__⠅⠇⠍"]
+  expect braille_for("## कलम र घर", 5) == ["⠅⠇⠍_⠗", "_⠣⠗"]
+  expect braille_for("# कलमकलम", 5) == ["⠅⠇⠍⠅⠇", "__⠍"]
+}
+
+test "a marker isn't set, even if it has a rule, but counts as a word" {
+  rule = each("", "cell U+0023 1", "cell U+0023 1-1-1-1-1-1")
+  house = house_table.parse("{helpers.sample_table.utf8_lossy()}{rule}")
+  [row] = typeset(house, " {each("#", "##")}  x  म ", 5)[0].rows else panic("it's one row")
+  expect braille.patterns(row.cells) == "\u{2800}⠻\u{2800}⠍" and row.print == "x  म"
+  expect row.findings.map(finding => (finding.word_number, finding.character)) == [(2, 'x')]
+}
+
+test "only the first word is a marker" { expect braille_for("# ## #", 4) == ["⠻⠻_⠻"] }

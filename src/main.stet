@@ -118,8 +118,8 @@ fn set_pages(house: HouseTable, manuscript: Str, options: Options) -> List<Page>
     return paging.plain(book.typeset(house, manuscript, options.width), options.height)
   }
 
-  rows = blocks.typeset(house, manuscript, options.width)
-  paging.numbered(house, rows, options.width, options.height, options.first_page else 1) catch e {
+  all = blocks.typeset(house, manuscript, options.width)
+  paging.numbered(house, all, options.width, options.height, options.first_page else 1) catch e {
     fail Failure.bad_input(match e {
       :no_rule(number, digit) =>
         "page number {number}: no rule in the table: {excerpts.code_point(digit)}"

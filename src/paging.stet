@@ -1,4 +1,5 @@
 // Divides rows into numbered pages, which the proof, the braille and the fault list all share.
+import ./blocks { Block }
 import ./book { Row }
 import ./house_table { HouseTable }
 import ./layout { Width }
@@ -37,7 +38,7 @@ pub fn plain(take rows: List<Row>, height: Height) -> List<Page> {
 // The pages of a finished book, each of which begins with a row for its number.
 pub fn numbered(
   house: HouseTable,
-  take rows: List<Row>,
+  take all: List<Block>,
   width: Width,
   height: Height,
   first: FirstPage,
@@ -45,12 +46,37 @@ pub fn numbered(
   require height >= 2
 
   var pages = List<Page>()
-  for body in take plain(rows, height - 1) {
+  for body in take bodies_of(all, height - 1) {
     number = first + pages.size
-    var page = Page { number, rows: body.rows }
-    page.rows.insert(0, book.added_row(page_numbers.row_cells(house, number, width)))
-    pages.push(page)
+    var rows = body
+    rows.insert(0, book.added_row(page_numbers.row_cells(house, number, width)))
+    pages.push(Page { number, rows })
   }
 
   pages
+}
+
+// The rows that go below each page's number, where there's `room` for that many.
+fn bodies_of(take all: List<Block>, room: Height) -> List<List<Row>> {
+  var bodies = List<List<Row>>(), filling = List<Row>()
+  for block in take all {
+    if not filling.is_empty() {
+      match block.style {
+        :paragraph => {}
+
+        // There has to be room for the empty row, the heading and one more row.
+        :section if 1 + block.rows.size + 1 <= room - filling.size =>
+          filling.push(book.added_row([]))
+        :section | :chapter => bodies.push(replace(edit filling, []))
+      }
+    }
+
+    for row in take block.rows {
+      if filling.size == room { bodies.push(replace(edit filling, [])) }
+      filling.push(row)
+    }
+  }
+
+  if not filling.is_empty() { bodies.push(filling) }
+  bodies
 }

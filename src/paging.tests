@@ -29,3 +29,23 @@ test "the numbers run on from the first page's, for as long as they fit" {
   expect pages_for("क", 2, 9999) == ["#IIII|  K"]
   expect pages_for("क\n म", 2, 9999) fails :too_wide(10000)
 }
+
+test "a chapter starts a page, and leaves none empty" {
+  expect pages_for("# क\n# म\nर\n# ल", each(3, 9)) == ["   #A|  K", "   #B|  M|  R", "   #C|  L"]
+}
+
+test "a section follows an empty row just if one more row would fit after it" {
+  expect pages_for("क\n## म", 5) == ["   #A|  K||  M"]
+  expect pages_for("क\n## म", each(2, 3, 4)) == ["   #A|  K", "   #B|  M"]
+  expect pages_for("क\n## कलम घर", 6) == ["   #A|  K|| KLM| <R"]
+  expect pages_for("क\n## कलम घर", 5) == ["   #A|  K", "   #B| KLM| <R"]
+}
+
+test "a section that opens the book has no empty row" {
+  expect pages_for("\n## म\nक", 9) == ["   #A|  M|  K"]
+}
+
+test "a heading that's longer than a page runs on" {
+  expect pages_for("क\n{each("#", "##")} कलम कलम कलम\nर", 3)
+    == ["   #A|  K", "   #B| KLM| KLM", "   #C| KLM|  R"]
+}
