@@ -2,6 +2,7 @@
 // one ASCII letter for each normalized character, and shares no code with the program.
 import random { Rng }
 import unicode
+import ./blocks
 import ./book
 import ./braille
 import ./house_table
@@ -20,6 +21,10 @@ table Letter | ascii: Str | text: Str  | kind: Str {
   joiner     | "j"        | "\u{200d}" | "joiner"
   digit      | "1"        | "१"        | "digit"
   semicolon  | ";"        | ";"        | "other"
+  hash       | "#"        | "#"        | "other"
+  zero       | "0"        | "०"        | "digit"
+  two        | "2"        | "२"        | "digit"
+  three      | "3"        | "३"        | "digit"
   space      | " "        | " "        | "space"
   line_end   | "\n"       | "\n"       | "space"
 }
@@ -296,4 +301,134 @@ test "equivalent manuscripts and tables print the same, under any table" (seed: 
   })
 
   expect outputs[0] == outputs[1]
+}
+
+// A finished book. Its pages are numbered from 10, so the few digits above reach to page 13.
+const first_page = 10
+
+type Height = Int where 2 <= it <= 16
+
+fn random_book(edit rng: Rng) -> Text {
+  pieces = "k k s kh sh V i i n h a j 1 ; # _ _ _ _ _ / / // /_ /#_ /##_ /##_ /_#_ /###_"
+  letters = List.filled_by(rng.below(50), _ => pick(pieces, edit rng)).join("")
+  normalized("{pick("k #_ ##_", edit rng)}{letters}".replace("_", " ").replace("/", "\n"))
+}
+
+data Word { line: Int, number: Int, letters: Text }
+
+// A heading with its marker, or else a paragraph.
+data Passage { marker: Text, words: List<Word> }
+
+fn passages_of(letters: Str) -> List<Passage> {
+  var passages: List<Passage> = [Passage { marker: "", words: [] }]
+  for index, line in letters.lines() {
+    var words = List<Word>()
+    for at, word in line.words().list() {
+      words.push(Word { line: index + 1, number: at + 1, letters: word })
+    }
+
+    if words.size > 1 and words[0].letters is "#" | "##" {
+      passages.push(Passage { marker: words[0].letters, words: words[1..] })
+      passages.push(Passage { marker: "", words: [] })
+    } else if words.is_empty() or line.starts_with(" ") {
+      passages.push(Passage { marker: "", words })
+    } else {
+      passages[passages.size - 1].words.extend(words)
+    }
+  }
+
+  passages.filter(passage => not passage.words.is_empty())
+}
+
+// A row, with the line that it begins on and the line of each of its faults.
+data BookRow { line: Int? = none, row: ModelRow = ModelRow {}, fault_lines: List<Int> = [] }
+
+fn blanks(count: Int) -> Text { "\u{2800}".repeat(count) }
+
+fn ModelTable.passage_rows(self, passage: Passage, width: Int) -> List<BookRow> {
+  var rows = List<BookRow>(), open = BookRow { line: passage.words[0].line }
+  for index, word in passage.words {
+    var pieces = List<ModelRow>(), before = ""
+    for syllable in syllables_of(word.letters) {
+      pieces.push(@piece(word.number, before, syllable, width))
+      before.add(syllable)
+    }
+
+    size = pieces.sum(piece => piece.cells.char_count())
+    if index == 0 {
+      if passage.marker == "" and 2 + size <= width { open.row.cells = blanks(2) }
+    } else if open.row.cells.char_count() + 1 + size <= width {
+      open.row.add(ModelRow { cells: blanks(1), letters: " " })
+    } else {
+      rows.push(replace(edit open, BookRow { line: word.line }))
+    }
+
+    for piece in pieces {
+      if "{open.row.cells}{piece.cells}".char_count() > width {
+        rows.push(replace(edit open, BookRow { line: word.line }))
+      }
+
+      open.row.add(piece)
+      open.fault_lines.extend(piece.faults.map(_ => word.line))
+    }
+  }
+
+  rows.push(open)
+  if passage.marker != "" {
+    for edit each in rows {
+      each.row.cells = blanks((width - each.row.cells.char_count()) / 2) + each.row.cells
+    }
+  }
+
+  rows
+}
+
+// Returns none if a page's number can't be set.
+fn ModelTable.book_of(self, letters: Str, width: Int, height: Int) -> List<List<BookRow>>? {
+  var pages = List<List<BookRow>>()
+  for passage in passages_of(letters) {
+    var rows = @passage_rows(passage, width), starts_page = passage.marker == "#"
+    if passage.marker == "##" {
+      starts_page = pages.is_empty() or pages[pages.size - 1].size + rows.size + 2 > height
+      if not starts_page { rows.insert(0, BookRow {}) }
+    }
+
+    for at, row in rows {
+      if pages.is_empty() or pages[pages.size - 1].size == height or (starts_page and at == 0) {
+        if pages.size == 4 { return none }
+        number = @piece(1, "", "{first_page + pages.size}", width)
+        if not number.faults.is_empty() { return none }
+        cells = blanks(width - number.cells.char_count()) + number.cells
+        pages.push([BookRow { row: ModelRow { cells } }])
+      }
+
+      pages[pages.size - 1].push(row)
+    }
+  }
+
+  pages
+}
+
+fn as_book_row(row: book.Row) -> BookRow {
+  fault_lines = row.findings
+    .filter(finding => finding.problem is :no_rule | :too_wide)
+    .map(finding => finding.manuscript_line)
+  BookRow { line: row.manuscript_line, row: as_model(row), fault_lines }
+}
+
+test "a book matches a plain model, under any table" (seed: u64, width: Width, height: Height) {
+  var rng = random.new(seed)
+  var model = random_table(edit rng)
+  for key in "0 2 3".words() { model.cells[key] = random_cells(rng.below(3), 0, edit rng) }
+  letters = random_book(edit rng)
+
+  house = house_table.parse(model.written(edit rng))
+  all = blocks.typeset(house, spelled(letters, edit rng), width)
+  if model.book_of(letters, width, height) is some(expected) {
+    pages = paging.numbered(house, all, width, height, first_page)
+    expect pages.map(page => page.rows.map(row => as_book_row(row))) == expected
+    expect pages.map(page => page.number) == List.filled_by(pages.size, at => first_page + at)
+  } else {
+    expect paging.numbered(house, all, width, height, first_page) fails _
+  }
 }

@@ -1,5 +1,6 @@
 // Checks the printed pages of generated manuscripts, most of them malformed.
 import unicode
+import ./blocks
 import ./helpers { sample_house }
 
 type SmallSize = Int where 1 <= it <= 8
@@ -157,4 +158,60 @@ test "a row of any length has every fault listed" {
 test "a row whose characters print no cells is still flagged" {
   expect proof_pages(paging.plain(book.typeset(sample_house(), "\u{200d}", 40), 25))
     == "Page 1 of 1\nrow   line\n  1      1 !\n             <U+200D>\n\n"
+}
+
+// What a book's manuscript is made of.
+table Part   | text: Str {
+  word       | "कलम"
+  conjunct   | "स्त्री"
+  vowel_sign | "\u{93f}"
+  joiner     | "\u{200d}"
+  unknown    | "x"
+  hash       | "#"
+  space      | " "
+  tab        | "\t"
+  line_end   | "\n"
+  chapter    | "\n# "
+  section    | "\n## "
+}
+
+type BookWidth = Int where 4 <= it <= 12
+type BookHeight = Int where 2 <= it <= 8
+
+fn book_pages(manuscript: Str, width: BookWidth, height: BookHeight) -> List<Page> {
+  house = sample_house()
+  paging.numbered(house, blocks.typeset(house, manuscript, width), width, height, 8)
+}
+
+fn is_heading(line: Str) -> Bool { line.words().list() is ["#" | "##", _, ..] }
+
+fn dotted_cells(rows: [Row]) -> List<braille.Cell> {
+  rows.flat_map(row => row.cells.filter(cell => cell != braille.blank))
+}
+
+test "a book has the same braille and faults as its lines, apart from its markers" (
+  parts: List<Part>,
+  width: BookWidth,
+  height: BookHeight,
+) {
+  manuscript = parts.map(each => each.text).join("")
+  lines = manuscript.lines()
+  rows = book_pages(manuscript, width, height).flat_map(page => copy page.rows[1..])
+
+  unmarked = lines.map(line => if is_heading(line) { line.trim()[2..] } else { line })
+  expect dotted_cells(rows)
+    == dotted_cells(book.typeset(sample_house(), unmarked.join("\n"), width))
+
+  findings = book.typeset(sample_house(), manuscript, width).flat_map(row => row.findings)
+  expect rows.flat_map(row => row.findings) == findings.filter(
+    each => each.word_number > 1 or not is_heading(lines[each.manuscript_line - 1])
+  )
+}
+
+test "equivalent manuscripts give the same book" (typed: List<Spelling>, width: BookWidth) {
+  one = typed.map(spelling => spelling.one).join("")
+  other = typed.map(spelling => spelling.other).join("")
+  pages = [one, other].map(text => book_pages("# {text}\n{text}\n{text}", width, 8))
+  expect proof_pages(pages[0]) == proof_pages(pages[1])
+  expect fault_list(pages[0]) == fault_list(pages[1])
 }
