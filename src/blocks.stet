@@ -3,6 +3,7 @@ import ./book { Row }
 import ./characters { Character, Reader }
 import ./house_table { HouseTable }
 import ./layout { Line, Piece, Width }
+import ./unicode_data { UnicodeData }
 
 pub type Style = paragraph | chapter | section
 
@@ -11,8 +12,28 @@ pub data Block { style: Style, rows: List<Row> }
 // The first word of a heading, which ends just before `end`.
 data Marker { style: Style, end: Size }
 
+// The line's first word is `count` hashes that end before `end`, and it has another word.
+spec fn is_marked(source: [Character], count: Int, end: Int) -> Bool {
+  0 < count <= end < source.size
+    and every at in 0..end - count { source[at].kind is :space }
+    and every at in end - count..end { source[at].value == '#' and source[at].kind is not :space }
+    and source[end].kind is :space
+    and any at in end..source.size { source[at].kind is not :space }
+}
+
 // Returns none if the line isn't a heading.
 fn marker_of(source: [Character]) -> Marker? {
+  claim if result is some(marker) {
+    marker.style is not :paragraph
+      and is_marked(source, if marker.style is :chapter { 1 } else { 2 }, marker.end)
+  }
+
+  claim if result is none {
+    every end in 0..source.size {
+      not is_marked(source, 1, end) and not is_marked(source, 2, end)
+    }
+  }
+
   start = try source.find_where(each => each.kind is not :space)
   end = start + try source[start..].find_where(each => each.kind is :space)
   if source[end..].all(each => each.kind is :space) { return none }
@@ -26,10 +47,66 @@ fn marker_of(source: [Character]) -> Marker? {
 // The line is empty, or begins with a space. Either way, it doesn't carry on a paragraph.
 fn ends_paragraph(source: [Character]) -> Bool { source.is_empty() or source[0].kind is :space }
 
+pub spec fn rows_in(blocks: [Block]) -> [Row] { blocks.flat_map(block => block.rows) }
+
+// The very pieces that these lines have when they aren't set as a book, apart from their markers.
+spec fn pieces_to_set(house: HouseTable, lines: [List<Character>], width: Width) -> [Piece] {
+  last = lines.last() else return []
+  start = marker_of(last)?.end else 0
+  pieces_to_set(house, lines[..lines.size - 1], width)
+    + book.pieces_of(house, last, Int.of(lines.size) else 0, width)
+      .filter(piece => piece.syllable.span.start >= start)
+}
+
+spec fn indent_of(row: Row) -> Int { row.cells.size - layout.joined(row.pieces).size }
+
+// The block's rows are within the width, and only add an indent to their pieces.
+spec fn is_set(block: Block, width: Width) -> Bool {
+  opaque
+  block.rows.size > 0 and book.breaks_well(block.rows, width) and every row in block.rows {
+    row.cells.size <= width
+      and row.pieces.size > 0
+      and row.manuscript_line == row.pieces[0].manuscript_line
+      and book.shows_its_pieces(row, indent_of(row))
+  }
+}
+
 pub fn typeset(house: HouseTable, manuscript: Str, width: Width) -> List<Block> {
-  var blocks = List<Block>(), open = List<Piece>(), reader = Reader()
+  // Every line of the manuscript is read, and each character has the kind that Python gave it.
+  claim UnicodeData.normalize.calls.map(call => call.args.text) == manuscript.lines()
+  claim book.lines_read().size == manuscript.lines().size
+  claim every source in book.lines_read() { book.has_pythons_kinds(source) }
+
+  // The blocks depend on nothing else in the manuscript, so equivalent ones give the same book.
+  claim result == blocks_of(house, book.lines_read(), width)
+
+  var lines = List<List<Character>>(), reader = Reader()
   for index, text in manuscript.lines() {
-    source = reader.read(text)
+    invariant UnicodeData.normalize.calls.map(call => call.args.text) == manuscript.lines()[..index]
+    invariant lines == book.lines_read() and lines.size == index
+    invariant every value, kind in reader.kinds { characters.was_classified(value, kind) }
+    invariant every source in lines { book.has_pythons_kinds(source) }
+
+    line = reader.read(text)
+    prove book.has_pythons_kinds(line)
+    lines.push(line)
+  }
+
+  blocks_of(house, lines, width)
+}
+
+fn blocks_of(house: HouseTable, lines: [List<Character>], width: Width) -> List<Block> {
+  // Each syllable is set once and in order, with its own cells, line and findings.
+  claim book.pieces_in(rows_in(result)) == pieces_to_set(house, lines, width)
+  claim every block in result { is_set(block, width) }
+
+  // `open` holds the paragraph so far.
+  var blocks = List<Block>(), open = List<Piece>()
+  for index, source in lines {
+    invariant book.pieces_in(rows_in(blocks)) + open == pieces_to_set(house, lines[..index], width)
+    invariant every piece in open { piece.syllable.cells.size <= width }
+    invariant every block in blocks { is_set(block, width) }
+
     marker = marker_of(source)
     if not open.is_empty() and (marker is not none or ends_paragraph(source)) {
       blocks.push(paragraph(open, width))
@@ -53,20 +130,30 @@ const paragraph_indent = 2
 
 fn paragraph(pieces: [Piece], width: Width) -> Block {
   require pieces.size > 0
-
-  indent = if layout.word_width(pieces) <= width - paragraph_indent { paragraph_indent } else { 0 }
-  var rows = List<Row>()
-  for at, line in layout.wrap(pieces, width, indent) {
-    rows.push(row_of(line, if at == 0 { indent } else { 0 }))
+  proved require every piece in pieces { piece.syllable.cells.size <= width }
+  claim book.pieces_in(result.rows) == pieces and is_set(result, width)
+  claim every at, row in result.rows {
+    indent_of(row) == if at == 0 and 2 + layout.first_word(pieces) <= width { 2 } else { 0 }
   }
 
+  indent = if layout.word_width(pieces) <= width - paragraph_indent { paragraph_indent } else { 0 }
+  lines = layout.wrap(pieces, width, indent)
+  rows = List.filled_by(lines.size, at => row_of(lines[at], if at == 0 { indent } else { 0 }))
+  proof book.rows_keep_pieces(lines, rows)
   Block { style: :paragraph, rows }
 }
 
 fn heading(style: Style, pieces: [Piece], width: Width) -> Block {
   require pieces.size > 0
+  proved require every piece in pieces { piece.syllable.cells.size <= width }
+  claim book.pieces_in(result.rows) == pieces and is_set(result, width)
 
-  rows = layout.wrap(pieces, width).map(line => row_of(line, (width - line.cells.size) / 2))
+  // There are as many spare cells after each row as before it, or one more.
+  claim every row in result.rows { 0 <= (width - row.cells.size) - indent_of(row) <= 1 }
+
+  lines = layout.wrap(pieces, width)
+  rows = lines.map(line => row_of(line, (width - line.cells.size) / 2))
+  proof book.rows_keep_pieces(lines, rows)
   Block { style, rows }
 }
 

@@ -27,9 +27,9 @@ pub fn added_row(take cells: List<Cell>) -> Row {
 }
 
 // The characters of each manuscript line so far, as Python normalized and classified them.
-spec fn lines_read() -> [List<Character>] { Reader.read.calls.map(call => call.result else []) }
+pub spec fn lines_read() -> [List<Character>] { Reader.read.calls.map(call => call.result else []) }
 
-spec fn has_pythons_kinds(source: [Character]) -> Bool {
+pub spec fn has_pythons_kinds(source: [Character]) -> Bool {
   every character in source { characters.was_classified(character.value, character.kind) }
 }
 
@@ -41,18 +41,40 @@ spec fn book_of(house: HouseTable, lines: [List<Character>], width: Width) -> [R
 }
 
 // These rows hold the whole of one manuscript line, and nothing else.
-spec fn is_set(house: HouseTable, source: [Character], width: Width, rows: [Row]) -> Bool {
+spec fn is_set(
+  house: HouseTable,
+  source: [Character],
+  number: Int,
+  width: Width,
+  rows: [Row],
+) -> Bool {
   opaque
   rows.size > 0
-    and holds_line(house, source, width, pieces_in(rows).map(piece => piece.syllable))
-    and every piece in pieces_in(rows) { reports_its_faults(piece, source) }
-    and every row in rows { shows_its_pieces(row) }
-    and every at in 1..rows.size {
-      layout.may_break(rows[at - 1].pieces, rows[at].pieces, width)
-    }
+    and are_pieces_of(house, source, number, width, pieces_in(rows))
+    and pieces_in(rows) == pieces_of(house, source, number, width)
+    and every row in rows { shows_its_pieces(row, 0) }
+    and breaks_well(rows, width)
 }
 
 pub spec fn pieces_in(rows: [Row]) -> [Piece] { rows.flat_map(row => row.pieces) }
+
+pub spec fn breaks_well(rows: [Row], width: Width) -> Bool {
+  every at in 1..rows.size {
+    layout.may_break(rows[at - 1].pieces, rows[at].pieces, width)
+  }
+}
+
+spec fn are_pieces_of(
+  house: HouseTable,
+  source: [Character],
+  number: Int,
+  width: Width,
+  pieces: [Piece],
+) -> Bool {
+  holds_line(house, source, width, pieces.map(piece => piece.syllable)) and every piece in pieces {
+    piece.manuscript_line == number and reports_its_faults(piece, source)
+  }
+}
 
 // Every character but a space is there once and in order, in whole syllables with the right cells.
 spec fn holds_line(house: HouseTable, source: [Character], width: Width, all: [Syllable]) -> Bool {
@@ -89,31 +111,34 @@ spec fn reports_its_faults(piece: Piece, source: [Character]) -> Bool {
     and every finding in piece.findings { finding.manuscript_line == piece.manuscript_line }
 }
 
-// The row has its pieces' cells and findings, and no others.
-spec fn shows_its_pieces(row: Row) -> Bool {
-  row.cells == layout.joined(row.pieces)
-    and row.findings == row.pieces.flat_map(piece => piece.findings)
+// The row has its pieces' cells and findings, and nothing else but its indent.
+pub spec fn shows_its_pieces(row: Row, indent: Int) -> Bool {
+  braille.is_indented(row.cells, layout.joined(row.pieces), indent)
+    and row.findings == findings_in(row.pieces)
 }
 
-// No character without a rule, and no misspelled one, is missing from these rows' findings.
-spec fn lists_every_fault(house: HouseTable, source: [Character], rows: [Row]) -> Bool {
+spec fn findings_in(pieces: [Piece]) -> [Finding] { pieces.flat_map(piece => piece.findings) }
+
+// No character without a rule, and no misspelled one, is missing from these findings.
+spec fn lists_every_fault(house: HouseTable, source: [Character], findings: [Finding]) -> Bool {
   opaque
   every at, character in source {
     character.kind is :space
-      or ((transcription.has_rule(house, source, at) or is_listed(rows, :no_rule, character.value))
+      or ((transcription.has_rule(house, source, at)
+          or is_listed(findings, :no_rule, character.value))
         and if spelling.problem_at(source, at) is some(problem) {
-          is_listed(rows, problem, character.value)
+          is_listed(findings, problem, character.value)
         })
   }
 }
 
-spec fn is_listed(rows: [Row], problem: Problem, character: Char) -> Bool {
-  any row in rows {
-    any finding in row.findings {
-      finding.problem == problem and finding.character == character
-    }
+spec fn is_listed(findings: [Finding], problem: Problem, character: Char) -> Bool {
+  any finding in findings {
+    finding.problem == problem and finding.character == character
   }
 }
+
+spec fn findings_on(rows: [Row]) -> [Finding] { rows.flat_map(row => row.findings) }
 
 spec fn line_of(row: Row) -> Int { row.manuscript_line else 0 }
 
@@ -136,12 +161,12 @@ pub fn typeset(house: HouseTable, manuscript: Str, width: Width) -> List<Row> {
   claim every row in result { 1 <= line_of(row) <= lines_read().size }
   claim every at in 1..result.size { line_of(result[at - 1]) <= line_of(result[at]) }
   claim every index, source in lines_read() {
-    is_set(house, source, width, numbered(result, index + 1))
+    is_set(house, source, index + 1, width, numbered(result, index + 1))
   }
 
   // Nothing is silently dropped, and each fault is listed under the line that it's on.
   claim every index, source in lines_read() {
-    lists_every_fault(house, source, numbered(result, index + 1))
+    lists_every_fault(house, source, findings_on(numbered(result, index + 1)))
   }
 
   var rows = List<Row>(), reader = Reader()
@@ -152,8 +177,8 @@ pub fn typeset(house: HouseTable, manuscript: Str, width: Width) -> List<Row> {
     invariant every source in lines_read() { has_pythons_kinds(source) }
     invariant every row in rows { 1 <= line_of(row) <= index }
     invariant every earlier, source in lines_read() {
-      is_set(house, source, width, numbered(rows, earlier + 1))
-        and lists_every_fault(house, source, numbered(rows, earlier + 1))
+      is_set(house, source, earlier + 1, width, numbered(rows, earlier + 1))
+        and lists_every_fault(house, source, findings_on(numbered(rows, earlier + 1)))
     }
 
     line = reader.read(text)
@@ -178,10 +203,15 @@ fn rows_of(
     row.cells.size <= width and row.manuscript_line == manuscript_line
   }
 
-  claim is_set(house, source, width, result) and lists_every_fault(house, source, result)
+  claim is_set(house, source, manuscript_line, width, result)
+  claim lists_every_fault(house, source, findings_on(result))
 
   pieces = pieces_of(house, source, manuscript_line, width)
-  layout.wrap(pieces, width).map(line => row_of(line, manuscript_line))
+  lines = layout.wrap(pieces, width)
+  rows = lines.map(line => row_of(line, manuscript_line))
+  proof rows_keep_pieces(lines, rows)
+  proof rows_keep_findings(rows)
+  rows
 }
 
 // The syllables of one manuscript line, each with its print and its findings.
@@ -191,13 +221,19 @@ pub fn pieces_of(
   manuscript_line: Int,
   width: Width,
 ) -> List<Piece> {
-  claim result.map(piece => piece.syllable) == fitted_syllables(house, source, width)
-  claim every piece in result {
-    piece.manuscript_line == manuscript_line and reports_its_faults(piece, source)
-  }
+  claim are_pieces_of(house, source, manuscript_line, width, result)
+  claim every piece in result { piece.syllable.cells.size <= width }
+  claim lists_every_fault(house, source, findings_in(result))
 
+  var fitted = fitted_syllables(house, source, width)
+  spec all = fitted
   var pieces = List<Piece>(), word_number = 0, quoted = 0
-  for syllable in take fitted_syllables(house, source, width) {
+  for at, syllable in take fitted {
+    invariant pieces.map(piece => piece.syllable) == all[..at]
+    invariant every piece in pieces {
+      piece.manuscript_line == manuscript_line and reports_its_faults(piece, source)
+    }
+
     if syllable.starts_word { word_number += 1 }
     findings = syllable.faults.map(fault => Finding {
       problem: fault.problem,
@@ -212,6 +248,7 @@ pub fn pieces_of(
     pieces.push(Piece { syllable, manuscript_line, print, findings })
   }
 
+  proof faults_reach_findings(house, source, all, pieces)
   pieces
 }
 
@@ -229,7 +266,7 @@ fn fitted_syllables(house: HouseTable, source: [Character], width: Width) -> Lis
 
 pub fn row_of(line: Line, manuscript_line: Int, indent: Size = 0) -> Row {
   claim result.manuscript_line == manuscript_line
-  claim result.pieces == line.pieces and if indent == 0 { shows_its_pieces(result) }
+  claim result.pieces == line.pieces and shows_its_pieces(result, indent)
 
   var print = ""
   for at, piece in line.pieces {

@@ -6,7 +6,15 @@ pub type Cell = u8 where it < 64
 pub const blank: Cell = 0
 
 // The cells, after that many blank ones.
-pub fn indented(cells: [Cell], indent: Size) -> List<Cell> { List.filled(indent, blank) + cells }
+pub fn indented(cells: [Cell], indent: Size) -> List<Cell> {
+  claim is_indented(result, cells, indent)
+
+  List.filled(indent, blank) + cells
+}
+
+pub spec fn is_indented(row: [Cell], cells: [Cell], indent: Int) -> Bool {
+  0 <= indent <= row.size and row[indent..] == cells and every at in 0..indent { row[at] == blank }
+}
 
 // Reads one cell by its dots, such as "1245", or "0" for the blank one.
 pub fn parse_cell(dots: Str) -> Cell? {

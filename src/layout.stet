@@ -82,11 +82,17 @@ spec fn rest_of_word(pieces: [Piece]) -> Int {
   if first.syllable.starts_word { 0 } else { first.syllable.cells.size + rest_of_word(pieces[1..]) }
 }
 
+// The number of cells in the first word.
+pub spec fn first_word(pieces: [Piece]) -> Int {
+  first = pieces.first() else return 0
+  first.syllable.cells.size + rest_of_word(pieces[1..])
+}
+
 // A word that doesn't fit starts a new line, and is only broken if it's wider than that too.
 // The first line leaves room for an indent. No syllables give one empty line.
 pub fn wrap(pieces: [Piece], width: Width, indent: Size = 0) -> List<Line> {
   proved require every piece in pieces { piece.syllable.cells.size <= width }
-  proved require indent == 0 or (pieces.size > 0 and indent + word_width(pieces) <= width)
+  proved require indent == 0 or indent + first_word(pieces) <= width
   claim every line in result { line.cells.size <= width }
   claim result.size > 0 and indent + result[0].cells.size <= width
   claim result.flat_map(line => line.pieces) == pieces
@@ -101,8 +107,20 @@ pub fn wrap(pieces: [Piece], width: Width, indent: Size = 0) -> List<Line> {
   // The line that's being filled begins at `start`, and has `used` cells so far.
   var lines = List<Line>(), start = 0, used = Int(indent)
   for at, piece in pieces {
-    invariant 0 <= start <= at and used == joined(pieces[start..at]).size
-    invariant if has_second_word(pieces[start..at]) { used + rest_of_word(pieces[at..]) <= width }
+    invariant 0 <= start <= at
+      and used == (if start == 0 { indent } else { 0 }) + joined(pieces[start..at]).size
+    invariant lines.flat_map(line => line.pieces) == pieces[..start]
+    invariant used <= width and (start < at or at == 0) and (start == 0) == lines.is_empty()
+    invariant every line in lines { line.pieces.size > 0 and line.cells.size <= width }
+    invariant lines.is_empty() or indent + lines[0].cells.size <= width
+    invariant every done in 1..lines.size {
+      may_break(lines[done - 1].pieces, lines[done].pieces, width)
+    }
+
+    invariant lines.is_empty() or may_break(lines[lines.size - 1].pieces, pieces[start..at], width)
+    invariant if has_second_word(pieces[start..at]) or (at > 0 and start == 0 and indent > 0) {
+      used + rest_of_word(pieces[at..]) <= width
+    }
 
     syllable = piece.syllable
     needed = if syllable.starts_word { 1 + word_width(pieces[at..]) } else { syllable.cells.size }
@@ -123,7 +141,7 @@ pub fn wrap(pieces: [Piece], width: Width, indent: Size = 0) -> List<Line> {
 // The number of cells in the word that these syllables begin with.
 pub fn word_width(pieces: [Piece]) -> Int {
   require pieces.size > 0
-  claim result == pieces[0].syllable.cells.size + rest_of_word(pieces[1..])
+  claim result == first_word(pieces)
 
   rest = pieces[1..]
   end = rest.find_where(piece => piece.syllable.starts_word) else rest.size

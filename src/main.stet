@@ -114,6 +114,15 @@ fn set_pages(house: HouseTable, manuscript: Str, options: Options) -> List<Page>
     }
   }
 
+  claim if options.is_book and succeeds {
+    any blocks.typeset(its_house, its_manuscript, width) returned all {
+      identical(its_house, house)
+        and its_manuscript == manuscript
+        and width == options.width
+        and result == paging.numbered(house, all, width, options.height, options.first_page else 1)
+    }
+  }
+
   if not options.is_book {
     return paging.plain(book.typeset(house, manuscript, options.width), options.height)
   }

@@ -17,22 +17,35 @@ fn in_devanagari(number: Int) -> List<Character> {
   "{number}".bytes.map(digit => Character { value: digits[digit - '0'], kind: :digit })
 }
 
+// The row is as wide as the page, and ends in the cells that the table gives this number as a word.
+// None of its digits is at fault.
+pub spec fn shows_number(row: [Cell], house: HouseTable, number: Int, width: Width) -> Bool {
+  opaque
+  if not 0 <= number <= Int.max_value() { return false }
+  syllables = transcription.transcribe(house, in_devanagari(number))
+  cells = syllables.flat_map(syllable => syllable.cells)
+  row.size == width
+    and braille.is_indented(row, cells, width - cells.size)
+    and every syllable in syllables { syllable.faults.is_empty() }
+}
+
 // The number's cells, with blanks before them to fill the width.
 pub fn row_cells(house: HouseTable, number: Int, width: Width) -> List<Cell> {
   require number >= 0
-  claim if succeeds { result.size == width }
+  claim if succeeds {
+    result.size == width and shows_number(result, house, number, width)
+  }
 
   word = in_devanagari(number)
-  var cells = List<Cell>()
-  for syllable in transcription.transcribe(house, word) {
+  syllables = transcription.transcribe(house, word)
+  for syllable in syllables {
     // Digits can't be misspelled, so their only fault is to have no rule.
     if syllable.faults.first() is some(fault) {
       fail BadNumber.no_rule(number, word[fault.at].value)
     }
-
-    cells.extend(syllable.cells)
   }
 
+  cells = syllables.flat_map(syllable => syllable.cells)
   if cells.size > width { fail BadNumber.too_wide(number) }
   braille.indented(cells, width - cells.size)
 }

@@ -35,6 +35,23 @@ pub fn plain(take rows: List<Row>, height: Height) -> List<Page> {
   pages
 }
 
+// The row has no line, print or findings.
+spec fn is_added(row: Row) -> Bool {
+  row.manuscript_line is none
+    and row.print.is_empty()
+    and row.findings.is_empty()
+    and row.pieces.is_empty()
+}
+
+// Leaves out the empty rows that go before sections.
+spec fn without_gaps(rows: [Row]) -> [Row] {
+  rows.filter(row => not (is_added(row) and row.cells.is_empty()))
+}
+
+spec fn below_numbers(pages: [Page]) -> [Row] {
+  pages.flat_map(page => if page.rows.is_empty() { [] } else { page.rows[1..] })
+}
+
 // The pages of a finished book, each of which begins with a row for its number.
 pub fn numbered(
   house: HouseTable,
@@ -45,9 +62,29 @@ pub fn numbered(
 ) -> List<Page> {
   require height >= 2
 
+  // The pages are numbered without a gap, and none is too long or holds only its number.
+  claim if succeeds {
+    every at, page in result {
+      page.number == first + at
+        and 2 <= page.rows.size <= height
+        and is_added(page.rows[0])
+        and page.rows[0].cells.size == width
+        and page_numbers.shows_number(page.rows[0].cells, house, page.number, width)
+    }
+  }
+
+  // Every row of every block is there once and in order, and only empty rows come between them.
+  claim if succeeds {
+    without_gaps(below_numbers(result)) == without_gaps(blocks.rows_in(old all))
+  }
+
+  var bodies = bodies_of(all, height - 1)
+  spec given = bodies
   var pages = List<Page>()
-  for body in take bodies_of(all, height - 1) {
-    number = first + pages.size
+  for at, body in take bodies {
+    invariant pages.size == at and below_numbers(pages) == given[..at].flat_map(each => each)
+
+    number = first + at
     var rows = body
     rows.insert(0, book.added_row(page_numbers.row_cells(house, number, width)))
     pages.push(Page { number, rows })
@@ -58,8 +95,14 @@ pub fn numbered(
 
 // The rows that go below each page's number, where there's `room` for that many.
 fn bodies_of(take all: List<Block>, room: Height) -> List<List<Row>> {
+  claim every body in result { 0 < body.size <= room }
+  claim without_gaps(result.flat_map(body => body)) == without_gaps(blocks.rows_in(old all))
+
   var bodies = List<List<Row>>(), filling = List<Row>()
-  for block in take all {
+  for index, block in take all {
+    invariant without_gaps(bodies.flat_map(body => body) + filling)
+      == without_gaps(blocks.rows_in((old all)[..index]))
+
     if not filling.is_empty() {
       match block.style {
         :paragraph => {}
@@ -71,7 +114,10 @@ fn bodies_of(take all: List<Block>, room: Height) -> List<List<Row>> {
       }
     }
 
-    for row in take block.rows {
+    spec before = bodies.flat_map(body => body) + filling
+    for at, row in take block.rows {
+      invariant bodies.flat_map(body => body) + filling == before + (old all)[index].rows[..at]
+
       if filling.size == room { bodies.push(replace(edit filling, [])) }
       filling.push(row)
     }
