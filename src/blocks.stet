@@ -88,6 +88,8 @@ pub fn typeset(house: HouseTable, manuscript: Str, width: Width) -> List<Block> 
     invariant every source in lines { book.has_pythons_kinds(source) }
 
     line = reader.read(text)
+
+    // Without this step and the invariants about kinds, a fresh search may not find their proof.
     prove book.has_pythons_kinds(line)
     lines.push(line)
   }
@@ -113,11 +115,17 @@ fn blocks_of(house: HouseTable, lines: [List<Character>], width: Width) -> List<
       open.clear()
     }
 
+    // These three steps follow the invariant through, which saves a long search.
+    prove book.pieces_in(rows_in(blocks)) + open == pieces_to_set(house, lines[..index], width)
     var pieces = book.pieces_of(house, source, index + 1, width)
     if marker is some(found) {
       pieces.retain(piece => piece.syllable.span.start >= found.end)
+      prove pieces_to_set(house, lines[..index + 1], width)
+        == pieces_to_set(house, lines[..index], width) + pieces
       blocks.push(heading(found.style, pieces, width))
     } else {
+      prove pieces_to_set(house, lines[..index + 1], width)
+        == pieces_to_set(house, lines[..index], width) + pieces
       open.append(pieces)
     }
   }

@@ -228,12 +228,7 @@ pub fn pieces_of(
   var fitted = fitted_syllables(house, source, width)
   spec all = fitted
   var pieces = List<Piece>(), word_number = 0, quoted = 0
-  for at, syllable in take fitted {
-    invariant pieces.map(piece => piece.syllable) == all[..at]
-    invariant every piece in pieces {
-      piece.manuscript_line == manuscript_line and reports_its_faults(piece, source)
-    }
-
+  for syllable in take fitted {
     if syllable.starts_word { word_number += 1 }
     findings = syllable.faults.map(fault => Finding {
       problem: fault.problem,

@@ -30,8 +30,6 @@ fn Line.new(pieces: [Piece]) -> Line {
 
   var cells = List<Cell>()
   for at, piece in pieces {
-    invariant cells == joined(pieces[..at])
-
     if piece.syllable.starts_word and at > 0 { cells.push(braille.blank) }
     cells.extend(piece.syllable.cells)
   }
@@ -111,6 +109,8 @@ pub fn wrap(pieces: [Piece], width: Width, indent: Size = 0) -> List<Line> {
       and used == (if start == 0 { indent } else { 0 }) + joined(pieces[start..at]).size
     invariant lines.flat_map(line => line.pieces) == pieces[..start]
     invariant used <= width and (start < at or at == 0) and (start == 0) == lines.is_empty()
+
+    // The finished lines are already as the claims have them.
     invariant every line in lines { line.pieces.size > 0 and line.cells.size <= width }
     invariant lines.is_empty() or indent + lines[0].cells.size <= width
     invariant every done in 1..lines.size {
@@ -118,6 +118,8 @@ pub fn wrap(pieces: [Piece], width: Width, indent: Size = 0) -> List<Line> {
     }
 
     invariant lines.is_empty() or may_break(lines[lines.size - 1].pieces, pieces[start..at], width)
+
+    // A word that follows another, or an indent, has room for the rest of it.
     invariant if has_second_word(pieces[start..at]) or (at > 0 and start == 0 and indent > 0) {
       used + rest_of_word(pieces[at..]) <= width
     }

@@ -187,8 +187,6 @@ fn entries_for(page: Page, names: Names) -> Text {
 
   var text = ""
   for index, row in page.rows {
-    invariant text == entries(page.number, page.rows[..index], names)
-
     spec before = text
     for at, finding in row.findings {
       invariant text

@@ -40,18 +40,11 @@ proof fn faults_reach_findings(
 
   claim lists_every_fault(house, source, findings_in(pieces))
 
-  prove every at in 0..all.size { are_listed(source, all[at].faults, findings_in(pieces)) } by {
-    piece_lists_faults(source, pieces[at])
-  }
+  prove every at in 0..all.size { are_listed(source, all[at].faults, findings_in(pieces)) }
 }
 
 spec fn are_listed(source: [Character], faults: [Fault], findings: [Finding]) -> Bool {
   every fault in faults {
     fault.at < source.size and is_listed(findings, fault.problem, source[fault.at].value)
   }
-}
-
-proof fn piece_lists_faults(source: [Character], piece: Piece) {
-  require reports_its_faults(piece, source)
-  claim are_listed(source, piece.syllable.faults, piece.findings)
 }
