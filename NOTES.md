@@ -1,7 +1,12 @@
 # Notes
 
 ## Open questions about the spec
-None.
+The ticket keeps a closing mark with its word "wherever the two can be kept together", and doesn't
+say what to do where they're wider than a row. Are these the right choices?
+- A word that fits on a row is never broken for a mark's sake. It keeps as many of its marks as a row
+  can hold, and the others start the next row. If it can keep none, it stays where it would have been.
+- A word that's wider than a row is broken anyway. So if its marks don't fit after its end, its last
+  syllable goes to the next row with them, as many as a row can hold. If that's none, it stays.
 
 ## Rules that must always hold
 1. A character that the table has no rule for is in the fault list, and never just disappears. The
@@ -22,16 +27,24 @@ None.
     only blanks and page numbers.
 11. Apart from those markers, `--book` reports the same faults, under the same lines and words, each
     with the page and row where it's embossed.
+12. A closing mark is on the same row as the word before it, wherever the two can be kept together.
+13. Keeping a mark with its word changes no word's cells, and no fault's line or word. A fault has the
+    page and row where it's embossed.
+14. A manuscript with no closing marks is set just as it would be without the rule for them.
 
 ## Other rules
 - Without `--book`, each manuscript line starts a new row, and a blank line gives a blank row. Rows
   aren't padded, and nor is the last page. An empty manuscript has no pages.
 - Lines end at LF or CR LF, and a byte-order mark at the start of the file is ignored.
 - Spaces and tabs part words. A run of them is one blank cell, or nothing at either end of a row. Any
-  other space, such as a no-break space, needs a rule. A danda typed after a space is a word.
+  other space, such as a no-break space, needs a rule.
+- A closing mark is a word whose normalized text begins with `।`, `॥`, `?`, `!`, `,`, `;` or `:`,
+  whatever rule the table has for it. So U+037E, the Greek question mark, begins one too. A mark with no
+  word before it in its line, or with `--book` in its paragraph or heading, is an ordinary word.
 - A word whose rules give it no cells still has its blanks, so a row can have two together or one at
   its end, or be empty.
-- A word is broken only if it's wider than a row. It then starts on a new row.
+- A word is broken only if it's wider than a row. It then starts on a new row, even if it's a closing
+  mark. The last syllable that goes down with its marks is the last one that has cells.
 - A syllable that's wider than a row is a fault, and the table's fault mark stands in its place.
 - A malformed syllable, or a doubled accent, is reported and transcribed as it was typed. It's never mended.
 - A run of digits is one syllable. A comma or a point ends it, so the number sign comes again. So
@@ -55,6 +68,9 @@ None.
 - A manuscript that isn't UTF-8, or a table with a mistake, is refused with the first bad line.
 
 With `--book`:
+- A width over 1000 is refused.
+- A paragraph is indented only if its first word and all that word's marks fit after the indent, even
+  if no row could hold them all.
 - A heading's marker may have spaces before it. The text after a heading starts a new paragraph.
 - A section needs room for one more row even if none follows it, as at the end of the book.
 - Indents and centering go by the cells that are set, so a syllable that's too wide counts as its one
