@@ -26,7 +26,8 @@ data Options {
   brf: Bool,                      // the same, but in Braille ASCII for an embosser
 }
   where is_book or first_page is none, "--first-page needs --book",
-    not is_book or height >= 2, "--height has to be at least 2 with --book"
+    not is_book or height >= 2, "--height has to be at least 2 with --book",
+    not is_book or width <= 1000, "--width has to be at most 1000 with --book"
 
 Options is cli.Cli {
   manuscript as "MANUSCRIPT",

@@ -371,6 +371,8 @@ test "a book's options are checked" with scenarios {
       ("--book --first-page 0", "--first-page"),
       ("--book --first-page 10000", "--first-page"),
       ("--book --height 1", "--height"),
+      ("--book --width 1001", "--width"),
+      ("--book --width {Int.max_value()}", "--width"),
     ] {
       result = run_command("-t table {options} clean")
       expect result.exit_code == 2 and result.stdout == ""
@@ -379,5 +381,13 @@ test "a book's options are checked" with scenarios {
 
     expect run_command("-t table --book --height 2 --first-page 9999 clean").exit_code == 0
     expect run_command("-t table --height 1 clean").exit_code == 0
+    expect run_command("-t table --width 1001 clean").exit_code == 0
+  })
+}
+
+test "a book can be 1000 cells wide" with scenarios {
+  with_tool(() => {
+    expect run_book("--brf --width 1000", "घर ।\n")
+      == CommandResult { stdout: "{" ".repeat(998)}#A\r\n  <R 4\r\n\x0c" }
   })
 }
