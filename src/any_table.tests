@@ -115,7 +115,7 @@ fn random_table(edit rng: Rng) -> ModelTable {
 }
 
 fn random_manuscript(edit rng: Rng) -> Text {
-  pieces = "k k s kh kh sh kn knh khs shjk V i i m n h a j 1 11 ; _ _ _ _ /"
+  pieces = "k k s kh kh sh kn knh khs shjk V i i m n h a j 1 11 ; _; _; _;_ _;_ _ _ _ _ /"
   letters = List.filled_by(rng.below(80), _ => pick(pieces, edit rng)).join("")
   normalized(letters.replace("_", " ").replace("/", "\n"))
 }
@@ -232,9 +232,35 @@ fn ModelRow.add(edit self, piece: ModelRow) {
   @faults.extend(piece.faults)
 }
 
+fn ModelTable.size_of(self, word: Str, width: Int) -> Int {
+  var size = 0, before = ""
+  for syllable in syllables_of(word) {
+    size += @piece(1, before, syllable, width).cells.char_count()
+    before.add(syllable)
+  }
+
+  size
+}
+
+// The cells that some of a word takes, alone and then with each of the marks that `later` begins
+// with.
+fn ModelTable.with_marks(self, size: Int, later: [Text], width: Int) -> List<Int> {
+  alone: List<Int> = [size]
+  if later.is_empty() or not later[0].starts_with(";") { return alone }
+  alone + @with_marks(size + 1 + @size_of(later[0], width), later[1..], width)
+}
+
+// The room that a word asks for. A mark has already been counted with the word before it.
+fn ModelTable.room_for(self, words: [Text], width: Int) -> Int {
+  size = @size_of(words[0], width)
+  if words[0].starts_with(";") { return size }
+  @with_marks(size, words[1..], width).filter(each => each <= width).max() else size
+}
+
 fn ModelTable.rows_of(self, line: Str, width: Int) -> List<ModelRow> {
+  words = line.words().map(word => copy word)
   var rows = List<ModelRow>(), row = ModelRow {}
-  for index, word in line.words().list() {
+  for index, word in words {
     var pieces = List<ModelRow>(), before = ""
     for syllable in syllables_of(word) {
       pieces.push(@piece(index + 1, before, syllable, width))
@@ -242,7 +268,7 @@ fn ModelTable.rows_of(self, line: Str, width: Int) -> List<ModelRow> {
     }
 
     if index > 0 {
-      if row.cells.char_count() + 1 + pieces.sum(piece => piece.cells.char_count()) <= width {
+      if row.cells.char_count() + 1 + @room_for(words[index..], width) <= width {
         row.add(ModelRow { cells: "\u{2800}", letters: " " })
       } else {
         rows.push(replace(edit row, ModelRow {}))
@@ -309,7 +335,7 @@ const first_page = 10
 type Height = Int where 2 <= it <= 16
 
 fn random_book(edit rng: Rng) -> Text {
-  pieces = "k k s kh sh V i i n h a j 1 ; # _ _ _ _ _ / / // /_ /#_ /##_ /##_ /_#_ /###_"
+  pieces = "k k s kh sh V i i n h a j 1 ; _; _;_ /;_ # _ _ _ _ _ / / // /_ /#_ /##_ /##_ /_#_ /###_"
   letters = List.filled_by(rng.below(50), _ => pick(pieces, edit rng)).join("")
   normalized("{pick("k #_ ##_", edit rng)}{letters}".replace("_", " ").replace("/", "\n"))
 }
@@ -346,6 +372,7 @@ data BookRow { line: Int? = none, row: ModelRow = ModelRow {}, fault_lines: List
 fn blanks(count: Int) -> Text { "\u{2800}".repeat(count) }
 
 fn ModelTable.passage_rows(self, passage: Passage, width: Int) -> List<BookRow> {
+  words = passage.words.map(word => copy word.letters)
   var rows = List<BookRow>(), open = BookRow { line: passage.words[0].line }
   for index, word in passage.words {
     var pieces = List<ModelRow>(), before = ""
@@ -356,8 +383,9 @@ fn ModelTable.passage_rows(self, passage: Passage, width: Int) -> List<BookRow> 
 
     size = pieces.sum(piece => piece.cells.char_count())
     if index == 0 {
-      if passage.marker == "" and 2 + size <= width { open.row.cells = blanks(2) }
-    } else if open.row.cells.char_count() + 1 + size <= width {
+      fits = @with_marks(size, words[1..], width).all(each => 2 + each <= width)
+      if passage.marker == "" and fits { open.row.cells = blanks(2) }
+    } else if open.row.cells.char_count() + 1 + @room_for(words[index..], width) <= width {
       open.row.add(ModelRow { cells: blanks(1), letters: " " })
     } else {
       rows.push(replace(edit open, BookRow { line: word.line }))

@@ -144,7 +144,8 @@ fn paragraph(pieces: [Piece], width: Width) -> Block {
     indent_of(row) == if at == 0 and 2 + layout.first_word(pieces) <= width { 2 } else { 0 }
   }
 
-  indent = if layout.word_width(pieces) <= width - paragraph_indent { paragraph_indent } else { 0 }
+  has_room = layout.marked_width(pieces) <= width - paragraph_indent
+  indent = if has_room { paragraph_indent } else { 0 }
   lines = layout.wrap(pieces, width, indent)
   rows = List.filled_by(lines.size, at => row_of(lines[at], if at == 0 { indent } else { 0 }))
   proof book.rows_keep_pieces(lines, rows)

@@ -38,6 +38,18 @@ test "there's no indent if the first word wouldn't fit whole after it" {
   expect braille_for("स्त्री", 3) == ["__⠻"]
 }
 
+test "nor if its marks wouldn't" {
+  expect braille_for(each("घर । ?", "घर\n।\n?"), 8) == ["__⠣⠗_⠲_⠦"]
+  expect braille_for(each("घर । ?", "घर\n।\n?"), each(6, 7)) == ["⠣⠗_⠲_⠦"]
+  expect braille_for("क । ॥॥", 5) == ["⠅_⠲", "⠲⠲⠲⠲"]
+  expect braille_for("। ?", 4) == ["⠲_⠦"]
+}
+
+test "a mark doesn't reach back past the start of its paragraph or heading" {
+  expect braille_for(each("क म\n\n।", "क म\n ।"), 5) == ["__⠅_⠍", "__⠲"]
+  expect braille_for("क म\n{each("#", "##")} ।\n?", 5) == ["__⠅_⠍", "__⠲", "__⠦"]
+}
+
 test "a row has the line that it begins on, and a fault keeps its own" {
   rows = rows_for("क  म\nx क कलमकलमकलमx\nम", 9)
   expect rows.map(row => (row.manuscript_line, row.print[..]))

@@ -240,12 +240,16 @@ pub fn pieces_of(
 
     print = excerpts.quote(source, quoted, syllable.span.end)
     quoted = syllable.span.end
-    pieces.push(Piece { syllable, manuscript_line, print, findings })
+    starts_mark = syllable.starts_word and is_closing(source[syllable.span.start].value)
+    pieces.push(Piece { syllable, starts_mark, manuscript_line, print, findings })
   }
 
   proof faults_reach_findings(house, source, all, pieces)
   pieces
 }
+
+// A word that begins with one of these is a closing mark.
+fn is_closing(char: Char) -> Bool { char is '।' | '॥' | '?' | '!' | ',' | ';' | ':' }
 
 fn fitted_syllables(house: HouseTable, source: [Character], width: Width) -> List<Syllable> {
   claim holds_line(house, source, width, result)

@@ -51,3 +51,14 @@ test "a syllable of any length keeps every sign" {
   rows = typeset(sample_house(), "{"म्".repeat(500)}म", 1001)
   expect rows.map(row => braille.patterns(row.cells)) == ["{"⠈⠍".repeat(500)}⠍"]
 }
+
+test "a closing mark goes by its first character, whatever rule that has" {
+  house = house_table.parse("fault-mark 1\ncell क 13\n{each("", "cell । none\ncell ? 1-1")}")
+  mark = each("।", "॥", "?", "!", ",", ";", ":", "\u{37e}", "।”")
+  expect typeset(house, "ककक क {mark}", 5).map(row => row.print.starts_with("क ")) == [false, true]
+}
+
+test "no other word is a closing mark" {
+  word = each("-", ".", "”।", "क।", "|", "॰", "\u{200b}।", "\u{a0}।")
+  expect typeset(sample_house(), "ककककक क {word}", 7)[0].print == "ककककक क"
+}

@@ -8,6 +8,7 @@ pub type Width = Int where it >= 1, "has to be at least 1"
 // A syllable, with all that the proof says about it, so that layout can't change any of that.
 pub data Piece {
   syllable: Syllable,
+  starts_mark: Bool,  // it begins a closing mark, which is a word such as a danda
   manuscript_line: Int,
   print: Text,  // with the spaces before it
   findings: List<Finding>,
@@ -87,7 +88,8 @@ pub spec fn first_word(pieces: [Piece]) -> Int {
 }
 
 // A word that doesn't fit starts a new line, and is only broken if it's wider than that too.
-// The first line leaves room for an indent. No syllables give one empty line.
+// It takes its closing marks with it. The first line leaves room for an indent. No syllables give
+// one empty line.
 pub fn wrap(pieces: [Piece], width: Width, indent: Size = 0) -> List<Line> {
   proved require every piece in pieces { piece.syllable.cells.size <= width }
   proved require indent == 0 or indent + first_word(pieces) <= width
@@ -125,7 +127,14 @@ pub fn wrap(pieces: [Piece], width: Width, indent: Size = 0) -> List<Line> {
     }
 
     syllable = piece.syllable
-    needed = if syllable.starts_word { 1 + word_width(pieces[at..]) } else { syllable.cells.size }
+    needed = if not syllable.starts_word {
+      syllable.cells.size
+    } else if piece.starts_mark {
+      1 + word_width(pieces[at..])  // If it can stay with its word, that has left room for it.
+    } else {
+      1 + kept_width(pieces[at..], width)
+    }
+
     if at > start and needed > width - used {
       lines.push(Line(pieces[start..at]))
       start = at
@@ -141,11 +150,37 @@ pub fn wrap(pieces: [Piece], width: Width, indent: Size = 0) -> List<Line> {
 }
 
 // The number of cells in the word that these syllables begin with.
-pub fn word_width(pieces: [Piece]) -> Int {
+fn word_width(pieces: [Piece]) -> Int {
   require pieces.size > 0
   claim result == first_word(pieces)
 
   rest = pieces[1..]
   end = rest.find_where(piece => piece.syllable.starts_word) else rest.size
   pieces[0].syllable.cells.size + rest[..end].sum(piece => piece.syllable.cells.size)
+}
+
+// The number of cells in the first word, and in as many of its marks as one line can hold with it.
+fn kept_width(pieces: [Piece], width: Width) -> Int {
+  require pieces.size > 0
+
+  var kept = word_width(pieces)
+  for at in 1..pieces.size {
+    if not pieces[at].syllable.starts_word { continue }
+    if not pieces[at].starts_mark { break }
+    mark = 1 + word_width(pieces[at..])
+    if mark > width - kept { break }
+    kept += mark
+  }
+
+  kept
+}
+
+// The number of cells in the first word and all of its marks.
+pub fn marked_width(pieces: [Piece]) -> Int {
+  require pieces.size > 0
+
+  rest = pieces[1..]
+  end = rest.find_where(piece => piece.syllable.starts_word and not piece.starts_mark)
+    else rest.size
+  Line(pieces[..1 + end]).cells.size
 }

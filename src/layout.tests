@@ -1,22 +1,27 @@
 import ./syllables { Span }
 
-fn syllable_of(size: Size, starts_word: Bool) -> Syllable {
-  cells = List.filled(size, Cell(1))
+fn syllable_of(size: Size, starts_word: Bool, cell: Cell = 1) -> Syllable {
+  cells = List.filled(size, cell)
   Syllable { span: Span { start: 0, end: 1 }, starts_word, cells, faults: [] }
 }
 
-// Each digit is a syllable of that many cells, and spaces part the words.
+// Each digit is a syllable of that many cells, and spaces part the words. A closing mark begins
+// with a !, and its cells are shown that way.
 fn wrapped(words: Str, width: Width) -> List<Text> {
   var pieces = List<Piece>()
   for word in words.words() {
-    for at, digit in word.bytes {
-      syllable = syllable_of(Int(digit - '0'), at == 0)
-      pieces.push(Piece { syllable, manuscript_line: 1, print: "", findings: [] })
+    is_mark = word.starts_with("!")
+    for at, digit in word.trim_prefix("!").bytes {
+      syllable = syllable_of(Int(digit - '0'), at == 0, if is_mark { 2 } else { 1 })
+      starts_mark = is_mark and at == 0
+      pieces.push(Piece { syllable, starts_mark, manuscript_line: 1, print: "", findings: [] })
     }
   }
 
   wrap(pieces, width).map(line => {
-    line.cells.map(cell => if cell == braille.blank { " " } else { "x" }).join("")
+    line.cells
+      .map(cell => if cell == braille.blank { " " } else if cell == 1 { "x" } else { "!" })
+      .join("")
   })
 }
 
@@ -31,6 +36,30 @@ test "a longer word is broken between syllables" {
   expect wrapped("1 2321 1", 5) == ["x", "xxxxx", "xxx x"]
   expect wrapped("232", 4) == ["xx", "xxx", "xx"]
   expect wrapped("11 1", 1) == ["x", "x", "x"]
+}
+
+test "a word goes to the next line if its marks don't fit on this one" {
+  expect wrapped("2 2 !1", 7) == ["xx xx !"]
+  expect wrapped("2 2 !1 1", 6) == ["xx", "xx ! x"]
+  expect wrapped("1 1 !1 !11", 7) == ["x", "x ! !!"]
+  expect wrapped("2 2 !0", 5) == ["xx", "xx "]
+}
+
+test "a word that no line can hold with its mark is neither broken nor moved" {
+  expect wrapped("1111 !1 1", 5) == ["xxxx", "! x"]
+  expect wrapped("1 11 !111", 5) == ["x xx", "!!!"]
+  expect wrapped("1 1 !222 !1", 5) == ["x x", "!!!!", "!! !"]
+}
+
+test "a word keeps as many of its marks as a line can hold" {
+  expect wrapped("1 2 !1 !1 !1", 5) == ["x", "xx !", "! !"]
+  expect wrapped("1 1 !1 !3", 5) == ["x x !", "!!!"]
+  expect wrapped("1 1 !1 !1 !1 !1", 6) == ["x", "x ! !", "! !"]
+}
+
+test "a mark with no word before it is set as a word" {
+  expect wrapped("!1 1 2 !1", 6) == ["! x", "xx !"]
+  expect wrapped("!3 !1 !1", 5) == ["!!! !", "!"]
 }
 
 test "an empty manuscript line is an empty braille line" { expect wrapped("", 4) == [""] }
