@@ -257,6 +257,18 @@ fn ModelTable.room_for(self, words: [Text], width: Int) -> Int {
   @with_marks(size, words[1..], width).filter(each => each <= width).max() else size
 }
 
+// The room that each of a word's syllables asks for. If the word has to be broken, the last one
+// that shows asks for its marks' room too.
+fn ModelTable.rooms_for(self, pieces: [ModelRow], later: [Text], width: Int) -> List<Int> {
+  var rooms = pieces.map(piece => Int(piece.cells.char_count()))
+  if rooms.sum() > width and rooms.find_last_where(room => room > 0) is some(last) {
+    rooms[last] = @with_marks(rooms[last], later, width).filter(each => each <= width).max()
+      else panic("a syllable fits by itself")
+  }
+
+  rooms
+}
+
 fn ModelTable.rows_of(self, line: Str, width: Int) -> List<ModelRow> {
   words = line.words().map(word => copy word)
   var rows = List<ModelRow>(), row = ModelRow {}
@@ -275,11 +287,9 @@ fn ModelTable.rows_of(self, line: Str, width: Int) -> List<ModelRow> {
       }
     }
 
-    for piece in pieces {
-      if "{row.cells}{piece.cells}".char_count() > width {
-        rows.push(replace(edit row, ModelRow {}))
-      }
-
+    rooms = @rooms_for(pieces, words[index + 1..], width)
+    for at, piece in pieces {
+      if row.cells.char_count() + rooms[at] > width { rows.push(replace(edit row, ModelRow {})) }
       row.add(piece)
     }
   }
@@ -391,8 +401,9 @@ fn ModelTable.passage_rows(self, passage: Passage, width: Int) -> List<BookRow> 
       rows.push(replace(edit open, BookRow { line: word.line }))
     }
 
-    for piece in pieces {
-      if "{open.row.cells}{piece.cells}".char_count() > width {
+    rooms = @rooms_for(pieces, words[index + 1..], width)
+    for at, piece in pieces {
+      if open.row.cells.char_count() + rooms[at] > width {
         rows.push(replace(edit open, BookRow { line: word.line }))
       }
 

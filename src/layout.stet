@@ -88,8 +88,8 @@ pub spec fn first_word(pieces: [Piece]) -> Int {
 }
 
 // A word that doesn't fit starts a new line, and is only broken if it's wider than that too.
-// It takes its closing marks with it. The first line leaves room for an indent. No syllables give
-// one empty line.
+// Its closing marks have to fit with it, or with its last syllable if it's broken.
+// The first line leaves room for an indent. No syllables give one empty line.
 pub fn wrap(pieces: [Piece], width: Width, indent: Size = 0) -> List<Line> {
   proved require every piece in pieces { piece.syllable.cells.size <= width }
   proved require indent == 0 or indent + first_word(pieces) <= width
@@ -104,8 +104,9 @@ pub fn wrap(pieces: [Piece], width: Width, indent: Size = 0) -> List<Line> {
 
   claim every at in 1..result.size { may_break(result[at - 1].pieces, result[at].pieces, width) }
 
-  // The line that's being filled begins at `start`, and has `used` cells so far.
-  var lines = List<Line>(), start = 0, used = Int(indent)
+  // The line that's being filled begins at `start`, and has `used` cells so far. Until a word
+  // starts on it, it holds the rest of a broken one.
+  var lines = List<Line>(), start = 0, used = Int(indent), has_word = false
   for at, piece in pieces {
     invariant 0 <= start <= at
       and used == (if start == 0 { indent } else { 0 }) + joined(pieces[start..at]).size
@@ -127,20 +128,24 @@ pub fn wrap(pieces: [Piece], width: Width, indent: Size = 0) -> List<Line> {
     }
 
     syllable = piece.syllable
-    needed = if not syllable.starts_word {
-      syllable.cells.size
-    } else if piece.starts_mark {
+    needed = if piece.starts_mark and syllable.starts_word {
       1 + word_width(pieces[at..])  // If it can stay with its word, that has left room for it.
-    } else {
+    } else if syllable.starts_word {
       1 + kept_width(pieces[at..], width)
+    } else if not has_word and ends_word(pieces[at..]) {
+      kept_width(pieces[at..], width)
+    } else {
+      syllable.cells.size
     }
 
     if at > start and needed > width - used {
       lines.push(Line(pieces[start..at]))
       start = at
       used = 0
+      has_word = false
     }
 
+    if syllable.starts_word { has_word = true }
     if syllable.starts_word and at > start { used += 1 }
     used += syllable.cells.size
   }
@@ -157,6 +162,15 @@ fn word_width(pieces: [Piece]) -> Int {
   rest = pieces[1..]
   end = rest.find_where(piece => piece.syllable.starts_word) else rest.size
   pieces[0].syllable.cells.size + rest[..end].sum(piece => piece.syllable.cells.size)
+}
+
+// The first of these syllables is the last in its word that has cells.
+fn ends_word(pieces: [Piece]) -> Bool {
+  require pieces.size > 0
+
+  if pieces[0].syllable.cells.is_empty() { return false }
+  next = pieces[1..].first_where(each => each.syllable.starts_word or each.syllable.cells.size > 0)
+  next?.syllable.starts_word else true
 }
 
 // The number of cells in the first word, and in as many of its marks as one line can hold with it.

@@ -57,6 +57,19 @@ test "a word keeps as many of its marks as a line can hold" {
   expect wrapped("1 1 !1 !1 !1 !1", 6) == ["x", "x ! !", "! !"]
 }
 
+test "a broken word's last syllable goes to the next line if its marks don't fit on this one" {
+  expect wrapped("2221 !1", 5) == ["xxxx", "xxx !"]
+  expect wrapped("22221 !1 1", 5) == ["xxxx", "xxxx", "x ! x"]
+  expect wrapped("2221 !1 !1", 5) == ["xxxx", "xx", "x ! !"]
+  expect wrapped("2222100 !1", 5) == ["xxxx", "xxxx", "x !"]
+  expect wrapped("!22221 !1", 5) == ["!!!!", "!!!!", "! !"]
+
+  // It stays if that wouldn't help, and a word after it is still kept whole.
+  expect wrapped("2214 !1", 5) == ["xxxxx", "xxxx", "!"]
+  expect wrapped("2222 !3", 5) == ["xxxx", "xxxx", "!!!"]
+  expect wrapped("51 111 !2", 5) == ["xxxxx", "x xxx", "!!"]
+}
+
 test "a mark with no word before it is set as a word" {
   expect wrapped("!1 1 2 !1", 6) == ["! x", "xx !"]
   expect wrapped("!3 !1 !1", 5) == ["!!! !", "!"]
