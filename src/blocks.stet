@@ -140,8 +140,9 @@ fn paragraph(pieces: [Piece], width: Width) -> Block {
   require pieces.size > 0
   proved require every piece in pieces { piece.syllable.cells.size <= width }
   claim book.pieces_in(result.rows) == pieces and is_set(result, width)
+  spec opening = layout.first_word(pieces) + layout.all_marks(pieces[1..])
   claim every at, row in result.rows {
-    indent_of(row) == if at == 0 and 2 + layout.first_word(pieces) <= width { 2 } else { 0 }
+    indent_of(row) == if at == 0 and 2 + opening <= width { 2 } else { 0 }
   }
 
   has_room = layout.marked_width(pieces) <= width - paragraph_indent

@@ -59,9 +59,7 @@ spec fn is_set(
 pub spec fn pieces_in(rows: [Row]) -> [Piece] { rows.flat_map(row => row.pieces) }
 
 pub spec fn breaks_well(rows: [Row], width: Width) -> Bool {
-  every at in 1..rows.size {
-    layout.may_break(rows[at - 1].pieces, rows[at].pieces, width)
-  }
+  layout.breaks_well(rows.map(row => row.pieces), [], width)
 }
 
 spec fn are_pieces_of(
@@ -72,8 +70,16 @@ spec fn are_pieces_of(
   pieces: [Piece],
 ) -> Bool {
   holds_line(house, source, width, pieces.map(piece => piece.syllable)) and every piece in pieces {
-    piece.manuscript_line == number and reports_its_faults(piece, source)
+    piece.manuscript_line == number
+      and reports_its_faults(piece, source)
+      and piece.starts_mark == begins_mark(piece.syllable, source)
   }
+}
+
+spec fn begins_mark(syllable: Syllable, source: [Character]) -> Bool {
+  syllable.starts_word
+    and source.get(syllable.span.start)?.value is some(first)
+    and ['।', '॥', '?', '!', ',', ';', ':'].has(first)
 }
 
 // Every character but a space is there once and in order, in whole syllables with the right cells.

@@ -1,4 +1,6 @@
 // Breaks a run of syllables into braille lines.
+part proofs/layout
+
 import ./braille { Cell }
 import ./faults { Fault, Finding }
 import ./transcription { Syllable }
@@ -58,11 +60,50 @@ pub fn fitted(take syllable: Syllable, width: Width, fault_mark: Cell) -> Syllab
   syllable
 }
 
-// A word is only broken if it has a line to itself, and its next syllable still doesn't fit.
-pub spec fn may_break(line: [Piece], next: [Piece], width: Width) -> Bool {
-  next.first() is some(first)
-    and (first.syllable.starts_word
-      or (not has_second_word(line) and joined(line).size + first.syllable.cells.size > width))
+// Each of these lines ends where it may, given all that follows it, down to the end of `rest`.
+// Only the first can be empty.
+pub spec fn breaks_well(lines: [List<Piece>], rest: [Piece], width: Width) -> Bool {
+  last = lines.last() else return true
+  (lines.size == 1 or last.size > 0)
+    and (rest.is_empty() or (may_break(last, rest, width) and keeps_mark(last, rest, width)))
+    and breaks_well(lines[..lines.size - 1], last + rest, width)
+}
+
+// A word is only broken if it has a line to itself, and its next syllable still doesn't fit. If
+// it's already been broken, its last syllable has to fit with the marks that a line could hold.
+spec fn may_break(line: [Piece], rest: [Piece], width: Width) -> Bool {
+  first = rest.first() else return false
+  size = first.syllable.cells.size
+  is_last = is_mid_word(line) and size > 0 and rest_of_word(rest[1..]) == 0
+  marks = if is_last { marks_within(rest[1..], width - size) } else { 0 }
+  first.syllable.starts_word
+    or (not has_second_word(line) and joined(line).size + size + marks > width)
+}
+
+// A mark only starts a line if no line could hold it with what it follows.
+spec fn keeps_mark(line: [Piece], rest: [Piece], width: Width) -> Bool {
+  if rest.first() is some(first) and first.syllable.starts_word and first.starts_mark {
+    unbroken_end(line) + 1 + first_word(rest) > width
+  }
+}
+
+// The number of cells that a mark after this line would follow. That's its last word and any marks
+// since, or just the last syllable that shows of a word that was broken onto this line.
+spec fn unbroken_end(line: [Piece]) -> Int {
+  claim 0 <= result <= joined(line).size
+
+  last = line.last() else return 0
+  before = line[..line.size - 1]
+  size = last.syllable.cells.size
+  if last.syllable.starts_word {
+    if last.starts_mark and before.size > 0 { unbroken_end(before) + 1 + size } else { size }
+  } else {
+    if is_mid_word(before) and size > 0 { size } else { unbroken_end(before) + size }
+  }
+}
+
+spec fn is_mid_word(line: [Piece]) -> Bool {
+  every piece in line { not piece.syllable.starts_word }
 }
 
 spec fn has_second_word(line: [Piece]) -> Bool {
@@ -87,12 +128,36 @@ pub spec fn first_word(pieces: [Piece]) -> Int {
   first.syllable.cells.size + rest_of_word(pieces[1..])
 }
 
+// The number of cells, with their blanks, in as many of the marks after this word as fit in `room`.
+spec fn marks_within(pieces: [Piece], room: Int) -> Int {
+  claim 0 <= result <= max(room, 0)
+
+  first = pieces.first() else return 0
+  if not first.syllable.starts_word { return marks_within(pieces[1..], room) }
+  mark = 1 + first_word(pieces)
+  if first.starts_mark and mark <= room { mark + marks_within(pieces[1..], room - mark) } else { 0 }
+}
+
+// The same for all of its marks.
+pub spec fn all_marks(pieces: [Piece]) -> Int {
+  claim result >= 0
+
+  spec end =
+    pieces.find_where(each => each.syllable.starts_word and not each.starts_mark) else pieces.size
+  claim rest_of_word(pieces) + result == pieces[..end].sum(each => spaced_size(each))
+
+  first = pieces.first() else return 0
+  if not first.syllable.starts_word { return all_marks(pieces[1..]) }
+  if first.starts_mark { 1 + first_word(pieces) + all_marks(pieces[1..]) } else { 0 }
+}
+
 // A word that doesn't fit starts a new line, and is only broken if it's wider than that too.
 // Its closing marks have to fit with it, or with its last syllable if it's broken.
 // The first line leaves room for an indent. No syllables give one empty line.
 pub fn wrap(pieces: [Piece], width: Width, indent: Size = 0) -> List<Line> {
   proved require every piece in pieces { piece.syllable.cells.size <= width }
-  proved require indent == 0 or indent + first_word(pieces) <= width
+  proved require indent == 0
+    or (pieces.size > 0 and indent + first_word(pieces) + all_marks(pieces[1..]) <= width)
   claim every line in result { line.cells.size <= width }
   claim result.size > 0 and indent + result[0].cells.size <= width
   claim result.flat_map(line => line.pieces) == pieces
@@ -102,7 +167,7 @@ pub fn wrap(pieces: [Piece], width: Width, indent: Size = 0) -> List<Line> {
     every line in result { line.pieces.size > 0 }
   }
 
-  claim every at in 1..result.size { may_break(result[at - 1].pieces, result[at].pieces, width) }
+  claim breaks_well(result.map(line => line.pieces), [], width)
 
   // The line that's being filled begins at `start`, and has `used` cells so far. Until a word
   // starts on it, it holds the rest of a broken one.
@@ -116,33 +181,37 @@ pub fn wrap(pieces: [Piece], width: Width, indent: Size = 0) -> List<Line> {
     // The finished lines are already as the claims have them.
     invariant every line in lines { line.pieces.size > 0 and line.cells.size <= width }
     invariant lines.is_empty() or indent + lines[0].cells.size <= width
-    invariant every done in 1..lines.size {
-      may_break(lines[done - 1].pieces, lines[done].pieces, width)
+    invariant breaks_well(lines.map(line => line.pieces), pieces[start..], width)
+    invariant has_word == not is_mid_word(pieces[start..at])
+
+    // A word that follows another, or an indent, has room for the rest of it. If an indent is
+    // followed by the middle of a word, its marks have room too, so it isn't taken for broken.
+    invariant if has_second_word(pieces[start..at]) { used + rest_of_word(pieces[at..]) <= width }
+    invariant if at > 0 and start == 0 and indent > 0 {
+      used + rest_of_word(pieces[at..]) + (if has_word { 0 } else { all_marks(pieces[at..]) })
+        <= width
     }
 
-    invariant lines.is_empty() or may_break(lines[lines.size - 1].pieces, pieces[start..at], width)
-
-    // A word that follows another, or an indent, has room for the rest of it.
-    invariant if has_second_word(pieces[start..at]) or (at > 0 and start == 0 and indent > 0) {
-      used + rest_of_word(pieces[at..]) <= width
-    }
+    // Moving the end of this line to the next wouldn't make room for any more of its marks.
+    invariant at == start or has_room_for_marks(pieces[start..at], pieces[at..], used, width)
 
     syllable = piece.syllable
-    needed = if piece.starts_mark and syllable.starts_word {
-      1 + word_width(pieces[at..])  // If it can stay with its word, that has left room for it.
-    } else if syllable.starts_word {
-      1 + kept_width(pieces[at..], width)
-    } else if not has_word and ends_word(pieces[at..]) {
-      kept_width(pieces[at..], width)
-    } else {
-      syllable.cells.size
-    }
-
+    needed = room_needed(pieces[at..], has_word, width)
     if at > start and needed > width - used {
+      proof break_is_good(pieces[start..at], pieces[at..], used, width)
+      proof one_more_line(lines.map(line => line.pieces), pieces, start, at, width)
       lines.push(Line(pieces[start..at]))
       start = at
       used = 0
       has_word = false
+    }
+
+    if at > start {
+      proof room_is_kept(pieces, start, at, used, width)
+    }
+
+    if at == 0 and indent > 0 {
+      proof within_all_marks(pieces[1..], width - first_word(pieces))
     }
 
     if syllable.starts_word { has_word = true }
@@ -152,6 +221,21 @@ pub fn wrap(pieces: [Piece], width: Width, indent: Size = 0) -> List<Line> {
 
   lines.push(Line(pieces[start..]))
   lines
+}
+
+// The cells that have to be free for the first of these syllables to follow others on a line.
+fn room_needed(pieces: [Piece], has_word: Bool, width: Width) -> Int {
+  require pieces.size > 0
+  claim result == room_for(pieces, has_word, width)
+
+  first = pieces[0]
+  if not first.syllable.starts_word {
+    carries_marks = not has_word and ends_word(pieces)
+    return if carries_marks { kept_width(pieces, width) } else { first.syllable.cells.size }
+  }
+
+  // If a mark can stay with its word, that has left room for it.
+  1 + if first.starts_mark { word_width(pieces) } else { kept_width(pieces, width) }
 }
 
 // The number of cells in the word that these syllables begin with.
@@ -167,6 +251,7 @@ fn word_width(pieces: [Piece]) -> Int {
 // The first of these syllables is the last in its word that has cells.
 fn ends_word(pieces: [Piece]) -> Bool {
   require pieces.size > 0
+  claim result == (pieces[0].syllable.cells.size > 0 and rest_of_word(pieces[1..]) == 0)
 
   if pieces[0].syllable.cells.is_empty() { return false }
   next = pieces[1..].first_where(each => each.syllable.starts_word or each.syllable.cells.size > 0)
@@ -176,9 +261,13 @@ fn ends_word(pieces: [Piece]) -> Bool {
 // The number of cells in the first word, and in as many of its marks as one line can hold with it.
 fn kept_width(pieces: [Piece], width: Width) -> Int {
   require pieces.size > 0
+  claim result == first_word(pieces) + marks_within(pieces[1..], width - first_word(pieces))
 
   var kept = word_width(pieces)
   for at in 1..pieces.size {
+    invariant kept + marks_within(pieces[at..], width - kept)
+      == first_word(pieces) + marks_within(pieces[1..], width - first_word(pieces))
+
     if not pieces[at].syllable.starts_word { continue }
     if not pieces[at].starts_mark { break }
     mark = 1 + word_width(pieces[at..])
@@ -192,9 +281,15 @@ fn kept_width(pieces: [Piece], width: Width) -> Int {
 // The number of cells in the first word and all of its marks.
 pub fn marked_width(pieces: [Piece]) -> Int {
   require pieces.size > 0
+  claim result == first_word(pieces) + all_marks(pieces[1..])
 
   rest = pieces[1..]
   end = rest.find_where(piece => piece.syllable.starts_word and not piece.starts_mark)
     else rest.size
-  Line(pieces[..1 + end]).cells.size
+  pieces[0].syllable.cells.size + rest[..end].sum(piece => spaced_size(piece))
+}
+
+// The piece's cells, and the blank before it if it starts a word.
+fn spaced_size(piece: Piece) -> Int {
+  piece.syllable.cells.size + if piece.syllable.starts_word { 1 } else { 0 }
 }

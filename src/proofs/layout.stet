@@ -1,0 +1,67 @@
+part of layout
+
+// What `room_needed` returns.
+spec fn room_for(rest: [Piece], has_word: Bool, width: Width) -> Int {
+  first = rest.first() else return 0
+  size = first.syllable.cells.size
+  word = first_word(rest)
+  kept = word + marks_within(rest[1..], width - word)
+  if first.syllable.starts_word {
+    return 1 + if first.starts_mark { word } else { kept }
+  }
+
+  if not has_word and size > 0 and word == size { kept } else { size }
+}
+
+// The line has room for every mark that would fit if its end were moved to a new line. That isn't
+// settled for a broken word until its last syllable is set.
+spec fn has_room_for_marks(line: [Piece], rest: [Piece], used: Int, width: Width) -> Bool {
+  held = unbroken_end(line)
+  word = rest_of_word(rest)
+  held == used
+    or (is_mid_word(line) and word > 0)
+    or used + word + marks_within(rest, width - held - word) <= width
+}
+
+proof fn break_is_good(line: [Piece], rest: [Piece], used: Int, width: Width) {
+  require line.size > 0 and rest.size > 0 and used <= width
+  require has_room_for_marks(line, rest, used, width)
+  require (used == joined(line).size and not has_second_word(line))
+    or used + rest_of_word(rest) + (if is_mid_word(line) { all_marks(rest) } else { 0 }) <= width
+  require room_for(rest, not is_mid_word(line), width) > width - used
+  claim may_break(line, rest, width) and keeps_mark(line, rest, width)
+
+  within_all_marks(rest[1..], width - first_word(rest))
+}
+
+proof fn one_more_line(lines: [List<Piece>], pieces: [Piece], start: Int, at: Int, width: Width) {
+  require 0 <= start < at < pieces.size
+  require breaks_well(lines, pieces[start..], width)
+  require may_break(pieces[start..at], pieces[at..], width)
+  require keeps_mark(pieces[start..at], pieces[at..], width)
+  claim breaks_well(lines + [pieces[start..at]], pieces[at..], width)
+
+  prove pieces[start..at] + pieces[at..] == pieces[start..]
+}
+
+proof fn room_is_kept(pieces: [Piece], start: Int, at: Int, used: Int, width: Width) {
+  require 0 <= start < at < pieces.size
+  require has_room_for_marks(pieces[start..at], pieces[at..], used, width)
+  require room_for(pieces[at..], not is_mid_word(pieces[start..at]), width) <= width - used
+  require unbroken_end(pieces[start..at]) <= used
+  claim has_room_for_marks(
+    pieces[start..at + 1],
+    pieces[at + 1..],
+    used + spaced_size(pieces[at]),
+    width,
+  )
+}
+
+proof fn within_all_marks(pieces: [Piece], room: Int) {
+  claim marks_within(pieces, room) <= all_marks(pieces)
+
+  if pieces.size > 0 {
+    within_all_marks(pieces[1..], room)
+    within_all_marks(pieces[1..], room - 1 - first_word(pieces))
+  }
+}
