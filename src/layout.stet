@@ -177,12 +177,14 @@ pub fn wrap(pieces: [Piece], width: Width, indent: Size = 0) -> List<Line> {
       and used == (if start == 0 { indent } else { 0 }) + joined(pieces[start..at]).size
     invariant lines.flat_map(line => line.pieces) == pieces[..start]
     invariant used <= width and (start < at or at == 0) and (start == 0) == lines.is_empty()
+    invariant has_word == not is_mid_word(pieces[start..at])
 
     // The finished lines are already as the claims have them.
     invariant every line in lines { line.pieces.size > 0 and line.cells.size <= width }
     invariant lines.is_empty() or indent + lines[0].cells.size <= width
+
+    // Each of their breaks is judged by all the pieces after it, so later lines can't spoil one.
     invariant breaks_well(lines.map(line => line.pieces), pieces[start..], width)
-    invariant has_word == not is_mid_word(pieces[start..at])
 
     // A word that follows another, or an indent, has room for the rest of it. If an indent is
     // followed by the middle of a word, its marks have room too, so it isn't taken for broken.

@@ -40,8 +40,6 @@ proof fn one_more_line(lines: [List<Piece>], pieces: [Piece], start: Int, at: In
   require may_break(pieces[start..at], pieces[at..], width)
   require keeps_mark(pieces[start..at], pieces[at..], width)
   claim breaks_well(lines + [pieces[start..at]], pieces[at..], width)
-
-  prove pieces[start..at] + pieces[at..] == pieces[start..]
 }
 
 proof fn room_is_kept(pieces: [Piece], start: Int, at: Int, used: Int, width: Width) {
