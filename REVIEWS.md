@@ -1,5 +1,39 @@
 # Reviews
 
+## 2027-01-07, second review, at 0dfd876
+No new bug was found. The two in the first review, below, are still there.
+
+### For the owner to decide
+None of these breaks a written rule. All but the last end with "No faults".
+- **A colon that's typed for a visarga passes.** `दु:ख` looks like `दुःख` in print, but is ⠙⠥⠒⠨ and not
+  ⠙⠥⠠⠨, and the sample gives ञ that same cell. Should a colon between two letters be a fault? In the
+  same way, `कॉं` passes for `काँ` once the table has a rule for U+0949.
+- **A correct joiner hides a conjunct's own cell.** क्षमा is ⠟⠍⠜, but with U+200D or U+200C after its
+  virama it's ⠈⠅⠯⠍⠜, and ज्ञान changes likewise. A test expects this, but README.md and NOTES.md don't
+  mention it, and the sample says that joiners "only choose the shape of a conjunct in print".
+- **A heading can end a page.** With `--book`, take 21 one-row paragraphs, then `## एक`, `## दुई` and some
+  text. एक is the last thing on page 1, and the next heading starts page 2. Should the two stay together?
+- **No-break spaces don't part paragraphs.** With `cell U+00A0 0` and `--book`, a line of just U+00A0
+  looks blank, and one that begins with it looks indented, but both carry on the paragraph.
+- **Of two `cell` rules that overlap, the earlier match wins, even if it's shorter.** With
+  `cell ष्मी 1-2-3` added, लक्ष्मी is ⠇⠈⠟⠍⠔, by the rule for क्ष. README.md only says "The longest match wins".
+- **A joiner before the virama moves it.** पुर, U+200D, ्याउनु is rightly reported as a stray joiner, but has
+  ⠗⠈⠽ where the correct spelling has ⠈⠗⠽. So unlike most stray joiners, it has to be mended before embossing.
+
+### What was tried
+- 1,500 random manuscripts, against the build from before closing marks (cc8f5e3). Those with no marks
+  gave the same proof, byte for byte, and the rest the same faults under the same lines and words. In
+  all of them the print under the rows, each `!`, and each fault's excerpt and name were right.
+- 1,000 damaged tables and some 40 odd rules. Each was read or refused, with no crash, and the damaged
+  ones gave the same output for equivalent manuscripts.
+- Interrupting it while it reads, works and writes, suspending it, pipes that stall for 75 s or don't
+  block, and 16 runs at once. It never exited with 0 or 1 without its whole output.
+- An empty environment, other locales, Python modules of the same names in the current folder, and a
+  copy of the program in a folder with a Devanagari name. None changed the output.
+- 5 MB in a legacy font's ASCII, where most characters are faults, 18 MB at a width or height of 1,
+  200,000 headings, a conjunct of 300,000 letters, and tables with 36,000 cells or 1,000 reorderings.
+  None took over about 6 s or 1 GB.
+
 ## 2027-01-07, at f8f10a7
 Two bugs were found. Neither shows with the sample table as it is, and none was found in closing marks.
 
