@@ -473,3 +473,90 @@ test "a mark counts as a word, and faults move with their words" with scenarios 
       == CommandResult { exit_code: 1, stdout: stdout.replace("_", "\u{2800}") }
   })
 }
+
+// Enough of a table for some everyday words. It has no rule for a colon or an accent.
+const everyday_table = """
+  fault-mark 12456
+  cell क 13
+  cell ख 46
+  cell घ 126
+  cell ज 245
+  cell ड 1246
+  cell त 2345
+  cell द 145
+  cell न 1345
+  cell प 1234
+  cell ब 12
+  cell म 134
+  cell य 13456
+  cell र 1235
+  cell ष 12346
+  cell स 234
+  cell क्ष 12345
+  cell ई 35
+  cell U+093E 345
+  cell U+093F 24
+  cell U+0940 35
+  cell U+0941 136
+  cell U+0903 6
+  cell U+093C 5
+  cell U+094D 4
+  cell U+200C none
+  cell U+200D none
+  cell ० 245
+  cell १ 1
+  cell २ 12
+  cell ३ 14
+  reorder consonant virama -> 2 1
+  reorder consonant nukta -> 2 1
+  insert 3456 before digit
+  """
+
+const inherent_vowel = "insert 1 between consonant vowel"
+
+fn run_everyday(options: Str, input: Str, more_rules: [Str] = []) -> CommandResult {
+  write_file("house", "{everyday_table}\n{more_rules.join("\n")}\n")
+  run_command("--table house {options}".trim(), input: input)
+}
+
+test "a colon between letters is reported, and set as it was typed" with scenarios {
+  with_tool(() => {
+    stdout = """
+      Page 1 of 1
+      row   line
+        1      1   ⠙⠥⠠⠨
+                   दुःख
+        2      2 ! ⠍⠝_⠙⠥⠒⠨
+                   मन दु:ख
+        3      3   ⠏⠥⠝⠒_⠼⠁⠚⠒⠼⠉⠚_⠎⠈⠞⠒⠅
+                   पुन: १०:३० सत्:क
+
+      1 fault:
+      line 2, word 2 (page 1, row 2): colon in place of a visarga: U+003A COLON in दु[:]ख
+
+      """
+    expect run_everyday("", "दुःख\nमन दु:ख\nपुन: १०:३० सत्:क\n", [inherent_vowel, "cell : 25"])
+      == CommandResult { exit_code: 1, stdout: stdout.replace("_", "\u{2800}") }
+  })
+}
+
+test "a colon between letters that has no rule is reported for that second" with scenarios {
+  with_tool(() => {
+    stdout = """
+      Page 1 of 1
+      row   line
+        1      -   ________⠼⠁
+        2      1   __⠣⠗
+                   घर
+        3      2 ! ⠏⠥⠝⠻⠅⠍
+                   पुन:कम
+
+      2 faults:
+      line 2, word 1 (page 1, row 3): colon in place of a visarga: U+003A COLON in पुन[:]कम
+      line 2, word 1 (page 1, row 3): no rule in the table: U+003A COLON in पुन[:]कम
+
+      """
+    expect run_everyday("--book --width 10", "घर\nपुन:कम\n", [inherent_vowel])
+      == CommandResult { exit_code: 1, stdout: stdout.replace("_", "\u{2800}") }
+  })
+}
