@@ -62,3 +62,22 @@ test "no other word is a closing mark" {
   word = each("-", ".", "”।", "क।", "|", "॰", "\u{200b}।", "\u{a0}।")
   expect typeset(sample_house(), "ककककक क {word}", 7)[0].print == "ककककक क"
 }
+
+test "wherever a visarga is right before a letter, a colon in its place is reported" {
+  house = sample_house()
+  block = List.filled_by(0x80, at => Char.of(u32(0x900 + at)) else panic("it's in the block"))
+  carriers = block.map(char => "क{char}") + block.map(char => "क्{char}")
+  words = carriers.map(carrier => "{carrier}:ख") + block.map(char => "दु:{char}")
+
+  // Each word has a line to itself.
+  manuscript = words.join("\n")
+  reported = typeset(house, manuscript, 40)
+    .flat_map(row => row.findings)
+    .filter(finding => finding.character == ':')
+    .map(finding => words[finding.manuscript_line - 1])
+  expect reported == words.filter(word => {
+    meant = helpers.characters_of(word.replace(":", "ः"))
+    at = meant.find_last_where(each => each.value == 'ः') else panic("it has a visarga")
+    spelling.problem_at(meant, at) is none and meant.get(at + 1)?.kind is some(:consonant | :vowel)
+  })
+}

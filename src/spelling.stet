@@ -29,9 +29,18 @@ pub fn problem_at(line: [Character], at: Int) -> Problem? {
         and line[at + 1].kind is :consonant)
   }
 
+  // A colon is reported just if it's where a visarga could be, and a letter follows it.
+  spec is_colon = line[at] == Character { value: ':', kind: :other }
+  claim if is_colon {
+    (result is not none)
+      == (0 < at < line.size - 1
+        and may_follow(line[at - 1].kind, :modifier)
+        and line[at + 1].kind is :consonant | :vowel)
+  }
+
   // Anything else passes just where the grammar allows it, unless it's doubled or is a vowel after
   // a virama.
-  claim if line[at].kind is not (:joiner | :invisible) {
+  claim if line[at].kind is not (:joiner | :invisible) and not is_colon {
     (result is none)
       == (may_follow(visible_kind_before(line, at) else :space, line[at].kind)
         and not is_doubled
