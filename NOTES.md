@@ -31,6 +31,8 @@ say what to do where they're wider than a row. Are these the right choices?
 13. Keeping a mark with its word changes no word's cells, and no fault's line or word. A fault has the
     page and row where it's embossed.
 14. A manuscript with no closing marks is set just as it would be without the rule for them.
+15. A colon that directly follows a consonant, nukta, vowel or vowel sign, and directly precedes a
+    consonant or vowel, is reported, with its manuscript line.
 
 ## Other rules
 - Without `--book`, each manuscript line starts a new row, and a blank line gives a blank row. Rows
@@ -61,6 +63,7 @@ say what to do where they're wider than a row. Are these the right choices?
 - A vowel sign or a modifier after a virama is a fault, and ends the conjunct, so a row may break after it.
 - A joiner is only right directly between a virama and a consonant, so not beside an accent. Any other
   control or format character is always a fault, and is a second one if it has no rule.
+- A "colon in place of a visarga" is set as it was typed. If it has no rule, that's reported second.
 - A character with no rule is set as the fault mark. Faults don't stop the pages from being printed.
 - Faults quote the normalized (NFD) text, up to 20 characters on each side within the word.
 - With `--braille-only` or `--brf`, a fault list that can't be written is lost output. The pages are

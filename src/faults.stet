@@ -10,6 +10,7 @@ pub table Problem    | message: Str {
   misplaced_sign     | "sign out of place"
   no_letter          | "sign with no letter to carry it"
   vowel_after_virama | "independent vowel after a virama"
+  colon_for_visarga  | "colon in place of a visarga"
   stray_joiner       | "stray joiner"
   invisible          | "invisible character"
   too_wide           | "syllable or number is wider than a braille line, and isn't set"

@@ -6,6 +6,8 @@ import ./characters { Character, visible_kind_before }
 import ./faults { Problem }
 import ./unicode_data { Kind }
 
+const colon = Character { value: ':', kind: :other }
+
 pub fn problem_at(line: [Character], at: Int) -> Problem? {
   require 0 <= at < line.size
 
@@ -60,6 +62,9 @@ pub fn problem_at(line: [Character], at: Int) -> Problem? {
   // र् before इ looks like ई in print.
   if character.kind is :vowel and characters.follows_virama(line, at) { return :vowel_after_virama }
 
+  // A colon looks like a visarga in print.
+  if character == colon and is_between_letters(line, at) { return :colon_for_visarga }
+
   // An invisible character is reported by itself, and doesn't put the next one at fault too.
   sequence_problem(visible_kind_before(line, at) else :space, character.kind)
 }
@@ -81,6 +86,13 @@ fn joins_conjunct(line: [Character], at: Int) -> Bool {
   require 0 <= at < line.size
 
   line.get(at - 1)?.kind == :virama and line.get(at + 1)?.kind == :consonant
+}
+
+fn is_between_letters(line: [Character], at: Int) -> Bool {
+  require 0 <= at < line.size
+
+  line.get(at - 1)?.kind is some(:consonant | :nukta | :vowel | :vowel_sign)
+    and line.get(at + 1)?.kind is some(:consonant | :vowel)
 }
 
 // Many of these look right in print. अ with the sign for aa looks like आ, and half of ख with that

@@ -51,6 +51,11 @@ test "an accent doesn't hide a vowel that was typed after a virama" {
   expect problems_in("लार\u{951}\u{94d}इ") == [(5, :vowel_after_virama)]
 }
 
+test "a colon is only a fault directly between letters" {
+  expect problems_in(each("दु:ख", "ज़:आ", "कइ:क", "मन:क")) == [(2, :colon_for_visarga)]
+  expect problems_in("पुन: १०:३० सत्:क सं:क :क क:१ क::क क\u{951}:क क:") == []
+}
+
 test "signs with no letter" {
   expect problems_in("िक") == [(0, :no_letter)]
   expect problems_in("क ि") == [(2, :no_letter)]
