@@ -560,3 +560,11 @@ test "a colon between letters that has no rule is reported for that second" with
       == CommandResult { exit_code: 1, stdout: stdout.replace("_", "\u{2800}") }
   })
 }
+
+test "what's inserted after a consonant is inserted after its nukta too" with scenarios {
+  with_tool(() => {
+    rules = [inherent_vowel, "cell ड\u{93c} 1246-5", "cell कि 123"]
+    expect run_everyday("--braille-only", "बड\u{93c}ई ब\u{95c}ई बड\u{93c}ी ज\u{93c}ई किई\n", rules)
+      == bare([["⠃⠫⠐⠁⠔_⠃⠫⠐⠁⠔_⠃⠫⠐⠔_⠐⠚⠁⠔_⠇⠔"]])
+  })
+}
