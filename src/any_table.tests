@@ -211,8 +211,9 @@ data ModelRow { cells: Text = "", letters: Text = "", faults: List<ModelFault> =
 fn ModelTable.piece(self, word_number: Int, before: Str, syllable: Str, width: Int) -> ModelRow {
   signs = @signs_of(syllable)
   previous = copy kind_at_end(unaccented(before))
+  follows = if previous == "nukta" { "nukta consonant" } else { previous }
   insertion = @insertions.first_where(each => {
-    each.before == letter_of(syllable).kind and (each.after else previous) == previous
+    each.before == letter_of(syllable).kind and follows.words().has(each.after else previous)
   })
 
   written = @reordered(signs).map(sign => copy @cells.get(sign) else @fault_mark).join("")

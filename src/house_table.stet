@@ -20,8 +20,14 @@ pub type HouseTable {
 // syllable that begins with `before`, if it follows `after`, or wherever it is if that's none.
 data Insertion { cells: List<Cell>, after: Kind?, before: Kind }
 
+// The kinds that a syllable follows, if this is the one before it. A nukta is part of its
+// consonant.
+spec fn counts_as(previous: Kind) -> [Kind] {
+  if previous is :nukta { [:nukta, :consonant] } else { [previous] }
+}
+
 spec fn Insertion.applies(self, previous: Kind, first: Kind) -> Bool {
-  @before == first and if @after is some(kind) { kind == previous }
+  @before == first and if @after is some(kind) { counts_as(previous).has(kind) }
 }
 
 // The cells of the first insertion that applies to a syllable that begins with `first`.

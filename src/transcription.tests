@@ -100,6 +100,22 @@ test "only the first insertion that applies is made" {
   expect braille_of("मम म", rules) == "⠁⠍|⠂⠍ ⠁⠍"
 }
 
+test "a nukta never hides what's inserted after its consonant, whatever cell rules there are" {
+  nukta_rule = each("", "cell U+093C 5", "cell U+093C none", "cell क़ 1", "cell क्क़ 1")
+  next = characters_of(each("क", "इ", "१", "।"))[0]
+  rules = "{nukta_rule}\ninsert 2-2-2 between consonant {next.kind.name}"
+  word = each("क\u{93c}", "क्क\u{93c}", "क\u{93c}\u{951}", "क\u{93c}\u{200d}")
+  expect braille_of("{word}{next.value}", rules).contains("|⠂⠂⠂")
+}
+
+test "after a nukta, the first insertion for a nukta or a consonant is made" {
+  for_nukta = "insert 1 between nukta vowel"
+  for_consonant = "insert 2 between consonant vowel"
+  expect braille_of("कइ क़इ", "{for_nukta}\n{for_consonant}") == "⠅|⠂⠊ ⠅⠔|⠁⠊"
+  expect braille_of("कइ क़इ", "{for_consonant}\n{for_nukta}") == "⠅|⠂⠊ ⠅⠔|⠂⠊"
+  expect braille_of("कइ क़इ", for_nukta) == "⠅|⠊ ⠅⠔|⠁⠊"
+}
+
 // A table that inserts different cells between each pair of kinds, and has no cells for U+0951.
 fn house_with_every_insertion() -> HouseTable {
   var source = "fault-mark 35\ncell U+0951 none\ncell U+200D none\ncell U+200B none\n"
