@@ -38,7 +38,10 @@ pub fn HouseTable.inserted_cells(self, previous: Kind, first: Kind) -> List<Cell
   }
 
   insertion = @insertions.first_where(each => {
-    each.before == first and (each.after is none or each.after == previous)
+    each.before == first
+      and (each.after is none
+        or each.after == previous
+        or (each.after == :consonant and previous is :nukta))
   })
 
   insertion?.cells else []
