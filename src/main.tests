@@ -568,3 +568,42 @@ test "what's inserted after a consonant is inserted after its nukta too" with sc
       == bare([["⠃⠫⠐⠁⠔_⠃⠫⠐⠁⠔_⠃⠫⠐⠔_⠐⠚⠁⠔_⠇⠔"]])
   })
 }
+
+test "a cell rule looks past what prints nothing, unless a longer rule names it" with scenarios {
+  with_tool(() => {
+    rules = [
+      inherent_vowel,
+      "cell U+0951 none",
+      "cell U+0952 45",
+      "cell U+0930,U+094D,U+200D 1235-2",
+      "cell र्य 1-2-3",
+    ]
+
+    manuscript = """
+      क्षमा क्\u{200d}षमा क्\u{200c}षमा क्\u{951}षमा
+      क्\u{952}षमा
+      र्\u{200d}य र्\u{200c}य र्य
+      """
+    expect run_everyday("--braille-only", manuscript, rules)
+      == bare([["⠟⠍⠜_⠟⠍⠜_⠟⠍⠜_⠟⠍⠜", "⠈⠅⠘⠯⠍⠜", "⠗⠂⠽_⠁⠂⠄_⠁⠂⠄"]])
+  })
+}
+
+test "a stray joiner is reported, and changes no cell" with scenarios {
+  with_tool(() => {
+    problem = "(page 1, row 1): stray joiner: U+200D ZERO WIDTH JOINER"
+    expect run_everyday("--braille-only", "पुर\u{200d}\u{94d}या क\u{200d}\u{94d}षमा\n", [
+      inherent_vowel,
+    ])
+      == CommandResult {
+        exit_code: 1,
+        stdout: "⠏⠥⠈⠗⠽⠜\u{2800}⠟⠍⠜\n\x0c",
+        stderr: """
+          2 faults:
+          line 1, word 1 {problem} in पुर[U+200D]\u{94d}या
+          line 1, word 2 {problem} in क[U+200D]\u{94d}षमा
+
+          """,
+      }
+  })
+}
