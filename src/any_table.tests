@@ -5,9 +5,12 @@ import unicode
 import ./blocks
 import ./book
 import ./braille
+import ./characters { Character }
+import ./helpers { characters_of }
 import ./house_table
 import ./paging
 import ./report
+import ./transcription
 
 table Letter | ascii: Str | text: Str  | kind: Str {
   ka         | "k"        | "क"        | "consonant"
@@ -90,7 +93,7 @@ fn random_cells(count: Int, lowest: Int, edit rng: Rng) -> Text {
 
 fn random_table(edit rng: Rng) -> ModelTable {
   var cells = Map<Text, Text>()
-  for key in "k s V i n h m a j 1 ; kh kn knh khs khsi hs ha ki im 11 shjk".words() {
+  for key in "k s V i n h m a j 1 ; kh kn knh khs khsi hs ha ki im 11 shjk khj js".words() {
     if rng.chance(if key.size == 1 { 0.85 } else { 0.4 }) {
       cells[key] = random_cells(rng.below(3), 0, edit rng)
     }
@@ -115,7 +118,7 @@ fn random_table(edit rng: Rng) -> ModelTable {
 }
 
 fn random_manuscript(edit rng: Rng) -> Text {
-  pieces = "k k s kh kh sh kn knh khs shjk V i i m n h a j 1 11 ; _; _; _;_ _;_ _ _ _ _ /"
+  pieces = "k k s kh kh sh kn knh khs shjk khjs khas V i i m n h a j 1 11 ; _; _; _;_ _;_ _ _ _ _ /"
   letters = List.filled_by(rng.below(80), _ => pick(pieces, edit rng)).join("")
   normalized(letters.replace("_", " ").replace("/", "\n"))
 }
@@ -184,11 +187,31 @@ fn syllables_of(word: Str) -> List<Text> {
   syllables
 }
 
+// Leaves out accents and joiners, if they print nothing.
+fn ModelTable.without_silent(self, letters: Str) -> Text {
+  var text = copy letters
+  for silent in ["a", "j"] {
+    if @cells.get(silent) is some(cells) and cells.is_empty() { text = text.replace(silent, "") }
+  }
+
+  text
+}
+
 fn ModelTable.signs_of(self, syllable: Str) -> List<Text> {
   if syllable.is_empty() { return [] }
-  size = @cells.keys().filter(key => syllable.starts_with(key)).map(key => key.size).max() else 1
-  first: List<Text> = [syllable[..size]]
-  first + @signs_of(syllable[size..])
+  naming = @cells.keys().filter(key => key.size > 1 and @without_silent(key) != key)
+  if naming.filter(key => syllable.starts_with(key)).map(key => key.size).max() is some(named) {
+    typed: List<Text> = [syllable[..named]]
+    return typed + @signs_of(syllable[named..])
+  }
+
+  if @without_silent(syllable[..1]).is_empty() { return @signs_of(syllable[1..]) }
+  seen = @without_silent(syllable)
+  size = @cells.keys().filter(key => seen.starts_with(key)).map(key => key.size).max() else 1
+  var end = size
+  while @without_silent(syllable[..end]).size < size { end += 1 }
+  first: List<Text> = [seen[..size]]
+  first + @signs_of(syllable[end..])
 }
 
 fn ModelTable.reordered(self, signs: [Text]) -> List<Text> {
@@ -338,6 +361,34 @@ test "equivalent manuscripts and tables print the same, under any table" (seed: 
   })
 
   expect outputs[0] == outputs[1]
+}
+
+test "a character that prints nothing changes no syllable's cells, under any table" (seed: u64) {
+  var rng = random.new(seed)
+  var model = random_table(edit rng)
+  for key in "a j".words() { model.cells[key] = "" }
+  for key in "ha shjk khj js".words() {
+    _ = model.cells.swap_remove(key)
+    model.reorderings.retain(rule => not rule.patterns.has(key))
+  }
+
+  house = house_table.parse("{model.written(edit rng)}\ncell U+200B none")
+  silent = characters_of("\u{200d}\u{200b}\u{951}")
+  letters = unaccented(random_manuscript(edit rng)).replace("j", "").replace("\n", " ")
+  line = characters_of(spelled(letters, edit rng))
+
+  // They follow any character in a word, except that an accent would end a number.
+  var mixed = List<Character>()
+  for character in line {
+    mixed.push(character)
+    choices = if character.kind is :digit { 2 } else { 3 }
+    while character.kind is not :space and rng.chance(0.4) {
+      mixed.push(silent[rng.below(choices)])
+    }
+  }
+
+  expect transcription.transcribe(house, mixed).map(syllable => syllable.cells)
+    == transcription.transcribe(house, line).map(syllable => syllable.cells)
 }
 
 // A finished book. Its pages are numbered from 10, so the few digits above reach to page 13.

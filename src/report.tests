@@ -37,7 +37,7 @@ fn model_syllables(word: Str) -> List<Text> {
 // The sample table's braille for a syllable that follows `before` in its word.
 fn model_cells(before: Str, syllable: Str) -> Text {
   previous = before.replace("j", "").last_bytes(1)
-  var cells = copy syllable
+  var cells = syllable.replace("j", "")
   if syllable[0] == '1' { cells = "⠼{cells}" }
   if syllable[0] == 'V' and previous is "k" | "s" { cells = "⠁{cells}" }
   if syllable[0] is 'V' | 'k' | 's' and previous == "1" { cells = "⠰{cells}" }
@@ -52,7 +52,6 @@ fn model_cells(before: Str, syllable: Str) -> Text {
     ("V", "⠊"),
     ("i", "⠊"),
     ("h", "⠈"),
-    ("j", ""),
     ("1", "⠁"),
     ("x", "⠻"),
   ] {

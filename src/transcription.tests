@@ -36,8 +36,24 @@ test "each character gets its cells" {
 
 test "the longest rule wins" {
   expect braille_of("क्षि") == "⠟⠊"
-  expect braille_of("क्\u{200d}ष") == "⠅⠈⠯"
+  expect braille_of("क्\u{200d}ष") == "⠟"
   expect braille_of("क्षि", "cell क्षि 1") == "⠁"
+}
+
+test "a rule that names a silent character matches only as typed, and wins however short it is" {
+  rules = "cell U+200C none\ncell क्षि 1\ncell U+0915,U+094D,U+200D 2"
+  expect braille_of("क्\u{200d}षि क्\u{200d}\u{200c}षि", rules) == "⠂⠯⠊ ⠂⠯⠊"
+  expect braille_of("क्\u{200c}\u{200d}षि क\u{200c}\u{94d}\u{200d}षि क्षि", rules) == "⠁ ⠁ ⠁"
+}
+
+test "of overlapping rules, the one that starts first wins" {
+  expect braille_of("क्षि म्षि", "cell षि 1") == "⠟⠊ ⠍⠈⠁"
+  expect braille_of("क्\u{200d}ष म्\u{200d}ष", "cell U+200D,U+0937 1") == "⠟ ⠍⠈⠁"
+}
+
+test "no rule looks past a sign that prints nothing, or an accent that has no rule" {
+  expect braille_of("क\u{93c}\u{94d}ष", "cell U+093C none") == "⠅⠈⠯"
+  expect braille_of("क्\u{951}ष") == "⠅⠈⠔⠯"
 }
 
 test "a character with no rule is marked and reported" {
@@ -47,6 +63,7 @@ test "a character with no rule is marked and reported" {
 
 test "a character that only has a rule as part of a conjunct is reported elsewhere" {
   expect faults_of("ज्ञ ज") == [Fault { at: 4, problem: :no_rule }]
+  expect faults_of("ज्\u{200d}ञ") == []
 }
 
 test "a malformed syllable is transcribed as typed, and reported" {
@@ -72,6 +89,12 @@ test "a reordering moves the mark of a character that has no rule" {
 
 test "a reordering can name one sign" {
   expect braille_of("कि क्", "reorder consonant U+093F -> 2 1") == "⠊⠅ ⠅⠈"
+}
+
+test "a reordering doesn't see a character that prints nothing" {
+  expect braille_of("क्\u{200d}षि", "reorder क्ष U+093F -> 2 1") == "⠊⠟"
+  rule = "reorder consonant virama {each("joiner", "U+200D")} -> 3 2 1"
+  expect braille_of("क्\u{200d}म", rule) == "⠅⠈⠍"
 }
 
 test "the first reordering that matches is the only one applied" {
