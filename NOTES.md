@@ -33,6 +33,8 @@ say what to do where they're wider than a row. Are these the right choices?
 14. A manuscript with no closing marks is set just as it would be without the rule for them.
 15. A colon that directly follows a consonant, nukta, vowel or vowel sign, and directly precedes a
     consonant or vowel, is reported, with its manuscript line.
+16. Within a syllable of the normalized text, a joiner or an accent that prints nothing changes no cell,
+    unless a longer `cell` rule names it.
 
 ## Other rules
 - Without `--book`, each manuscript line starts a new row, and a blank line gives a blank row. Rows
@@ -61,6 +63,8 @@ say what to do where they're wider than a row. Are these the right choices?
   accent. So U+0951, U+0952, U+0951 has one, and three of the same have two. Two different accents are
   no fault. If a doubled accent has no rule, it's reported for that too, after the doubling.
 - A vowel sign or a modifier after a virama is a fault, and ends the conjunct, so a row may break after it.
+- A `reorder` rule that names a silent character is accepted, and never matches it. A longer `cell` rule
+  that begins with one still has its kind.
 - A joiner is only right directly between a virama and a consonant, so not beside an accent. Any other
   control or format character is always a fault, and is a second one if it has no rule.
 - A "colon in place of a visarga" is set as it was typed. If it has no rule, that's reported second.

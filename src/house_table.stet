@@ -16,6 +16,13 @@ pub type HouseTable {
 }
   claim every key, _ in @cells { key.size <= @longest_key }
 
+// A joiner, an accent or an invisible character is silent if its own rule prints nothing.
+pub fn HouseTable.is_silent(self, character: Character) -> Bool {
+  character.kind is :joiner | :accent | :invisible
+    and @cells.get([character]) is some(cells)
+    and cells.is_empty()
+}
+
 // Cells that print has no character for, such as the number sign. They go at the start of a
 // syllable that begins with `before`, if it follows `after`, or wherever it is if that's none.
 data Insertion { cells: List<Cell>, after: Kind?, before: Kind }

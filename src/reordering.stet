@@ -20,12 +20,11 @@ pub fn Rule.of(take patterns: List<Pattern>, take order: List<Int>) -> Rule? {
 }
 
 // The first of these signs are the ones that the rule names, in its order.
-spec fn Rule.applies(self, line: [Character], signs: [Sign]) -> Bool {
+spec fn Rule.applies(self, signs: [Sign]) -> Bool {
   @patterns.size <= signs.size and every at, pattern in @patterns {
-    span = signs[at].span
-    span.end <= line.size and match pattern {
-      :of_kind(kind) => line[span.start].kind == kind
-      :exactly(wanted) => line[span.start..span.end] == wanted
+    match pattern {
+      :of_kind(kind) => signs[at].characters.size > 0 and signs[at].characters[0].kind == kind
+      :exactly(wanted) => signs[at].characters == wanted
     }
   }
 }
@@ -34,16 +33,16 @@ spec fn Rule.picks(self, signs: [Sign]) -> [Sign] { @order.filter_map(at => sign
 
 // At each sign the first rule that matches is applied, and the signs that it took aren't looked at
 // again.
-pub spec fn in_braille_order(rules: [Rule], line: [Character], signs: [Sign]) -> [Sign] {
+pub spec fn in_braille_order(rules: [Rule], signs: [Sign]) -> [Sign] {
   decreases signs.size
 
   first = signs.first() else return []
-  match rules.first_where(rule => rule.applies(line, signs)) {
+  match rules.first_where(rule => rule.applies(signs)) {
     some(rule) => {
       size = rule.patterns.size
-      rule.picks(signs[..size]) + in_braille_order(rules, line, signs[size..])
+      rule.picks(signs[..size]) + in_braille_order(rules, signs[size..])
     }
-    none => [first] + in_braille_order(rules, line, signs[1..])
+    none => [first] + in_braille_order(rules, signs[1..])
   }
 }
 
@@ -54,12 +53,11 @@ fn Pattern.matches(self, characters: [Character]) -> Bool {
   }
 }
 
-fn Rule.matches_start(self, line: [Character], signs: [Sign]) -> Bool {
-  claim result == @applies(line, signs)
+fn Rule.matches_start(self, signs: [Sign]) -> Bool {
+  claim result == @applies(signs)
 
-  @patterns.size <= signs.size and every at, pattern in @patterns {
-    pattern.matches(line[signs[at].span.start..signs[at].span.end])
-  }
+  @patterns.size <= signs.size
+    and every at, pattern in @patterns { pattern.matches(signs[at].characters) }
 }
 
 fn Rule.apply(self, matched: [Sign]) -> List<Sign> {
@@ -87,17 +85,16 @@ proof fn picking_permutes(items: [Sign], order: [Int], picked: [Sign]) {
   prove order.map(at => items.get(at) else items[0]) == picked
 }
 
-pub fn reorder(rules: [Rule], line: [Character], signs: [Sign]) -> List<Sign> {
-  claim result == in_braille_order(rules, line, signs)
+pub fn reorder(rules: [Rule], signs: [Sign]) -> List<Sign> {
+  claim result == in_braille_order(rules, signs)
   claim is_permutation(result, signs)
 
   var reordered = List<Sign>(), at = 0
   while at < signs.size {
     invariant 0 <= at <= signs.size and is_permutation(reordered, signs[..at])
-    invariant reordered + in_braille_order(rules, line, signs[at..])
-      == in_braille_order(rules, line, signs)
+    invariant reordered + in_braille_order(rules, signs[at..]) == in_braille_order(rules, signs)
 
-    if rules.first_where(rule => rule.matches_start(line, signs[at..])) is some(rule) {
+    if rules.first_where(rule => rule.matches_start(signs[at..])) is some(rule) {
       reordered.append(rule.apply(signs[at..at + rule.patterns.size]))
       at += rule.patterns.size
     } else {

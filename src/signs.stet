@@ -4,83 +4,157 @@ import ./characters { Character }
 import ./house_table { HouseTable }
 import ./syllables { Span }
 
-// `cells` is none for a character that has no rule.
-pub data Sign { span: Span, cells: List<Cell>? }
+// The characters of one cell rule, with its cells, or one character that has none.
+pub data Sign { characters: List<Character>, cells: [Cell]? }
 
-// The sign has the table's own cells for its characters, or is one character that has none.
-pub spec fn follows_table(house: HouseTable, line: [Character], sign: Sign) -> Bool {
-  sign.span.end <= line.size
-    and sign.cells == house.cells.get(line[sign.span.start..sign.span.end])
-    and (sign.cells is not none or sign.span.end == sign.span.start + 1)
+// A sign, and where it is in its line. The span has any silent characters that were looked past.
+pub data Match { span: Span, sign: Sign }
+
+pub spec fn without_silent(house: HouseTable, run: [Character]) -> [Character] {
+  run.filter(character => not house.is_silent(character))
 }
 
-// The sign is at the start of `rest`, and no rule matches more of it.
-spec fn is_longest(house: HouseTable, line: [Character], rest: Span, sign: Sign) -> Bool {
-  sign.span.start == rest.start
-    and sign.span.end <= rest.end <= line.size
-    and follows_table(house, line, sign)
-    and every end in sign.span.end + 1..rest.end + 1 { not house.cells.has(line[rest.start..end]) }
+// There's a rule for just these characters, and it names a silent one.
+pub spec fn names_silent(house: HouseTable, run: [Character]) -> Bool {
+  house.cells.has(run) and any character in run { house.is_silent(character) }
 }
 
-// The longest run of characters at the start of `rest` that has a rule, or else just the first one.
-spec fn first_sign(house: HouseTable, line: [Character], rest: Span) -> Sign {
+// There's a rule for these characters, as they were typed or without the silent ones.
+pub spec fn has_cells(house: HouseTable, run: [Character]) -> Bool {
+  house.cells.has(run) or house.cells.has(without_silent(house, run))
+}
+
+// The sign has the table's own cells for the characters in its span, or is one that has none.
+pub spec fn follows_table(house: HouseTable, line: [Character], found: Match) -> Bool {
+  if found.span.end > line.size { return false }
+  run = line[found.span.start..found.span.end]
+  sign = found.sign
+  (sign.characters == run or sign.characters == without_silent(house, run))
+    and sign.cells == house.cells.get(sign.characters)
+    and (sign.cells is not none or (run.size == 1 and sign.characters == run))
+}
+
+// Of the rules that match at the start of `rest`, the longest that names a silent character, or
+// else the longest that matches without them. If there's neither, it's just the first character.
+spec fn first_match(house: HouseTable, line: [Character], rest: Span) -> Match {
   require rest.end <= line.size
   decreases rest.end
-  claim is_longest(house, line, rest, result)
+  claim result.span.start == rest.start and result.span.end <= rest.end
+  claim follows_table(house, line, result)
 
-  cells = house.cells.get(line[rest.start..rest.end])
-  if cells is not none or rest.end == rest.start + 1 { return Sign { span: rest, cells } }
-  first_sign(house, line, Span { start: rest.start, end: rest.end - 1 })
+  run = line[rest.start..rest.end]
+  if run.size == 1 or names_silent(house, run) { return match_of(house, rest, run) }
+  shorter = first_match(house, line, Span { start: rest.start, end: rest.end - 1 })
+  if names_silent(house, shorter.sign.characters) or house.is_silent(line[rest.end - 1]) {
+    return shorter
+  }
+
+  seen = without_silent(house, run)
+  if house.cells.has(seen) { match_of(house, rest, seen) } else { shorter }
 }
 
-// The signs from `start` up to `end`, with the longest match taken each time.
-pub spec fn signs_between(house: HouseTable, line: [Character], start: Size, end: Size) -> [Sign] {
+fn match_of(house: HouseTable, span: Span, characters: [Character]) -> Match {
+  Match { span, sign: Sign { characters, cells: house.cells.get(characters) } }
+}
+
+// The matches from `start` up to `end`, each of which begins where the one before it ends.
+pub spec fn matches_between(
+  house: HouseTable,
+  line: [Character],
+  start: Size,
+  end: Size,
+) -> [Match] {
   require end <= line.size
   decreases end - start
-  claim every sign in result { sign.span.end <= end }
+  claim every found in result { found.span.end <= end }
 
   if start >= end { return [] }
-  sign = first_sign(house, line, Span { start, end })
-  [sign] + signs_between(house, line, sign.span.end, end)
+  found = first_match(house, line, Span { start, end })
+  [found] + matches_between(house, line, found.span.end, end)
 }
 
-pub fn signs_in(house: HouseTable, line: [Character], syllable: Span) -> List<Sign> {
+pub fn matches_in(house: HouseTable, line: [Character], syllable: Span) -> List<Match> {
   require syllable.end <= line.size
-  claim result == signs_between(house, line, syllable.start, syllable.end)
+  claim result == matches_between(house, line, syllable.start, syllable.end)
 
-  // Every character is in exactly one sign, in order.
-  claim result.flat_map(sign => range_list(sign.span.start, sign.span.end))
+  // Every character is in exactly one match, in order.
+  claim result.flat_map(found => range_list(found.span.start, found.span.end))
     == range_list(syllable.start, syllable.end)
   claim every place in syllable.start..syllable.end {
-    any sign in result { sign.span.start <= place < sign.span.end }
+    any found in result { found.span.start <= place < found.span.end }
   }
 
-  claim every sign in result { follows_table(house, line, sign) }
+  claim every found in result { follows_table(house, line, found) }
 
-  var signs = List<Sign>(), at = syllable.start
+  var matches = List<Match>(), at = syllable.start
   while at < syllable.end {
-    invariant signs + signs_between(house, line, at, syllable.end)
-      == signs_between(house, line, syllable.start, syllable.end)
+    invariant matches + matches_between(house, line, at, syllable.end)
+      == matches_between(house, line, syllable.start, syllable.end)
 
-    sign = longest_sign(house, line, Span { start: at, end: syllable.end })
-    prove sign == first_sign(house, line, Span { start: at, end: syllable.end })
-    at = sign.span.end
-    signs.push(sign)
+    found = best_match(house, line, Span { start: at, end: syllable.end })
+    at = found.span.end
+    matches.push(found)
   }
 
-  signs
+  matches
 }
 
-fn longest_sign(house: HouseTable, line: [Character], rest: Span) -> Sign {
+fn best_match(house: HouseTable, line: [Character], rest: Span) -> Match {
   require rest.end <= line.size
-  claim is_longest(house, line, rest, result)
+  claim result == first_match(house, line, rest)
+
+  start = rest.start
+  typed = longest_as_typed(house, line, rest)
+  var best = match_of(house, typed, line[start..typed.end])
+  if best.sign.characters.any(character => house.is_silent(character)) { return best }
+
+  // A longer rule can only match by looking past a silent character, and few syllables have one.
+  reach = line[typed.end..rest.end].first_items(house.longest_key)
+  if not reach.any(character => house.is_silent(character)) { return best }
+
+  var seen = copy best.sign.characters
+  for at in typed.end..rest.end {
+    if seen.size >= house.longest_key { break }
+    if house.is_silent(line[at]) { continue }
+    seen.push(line[at])
+    if house.cells.has(seen) { best = match_of(house, Span { start, end: at + 1 }, seen) }
+  }
+
+  best
+}
+
+// The longest run at the start of `rest` that has a rule, or else just the first character.
+fn longest_as_typed(house: HouseTable, line: [Character], rest: Span) -> Span {
+  require rest.end <= line.size
 
   start = rest.start
   for end in reverse start + 2..min(rest.end, start + house.longest_key) + 1 {
-    if house.cells.get(line[start..end]) is some(cells) {
-      return Sign { span: Span { start, end }, cells }
+    if house.cells.has(line[start..end]) { return Span { start, end } }
+  }
+
+  Span { start, end: start + 1 }
+}
+
+// A silent character that no longer rule takes in isn't set, so reorderings don't see it.
+spec fn sign_to_set(house: HouseTable, found: Match) -> Sign? {
+  if found.sign.characters is [only] and house.is_silent(only) { none } else { found.sign }
+}
+
+pub spec fn signs_between(house: HouseTable, line: [Character], start: Size, end: Size) -> [Sign] {
+  require end <= line.size
+
+  matches_between(house, line, start, end).filter_map(found => sign_to_set(house, found))
+}
+
+pub fn signs_of(house: HouseTable, take matches: List<Match>) -> List<Sign> {
+  claim result == (old matches).filter_map(found => sign_to_set(house, found))
+
+  var signs = List<Sign>()
+  for found in take matches {
+    if found.sign.characters.size != 1 or not house.is_silent(found.sign.characters[0]) {
+      signs.push(take found.sign)
     }
   }
 
-  Sign { span: Span { start, end: start + 1 }, cells: house.cells.get(line[start..start + 1]) }
+  signs
 }

@@ -6,7 +6,7 @@ import ./characters { Character, unaccented_kind_before }
 import ./faults { Fault }
 import ./house_table { HouseTable }
 import ./reordering
-import ./signs { Sign }
+import ./signs { Match, Sign }
 import ./spelling
 import ./syllables { Span }
 
@@ -30,7 +30,7 @@ pub spec fn cells_for(house: HouseTable, line: [Character], span: Span) -> [Cell
   require span.end <= line.size
 
   written = signs.signs_between(house, line, span.start, span.end)
-  reordered = reordering.in_braille_order(house.reorderings, line, written)
+  reordered = reordering.in_braille_order(house.reorderings, written)
   inserted_at(house, line, span.start) + reordered.flat_map(sign => cells_of(house, sign))
 }
 
@@ -65,14 +65,15 @@ spec fn count_in(house: HouseTable, all: [Sign], cell: Cell) -> Int {
 pub spec fn faults_for(house: HouseTable, line: [Character], span: Span) -> [Fault] {
   require span.end <= line.size
 
-  signs.signs_between(house, line, span.start, span.end)
-    .flat_map(sign => faults_of_sign(line, sign))
+  signs.matches_between(house, line, span.start, span.end)
+    .flat_map(found => faults_of_match(line, found))
 }
 
-spec fn faults_of_sign(line: [Character], sign: Sign) -> [Fault] {
+spec fn faults_of_match(line: [Character], found: Match) -> [Fault] {
   opaque
-  range_list(sign.span.start, sign.span.end).flat_map(at => misspelling_at(line, at))
-    + if sign.cells is none { [Fault { at: sign.span.start, problem: :no_rule }] } else { [] }
+  span = found.span
+  range_list(span.start, span.end).flat_map(at => misspelling_at(line, at))
+    + if found.sign.cells is not none { [] } else { [Fault { at: span.start, problem: :no_rule }] }
 }
 
 spec fn misspelling_at(line: [Character], at: Int) -> [Fault] {
@@ -86,7 +87,7 @@ spec fn misspelling_at(line: [Character], at: Int) -> [Fault] {
 // Some rule of the table matches the line at a place that includes this character.
 pub spec fn has_rule(house: HouseTable, line: [Character], at: Size) -> Bool {
   any span: Span {
-    span.start <= at < span.end <= line.size and house.cells.has(line[span.start..span.end])
+    span.start <= at < span.end <= line.size and signs.has_cells(house, line[span.start..span.end])
   }
 }
 
@@ -137,39 +138,46 @@ fn transcribe_syllable(house: HouseTable, line: [Character], span: Span) -> Syll
 
   claim every at in span.start..span.end { is_reported(house, line, at, result.faults) }
 
-  written = signs.signs_in(house, line, span)
-  faults = written.flat_map(sign => faults_in(line, sign))
+  matches = signs.matches_in(house, line, span)
+  faults = matches.flat_map(found => faults_in(line, found))
   prove every at in span.start..span.end { is_reported(house, line, at, faults) }
 
-  reordered = reordering.reorder(house.reorderings, line, written)
+  written = signs.signs_of(house, matches)
+  reordered = reordering.reorder(house.reorderings, written)
   previous = unaccented_kind_before(line, span.start) else :space
-  inserted = house.inserted_cells(previous, line[span.start].kind)
+  var cells = house.inserted_cells(previous, line[span.start].kind)
+  for sign in reordered {
+    if sign.cells is some(own) { cells.extend(own) } else { cells.push(house.fault_mark) }
+  }
+
   proof reordering_keeps_cells(house, written, reordered)
   Syllable {
     span,
     starts_word: span.start == 0 or line[span.start - 1].kind is :space,
-    cells: inserted + reordered.flat_map(sign => sign.cells else [house.fault_mark]),
+    cells,
     faults,
   }
 }
 
-fn faults_in(line: [Character], sign: Sign) -> List<Fault> {
-  require sign.span.end <= line.size
-  claim result == faults_of_sign(line, sign)
-  claim result.has(Fault { at: sign.span.start, problem: :no_rule }) or sign.cells is not none
-  claim every at in sign.span.start..sign.span.end {
+fn faults_in(line: [Character], found: Match) -> List<Fault> {
+  require found.span.end <= line.size
+  claim result == faults_of_match(line, found)
+  claim result.has(Fault { at: found.span.start, problem: :no_rule })
+    or found.sign.cells is not none
+  claim every at in found.span.start..found.span.end {
     if spelling.problem_at(line, at) is some(problem) { result.has(Fault { at, problem }) }
   }
 
   var faults = List<Fault>()
-  for at in sign.span.start..sign.span.end {
-    invariant faults == range_list(sign.span.start, at).flat_map(done => misspelling_at(line, done))
+  for at in found.span.start..found.span.end {
+    invariant faults
+      == range_list(found.span.start, at).flat_map(done => misspelling_at(line, done))
 
     if spelling.problem_at(line, at) is some(problem) { faults.push(Fault { at, problem }) }
   }
 
-  if sign.cells is none {
-    faults.push(Fault { at: sign.span.start, problem: :no_rule })
+  if found.sign.cells is none {
+    faults.push(Fault { at: found.span.start, problem: :no_rule })
   }
 
   faults
