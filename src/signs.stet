@@ -1,4 +1,6 @@
 // Divides a syllable into signs: the runs of characters that the table has cells for.
+part proofs/signs
+
 import ./braille { Cell }
 import ./characters { Character }
 import ./house_table { HouseTable }
@@ -106,15 +108,31 @@ fn best_match(house: HouseTable, line: [Character], rest: Span) -> Match {
   start = rest.start
   typed = longest_as_typed(house, line, rest)
   var best = match_of(house, typed, line[start..typed.end])
-  if best.sign.characters.any(character => house.is_silent(character)) { return best }
+  proof typed_is_first(house, line, typed)
+  if best.sign.characters.any(character => house.is_silent(character)) {
+    proof match_is_settled(house, line, rest, typed.end)
+    return best
+  }
 
   // A longer rule can only match by looking past a silent character, and few syllables have one.
   reach = line[typed.end..rest.end].first_items(house.longest_key)
-  if not reach.any(character => house.is_silent(character)) { return best }
+  if not reach.any(character => house.is_silent(character)) {
+    proof match_is_settled(house, line, rest, typed.end)
+    return best
+  }
 
   var seen = copy best.sign.characters
   for at in typed.end..rest.end {
-    if seen.size >= house.longest_key { break }
+    invariant seen == without_silent(house, line[start..at])
+    invariant best == first_match(house, line, Span { start, end: at })
+    invariant not has_silent(house, best.sign.characters)
+
+    if seen.size >= house.longest_key {
+      proof match_is_settled(house, line, rest, at)
+      break
+    }
+
+    proof silence_splits(house, line, start, at, at + 1)
     if house.is_silent(line[at]) { continue }
     seen.push(line[at])
     if house.cells.has(seen) { best = match_of(house, Span { start, end: at + 1 }, seen) }
@@ -126,6 +144,8 @@ fn best_match(house: HouseTable, line: [Character], rest: Span) -> Match {
 // The longest run at the start of `rest` that has a rule, or else just the first character.
 fn longest_as_typed(house: HouseTable, line: [Character], rest: Span) -> Span {
   require rest.end <= line.size
+  claim result.start == rest.start and has_no_longer_rule(house, line, rest, result.end)
+  claim result.end == result.start + 1 or house.cells.has(line[result.start..result.end])
 
   start = rest.start
   for end in reverse start + 2..min(rest.end, start + house.longest_key) + 1 {

@@ -146,7 +146,11 @@ fn transcribe_syllable(house: HouseTable, line: [Character], span: Span) -> Syll
   reordered = reordering.reorder(house.reorderings, written)
   previous = unaccented_kind_before(line, span.start) else :space
   var cells = house.inserted_cells(previous, line[span.start].kind)
-  for sign in reordered {
+  for at, sign in reordered {
+    invariant cells
+      == inserted_at(house, line, span.start)
+        + reordered[..at].flat_map(each => cells_of(house, each))
+
     if sign.cells is some(own) { cells.extend(own) } else { cells.push(house.fault_mark) }
   }
 
