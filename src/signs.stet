@@ -21,6 +21,18 @@ pub spec fn names_silent(house: HouseTable, run: [Character]) -> Bool {
   house.cells.has(run) and any character in run { house.is_silent(character) }
 }
 
+// No rule for several characters that names a silent one matches between `start` and `end`.
+pub spec fn has_no_naming_rule(
+  house: HouseTable,
+  line: [Character],
+  start: Size,
+  end: Size,
+) -> Bool {
+  end <= line.size and every from in start..end {
+    every to in from + 2..end + 1 { not names_silent(house, line[from..to]) }
+  }
+}
+
 // There's a rule for these characters, as they were typed or without the silent ones.
 pub spec fn has_cells(house: HouseTable, run: [Character]) -> Bool {
   house.cells.has(run) or house.cells.has(without_silent(house, run))

@@ -34,6 +34,28 @@ pub spec fn cells_for(house: HouseTable, line: [Character], span: Span) -> [Cell
   inserted_at(house, line, span.start) + reordered.flat_map(sign => cells_of(house, sign))
 }
 
+// Taking the silent characters out of a syllable changes none of its cells, unless a longer rule
+// names one there. Only a syllable that begins a word can begin with one, and that's a fault.
+pub proof fn silence_changes_no_cell(
+  house: HouseTable,
+  line: [Character],
+  span: Span,
+  plain: [Character],
+  plain_span: Span,
+) {
+  require span.end <= line.size and plain_span.end <= plain.size
+  require plain[..plain_span.start] == line[..span.start]
+  require plain[plain_span.start..plain_span.end]
+    == signs.without_silent(house, line[span.start..span.end])
+  require signs.has_no_naming_rule(house, line, span.start, span.end)
+  require not house.is_silent(line[span.start])
+  claim cells_for(house, line, span) == cells_for(house, plain, plain_span)
+
+  signs.silence_changes_no_sign(
+    house, line, span.start, span.end, plain, plain_span.start, plain_span.end,
+  )
+}
+
 spec fn inserted_at(house: HouseTable, line: [Character], at: Size) -> [Cell] {
   require at < line.size
 

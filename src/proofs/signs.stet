@@ -52,3 +52,85 @@ proof fn silence_splits(house: HouseTable, line: [Character], start: Int, middle
 
   prove line[start..end] == line[start..middle] + line[middle..end]
 }
+
+// A run that no longer rule names a silent character in has the signs that it would have without
+// them.
+pub proof fn silence_changes_no_sign(
+  house: HouseTable,
+  line: [Character],
+  start: Size,
+  end: Size,
+  plain: [Character],
+  plain_start: Size,
+  plain_end: Size,
+) {
+  require start <= end <= line.size and plain_start <= plain_end <= plain.size
+  require plain[plain_start..plain_end] == without_silent(house, line[start..end])
+  require has_no_naming_rule(house, line, start, end)
+  decreases end - start
+  claim signs_between(house, line, start, end)
+    == signs_between(house, plain, plain_start, plain_end)
+
+  if start < end {
+    rest = Span { start, end }
+    found = first_match(house, line, rest)
+    silence_splits(house, line, start, start + 1, end)
+    silence_splits(house, line, start, found.span.end, end)
+    if house.is_silent(line[start]) {
+      silent_is_first(house, line, rest)
+      silence_changes_no_sign(house, line, start + 1, end, plain, plain_start, plain_end)
+    } else {
+      plain_rest = Span { start: plain_start, end: plain_end }
+      first_signs_agree(house, line, rest, plain, plain_rest)
+      next = first_match(house, plain, plain_rest).span.end
+      silence_changes_no_sign(house, line, found.span.end, end, plain, next, plain_end)
+    }
+  }
+}
+
+proof fn silent_is_first(house: HouseTable, line: [Character], rest: Span) {
+  require rest.end <= line.size and house.is_silent(line[rest.start])
+  require has_no_naming_rule(house, line, rest.start, rest.end)
+  decreases rest.end
+  claim first_match(house, line, rest).span.end == rest.start + 1
+  claim first_match(house, line, rest).sign.characters == [line[rest.start]]
+
+  if rest.end > rest.start + 1 {
+    silent_is_first(house, line, Span { start: rest.start, end: rest.end - 1 })
+  }
+}
+
+proof fn first_signs_agree(
+  house: HouseTable,
+  line: [Character],
+  rest: Span,
+  plain: [Character],
+  plain_rest: Span,
+) {
+  require rest.end <= line.size and plain_rest.end <= plain.size
+  require plain[plain_rest.start..plain_rest.end]
+    == without_silent(house, line[rest.start..rest.end])
+  require has_no_naming_rule(house, line, rest.start, rest.end)
+  require not house.is_silent(line[rest.start])
+  decreases rest.end
+
+  spec found = first_match(house, line, rest)
+  spec plain_found = first_match(house, plain, plain_rest)
+  claim found.sign == plain_found.sign
+  claim found.sign.characters == without_silent(house, line[rest.start..found.span.end])
+  claim found.sign.characters == plain[plain_rest.start..plain_found.span.end]
+
+  run = plain[plain_rest.start..plain_rest.end]
+  prove without_silent(house, run) == run
+  if rest.end > rest.start + 1 {
+    shorter = Span { start: rest.start, end: rest.end - 1 }
+    silence_splits(house, line, rest.start, rest.start + 1, shorter.end)
+    silence_splits(house, line, rest.start, shorter.end, rest.end)
+    if house.is_silent(line[shorter.end]) {
+      first_signs_agree(house, line, shorter, plain, plain_rest)
+    } else {
+      plain_shorter = Span { start: plain_rest.start, end: plain_rest.end - 1 }
+      first_signs_agree(house, line, shorter, plain, plain_shorter)
+    }
+  }
+}
