@@ -607,3 +607,20 @@ test "a stray joiner is reported, and changes no cell" with scenarios {
       }
   })
 }
+
+test "sections that follow one another stay together, if a page can hold them" with scenarios {
+  with_tool(() => {
+    options = "--book --braille-only --width 8 --height"
+    expect run_everyday("{options} 7", "घर\n\nमन\n## कम\n\n## नर\nघर\n# मन\n## कम\n## नर\nघर\n")
+      == bare([
+        ["______⠼⠁", "__⠣⠗", "__⠍⠝"],
+        ["______⠼⠃", "___⠅⠍", "", "___⠝⠗", "__⠣⠗"],
+        ["______⠼⠉", "___⠍⠝", "", "___⠅⠍", "", "___⠝⠗", "__⠣⠗"],
+      ])
+    expect run_everyday("{options} 5", "घर\n## कम\n## मन\n## नर\nघर\n") == bare([
+      ["______⠼⠁", "__⠣⠗"],
+      ["______⠼⠃", "___⠅⠍", "", "___⠍⠝"],
+      ["______⠼⠉", "___⠝⠗", "__⠣⠗"],
+    ])
+  })
+}

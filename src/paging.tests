@@ -41,6 +41,11 @@ test "a section follows an empty row just if one more row would fit after it" {
   expect pages_for("क\n## कलम घर", 5) == ["   #A|  K", "   #B| KLM| <R"]
 }
 
+test "a section that another follows doesn't end a page" {
+  expect pages_for("{"क\n\n".repeat(21)}## एक\n## दुई\nर", 25)
+    == ["   #A{"|  K".repeat(21)}", "   #B| EK|| DU9|  R"]
+}
+
 test "a section that opens the book has no empty row" {
   expect pages_for("\n## म\nक", 9) == ["   #A|  M|  K"]
 }
