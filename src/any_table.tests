@@ -477,10 +477,19 @@ fn ModelTable.passage_rows(self, passage: Passage, width: Int) -> List<BookRow> 
 // Returns none if a page's number can't be set.
 fn ModelTable.book_of(self, letters: Str, width: Int, height: Int) -> List<List<BookRow>>? {
   var pages = List<List<BookRow>>()
-  for passage in passages_of(letters) {
+  passages = passages_of(letters)
+  for index, passage in passages {
     var rows = @passage_rows(passage, width), starts_page = passage.marker == "#"
     if passage.marker == "##" {
-      starts_page = pages.is_empty() or pages[pages.size - 1].size + rows.size + 2 > height
+      var needed = rows.size + 2
+      if index > 0 and passages[index - 1].marker != "##" {
+        for later in passages[index + 1..] {
+          if later.marker != "##" { break }
+          needed += 1 + @passage_rows(later, width).size
+        }
+      }
+
+      starts_page = pages.is_empty() or pages[pages.size - 1].size + needed > height
       if not starts_page { rows.insert(0, BookRow {}) }
     }
 

@@ -54,3 +54,29 @@ test "a heading that's longer than a page runs on" {
   expect pages_for("क\n{each("#", "##")} कलम कलम कलम\nर", 3)
     == ["   #A|  K", "   #B| KLM| KLM", "   #C| KLM|  R"]
 }
+
+type RowCount = Int where 1 <= it <= 3
+type SmallHeight = Int where 2 <= it <= 12
+
+// Each passage is a run of headings and then a paragraph, all given by their numbers of rows.
+test "headings that a page could hold with their text are never parted from it" (
+  passages: List<(List<RowCount>, RowCount)>,
+  height: SmallHeight,
+) {
+  var manuscript = "", runs = List<(Int, Int)>(), line = 1
+  for (headings, paragraph) in passages {
+    for rows in headings { manuscript.add("##{" कलम".repeat(rows)}\n") }
+    manuscript.add("{" कलम".repeat(paragraph)}\n")
+
+    // The headings, an empty row between each two, the page's number and one row of text.
+    if headings.sum() + headings.size - 1 + 2 <= height { runs.push((line, line + headings.size)) }
+    line += headings.size + 1
+  }
+
+  house = sample_house()
+  pages = numbered(house, blocks.typeset(house, manuscript, 5), 5, height, 1)
+  for (heading, text) in runs {
+    expect pages.find_where(page => page.rows.any(row => row.manuscript_line == heading))
+      == pages.find_where(page => page.rows.any(row => row.manuscript_line == text))
+  }
+}
