@@ -98,6 +98,7 @@ fn bodies_of(take all: List<Block>, room: Height) -> List<List<Row>> {
   claim every body in result { 0 < body.size <= room }
   claim without_gaps(result.flat_map(body => body)) == without_gaps(blocks.rows_in(old all))
 
+  needed = List.filled_by(all.size, index => rows_needed(all, index))
   var bodies = List<List<Row>>(), filling = List<Row>()
   for index, block in take all {
     invariant without_gaps(bodies.flat_map(body => body) + filling)
@@ -106,10 +107,7 @@ fn bodies_of(take all: List<Block>, room: Height) -> List<List<Row>> {
     if not filling.is_empty() {
       match block.style {
         :paragraph => {}
-
-        // There has to be room for the empty row, the heading and one more row.
-        :section if 1 + block.rows.size + 1 <= room - filling.size =>
-          filling.push(book.added_row([]))
+        :section if needed[index] <= room - filling.size => filling.push(book.added_row([]))
         :section | :chapter => bodies.push(replace(edit filling, []))
       }
     }
@@ -125,4 +123,20 @@ fn bodies_of(take all: List<Block>, room: Height) -> List<List<Row>> {
 
   if not filling.is_empty() { bodies.push(filling) }
   bodies
+}
+
+// A section needs room for its empty row, its heading and one more row. The first of several in a
+// row needs room for the others' empty rows and headings too.
+fn rows_needed(all: [Block], index: Int) -> Int {
+  require 0 <= index < all.size
+
+  rest = all[index..]
+  follows_section = index > 0 and all[index - 1].style is :section
+  count = if follows_section {
+    1
+  } else {
+    rest.find_where(block => block.style is not :section) else rest.size
+  }
+
+  rest[..count].sum(block => 1 + block.rows.size) + 1
 }
