@@ -624,3 +624,22 @@ test "sections that follow one another stay together, if a page can hold them" w
     ])
   })
 }
+
+test "an accent that's normalized to before a virama or a nukta is still on it" with scenarios {
+  with_tool(() => {
+    rules = [
+      "insert 2 between nukta vowel",
+      inherent_vowel,
+      "cell U+1CD4 none",
+      "cell U+1CE2 45",
+      "cell U+0951 45",
+    ]
+
+    manuscript = """
+      सत\u{94d}\u{1cd4}य सत\u{1cd4}\u{94d}य सत\u{94d}\u{1ce2}य सत\u{94d}\u{951}य
+      ज\u{93c}\u{1ce2}ई ज\u{93c}\u{951}ई जई
+      """
+    expect run_everyday("--braille-only", manuscript, rules)
+      == bare([["⠎⠈⠞⠽_⠎⠈⠞⠽_⠎⠈⠞⠘⠽_⠎⠈⠞⠘⠽", "⠐⠚⠘⠂⠔_⠐⠚⠘⠂⠔_⠚⠁⠔"]])
+  })
+}
