@@ -59,6 +59,9 @@ say what to do where they're wider than a row. Are these the right choices?
   common slip for ई. So is a second modifier. Both are right in a few Sanskrit words.
 - Any other combining mark, such as a Vedic accent, is only misplaced at the start of a word. It doesn't
   end a conjunct, and is no fault on a virama, but a vowel sign or a modifier after it is a fault.
+- Whichever accent is on a virama or a nukta, it's checked and set as U+0951 would be there, with its own
+  cells. An accent that has no combining class, such as U+1CE1, is only on one if it's typed after it. A
+  virama or a nukta that follows an accent which isn't on one is a fault.
 - An accent is a "doubled sign" if the character directly before it in the normalized text is the same
   accent. So U+0951, U+0952, U+0951 has one, and three of the same have two. Two different accents are
   no fault. If a doubled accent has no rule, it's reported for that too, after the doubling.
@@ -69,7 +72,8 @@ say what to do where they're wider than a row. Are these the right choices?
   control or format character is always a fault, and is a second one if it has no rule.
 - A "colon in place of a visarga" is set as it was typed. If it has no rule, that's reported second.
 - A character with no rule is set as the fault mark. Faults don't stop the pages from being printed.
-- Faults quote the normalized (NFD) text, up to 20 characters on each side within the word.
+- The normalized text is NFD, except that a nukta or a virama always comes before the accents on it.
+- Faults quote the normalized text, up to 20 characters on each side within the word.
 - With `--braille-only` or `--brf`, a fault list that can't be written is lost output. The pages are
   still printed.
 - A manuscript that isn't UTF-8, or a table with a mistake, is refused with the first bad line.

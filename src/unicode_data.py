@@ -12,8 +12,17 @@ MODIFIER = re.compile(r"DEVANAGARI SIGN ((INVERTED )?CANDRABINDU|ANUSVARA|VISARG
 # unicodedata takes quadratic time to put a run of marks in order, so it gets this much at a time.
 PIECE_SIZE = 500
 
+# The nukta and the virama, in order. Devanagari's own accents are never left before one of them.
+SIGN_ORDER = {"\u093c": 0, "\u094d": 1}
+MAY_FOLLOW_ACCENT = re.compile("[\u093c\u094d](?<=[^\u0900-\u097f].)")
+
 
 def normalize(text):
+    decomposed = decompose(text)
+    return put_signs_first(decomposed) if MAY_FOLLOW_ACCENT.search(decomposed) else decomposed
+
+
+def decompose(text):
     pieces = (text[at:at + PIECE_SIZE] for at in range(0, len(text), PIECE_SIZE))
     decomposed = "".join(unicodedata.normalize("NFD", piece) for piece in pieces)
     if unicodedata.is_normalized("NFD", decomposed):
@@ -22,6 +31,23 @@ def normalize(text):
     # Some marks are out of order across a cut. Canonical order is a stable sort of each run.
     runs = itertools.groupby(decomposed, key=lambda char: unicodedata.combining(char) == 0)
     return "".join(char for _, run in runs for char in sorted(run, key=unicodedata.combining))
+
+
+def put_signs_first(text):
+    """Puts each nukta and virama before the accents that are on it, which keep their order."""
+    runs, has_sign = [[]], False
+    for char in text:
+        # An accent with no combining class is only on a sign if it was typed after one.
+        if unicodedata.combining(char) or (has_sign and classify(char) == Kind.accent):
+            runs[-1].append(char)
+            has_sign = has_sign or char in SIGN_ORDER
+        else:
+            runs += [char], []
+            has_sign = False
+
+    for run in runs:
+        run.sort(key=lambda char: SIGN_ORDER.get(char, len(SIGN_ORDER)))
+    return "".join(itertools.chain.from_iterable(runs))
 
 
 def classify(char):

@@ -16,7 +16,8 @@ pub type Kind =
   | other
 
 pub port UnicodeData {
-  // Returns the canonical decomposition (NFD), which canonically equivalent texts share.
+  // Returns the canonical decomposition (NFD), which canonically equivalent texts share, but with
+  // every accent that's on a nukta or a virama after it. NFD puts a few, such as U+1CD4, before.
   normalize(text: Str) readonly -> Text
 
   classify(char: Char) readonly -> Kind
