@@ -67,7 +67,8 @@ say what to do where they're wider than a row. Are these the right choices?
   no fault. If a doubled accent has no rule, it's reported for that too, after the doubling.
 - A vowel sign or a modifier after a virama is a fault, and ends the conjunct, so a row may break after it.
 - A `reorder` rule that names a silent character is accepted, and never matches it. A longer `cell` rule
-  that begins with one still has its kind, and so, to `insert`, does a syllable that begins with one.
+  that begins with one still has its kind. To `insert`, a syllable begins with its first character
+  that isn't silent.
 - A joiner is only right directly between a virama and a consonant, so not beside an accent. Any other
   control or format character is always a fault, and is a second one if it has no rule.
 - A "colon in place of a visarga" is set as it was typed. If it has no rule, that's reported second.

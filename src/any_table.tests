@@ -235,8 +235,11 @@ fn ModelTable.piece(self, word_number: Int, before: Str, syllable: Str, width: I
   signs = @signs_of(syllable)
   previous = copy kind_at_end(unaccented(before))
   follows = if previous == "nukta" { "nukta consonant" } else { previous }
+  seen = @without_silent(syllable)
   insertion = @insertions.first_where(each => {
-    each.before == letter_of(syllable).kind and follows.words().has(each.after else previous)
+    seen != ""
+      and each.before == letter_of(seen).kind
+      and follows.words().has(each.after else previous)
   })
 
   written = @reordered(signs).map(sign => copy @cells.get(sign) else @fault_mark).join("")
@@ -377,17 +380,21 @@ test "a character that prints nothing changes no syllable's cells, under any tab
   letters = unaccented(random_manuscript(edit rng)).replace("j", "").replace("\n", " ")
   line = characters_of(spelled(letters, edit rng))
 
-  // They follow any character in a word, except that an accent would end a number.
+  // They follow any character, except that an accent would end a number.
   var mixed = List<Character>()
   for character in line {
     mixed.push(character)
     choices = if character.kind is :digit { 2 } else { 3 }
-    while character.kind is not :space and rng.chance(0.4) {
-      mixed.push(silent[rng.below(choices)])
-    }
+    while rng.chance(0.4) { mixed.push(silent[rng.below(choices)]) }
   }
 
-  expect transcription.transcribe(house, mixed).map(syllable => syllable.cells)
+  // At the start of a word they can make a syllable of their own, which has to be empty.
+  expect transcription.transcribe(house, mixed)
+      .filter(
+        syllable => syllable.cells.size > 0
+          or not mixed[syllable.span.start..syllable.span.end].all(each => silent.has(each))
+      )
+      .map(syllable => syllable.cells)
     == transcription.transcribe(house, line).map(syllable => syllable.cells)
 }
 

@@ -9,6 +9,7 @@ import ./reordering
 import ./signs { Match, Sign }
 import ./spelling
 import ./syllables { Span }
+import ./unicode_data { Kind }
 
 pub data Syllable { span: Span, starts_word: Bool, cells: List<Cell>, faults: List<Fault> }
 
@@ -31,11 +32,11 @@ pub spec fn cells_for(house: HouseTable, line: [Character], span: Span) -> [Cell
 
   written = signs.signs_between(house, line, span.start, span.end)
   reordered = reordering.in_braille_order(house.reorderings, written)
-  inserted_at(house, line, span.start) + reordered.flat_map(sign => cells_of(house, sign))
+  inserted_in(house, line, span) + reordered.flat_map(sign => cells_of(house, sign))
 }
 
 // Taking the silent characters out of a syllable changes none of its cells, unless a longer rule
-// names one there. Only a syllable that begins a word can begin with one, and that's a fault.
+// names one there.
 pub proof fn silence_changes_no_cell(
   house: HouseTable,
   line: [Character],
@@ -48,7 +49,6 @@ pub proof fn silence_changes_no_cell(
   require plain[plain_span.start..plain_span.end]
     == signs.without_silent(house, line[span.start..span.end])
   require signs.has_no_naming_rule(house, line, span.start, span.end)
-  require not house.is_silent(line[span.start])
   claim cells_for(house, line, span) == cells_for(house, plain, plain_span)
 
   signs.silence_changes_no_sign(
@@ -56,23 +56,39 @@ pub proof fn silence_changes_no_cell(
   )
 }
 
-spec fn inserted_at(house: HouseTable, line: [Character], at: Size) -> [Cell] {
+// A syllable of nothing else has no cells at all.
+pub proof fn silence_has_no_cells(house: HouseTable, line: [Character], span: Span) {
+  require signs.has_no_naming_rule(house, line, span.start, span.end)
+  require every character in line[span.start..span.end] { house.is_silent(character) }
+  claim cells_for(house, line, span).is_empty()
+
+  signs.silence_changes_no_sign(house, line, span.start, span.end, [], 0, 0)
+}
+
+spec fn inserted_in(house: HouseTable, line: [Character], span: Span) -> [Cell] {
+  require span.end <= line.size
+
+  first = line[span.start..span.end].first_where(each => not house.is_silent(each)) else return []
+  inserted_at(house, line, span.start, first.kind)
+}
+
+spec fn inserted_at(house: HouseTable, line: [Character], at: Size, first: Kind) -> [Cell] {
   require at < line.size
 
   // Accents and invisible characters never hide what the table inserts after a character.
   claim every place in 0..at {
     if line[place].kind is not (:accent | :joiner | :invisible)
         and every later in place + 1..at { line[later].kind is :accent | :joiner | :invisible } {
-      result == house.inserted_cells(line[place].kind, line[at].kind)
+      result == house.inserted_cells(line[place].kind, first)
     }
   }
 
   // Nor what it inserts at the start of a line, which counts as a space.
   claim if every place in 0..at { line[place].kind is :accent | :joiner | :invisible } {
-    result == house.inserted_cells(:space, line[at].kind)
+    result == house.inserted_cells(:space, first)
   }
 
-  house.inserted_cells(unaccented_kind_before(line, at) else :space, line[at].kind)
+  house.inserted_cells(unaccented_kind_before(line, at) else :space, first)
 }
 
 spec fn cells_of(house: HouseTable, sign: Sign) -> [Cell] {
@@ -150,7 +166,7 @@ fn transcribe_syllable(house: HouseTable, line: [Character], span: Span) -> Syll
   spec as_written = signs.signs_between(house, line, span.start, span.end)
   claim every cell: Cell {
     result.cells.count_of(cell)
-      == inserted_at(house, line, span.start).count_of(cell) + count_in(house, as_written, cell)
+      == inserted_in(house, line, span).count_of(cell) + count_in(house, as_written, cell)
   }
 
   // A character with no rule leaves a mark in the braille, as well as a fault.
@@ -167,11 +183,16 @@ fn transcribe_syllable(house: HouseTable, line: [Character], span: Span) -> Syll
   written = signs.signs_of(house, matches)
   reordered = reordering.reorder(house.reorderings, written)
   previous = unaccented_kind_before(line, span.start) else :space
-  var cells = house.inserted_cells(previous, line[span.start].kind)
+  first = line[span.start..span.end].first_where(each => not house.is_silent(each))?.kind
+  var cells: List<Cell> = if first is some(kind) {
+    house.inserted_cells(previous, kind)
+  } else {
+    []
+  }
+
   for at, sign in reordered {
     invariant cells
-      == inserted_at(house, line, span.start)
-        + reordered[..at].flat_map(each => cells_of(house, each))
+      == inserted_in(house, line, span) + reordered[..at].flat_map(each => cells_of(house, each))
 
     if sign.cells is some(own) { cells.extend(own) } else { cells.push(house.fault_mark) }
   }

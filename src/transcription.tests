@@ -174,6 +174,11 @@ test "a syllable with only accents before it in its word follows a space" {
   expect braille_of("\u{951}इ क \u{951}\u{200d}\u{951}इ", rules) == "|⠁⠊ ⠅ |⠁⠊"
 }
 
+test "a silent character that begins a syllable neither brings nor hides an insertion" {
+  rules = "insert 1 before joiner\ninsert 2 before vowel_sign"
+  expect braille_of("\u{200d}क \u{200d}\u{93f} \u{93f}", rules) == "|⠅ ⠂⠊ ⠂⠊"
+}
+
 test "the sample table writes everyday Nepali" {
   house = helpers.sample_house()
   for (word, expected) in [
