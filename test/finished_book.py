@@ -47,4 +47,11 @@ def test_finished_book():
     assert all("⠅⠊⠊⠞⠜⠃" in pages[int(page) - 9990][int(row) - 1] for _, page, row in places)
 
 
+def test_long_run_of_sections():
+    """No page can hold the run, so it starts one, and each page takes twelve of its headings."""
+    braille, _ = finished("कििताब\n" + "## नाम\n" * 240_000, "--braille-only")
+    assert [page.count("⠝⠜⠍") for page in braille.split("\f")[:-1]] == [0] + [12] * 20_000
+
+
 test_finished_book()
+test_long_run_of_sections()

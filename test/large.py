@@ -40,6 +40,12 @@ def test_long_run_of_marks():
     assert code == 1 and faults.startswith("199,999 faults:\n")
 
 
+def test_long_run_of_joiners_in_a_conjunct():
+    joiners = "\u200d" * 100_000
+    code, braille, faults = run(f"क{joiners}\u094d{joiners}षमा", timeout=30)
+    assert (code, braille) == (1, "⠟⠍⠜\n\f") and faults.startswith("200,000 faults:\n")
+
+
 def seconds_for(manuscript):
     start = time.monotonic()
     run(manuscript)
@@ -92,6 +98,7 @@ def test_every_mark_typed_twice():
 test_long_book()
 test_long_word()
 test_long_run_of_marks()
+test_long_run_of_joiners_in_a_conjunct()
 test_no_run_is_slow()
 test_every_character()
 test_every_mark_typed_twice()
