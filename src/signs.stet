@@ -167,7 +167,7 @@ fn longest_as_typed(house: HouseTable, line: [Character], rest: Span) -> Span {
   Span { start, end: start + 1 }
 }
 
-// A silent character that no longer rule takes in isn't set, so reorderings don't see it.
+// A silent character that's a sign by itself isn't set, so reorderings don't see it.
 spec fn sign_to_set(house: HouseTable, found: Match) -> Sign? {
   if found.sign.characters is [only] and house.is_silent(only) { none } else { found.sign }
 }

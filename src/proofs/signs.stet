@@ -15,9 +15,6 @@ proof fn typed_is_first(house: HouseTable, line: [Character], span: Span) {
   require span.end <= line.size
   require span.end == span.start + 1 or house.cells.has(line[span.start..span.end])
   claim first_match(house, line, span) == match_of(house, span, line[span.start..span.end])
-
-  run = line[span.start..span.end]
-  if not has_silent(house, run) { prove without_silent(house, run) == run }
 }
 
 // What comes after `end` can't change the first match, if that names a silent character, or if
@@ -37,10 +34,8 @@ proof fn match_is_settled(house: HouseTable, line: [Character], rest: Span, end:
     match_is_settled(house, line, Span { start: rest.start, end: rest.end - 1 }, end)
     near = min(rest.end, end + house.longest_key)
     silence_splits(house, line, rest.start, end, rest.end - 1)
-    silence_splits(house, line, rest.start, rest.end - 1, rest.end)
     if not has_silent(house, line[rest.start..near]) {
       prove without_silent(house, line[rest.start..near]) == line[rest.start..near]
-      silence_splits(house, line, rest.start, near, rest.end)
     }
   }
 }
@@ -49,12 +44,9 @@ proof fn silence_splits(house: HouseTable, line: [Character], start: Int, middle
   require 0 <= start <= middle <= end <= line.size
   claim without_silent(house, line[start..end])
     == without_silent(house, line[start..middle]) + without_silent(house, line[middle..end])
-
-  prove line[start..end] == line[start..middle] + line[middle..end]
 }
 
-// A run that no longer rule names a silent character in has the signs that it would have without
-// them.
+// A run has the same signs without its silent characters, unless a longer rule names one of them.
 pub proof fn silence_changes_no_sign(
   house: HouseTable,
   line: [Character],
@@ -124,7 +116,6 @@ proof fn first_signs_agree(
   prove without_silent(house, run) == run
   if rest.end > rest.start + 1 {
     shorter = Span { start: rest.start, end: rest.end - 1 }
-    silence_splits(house, line, rest.start, rest.start + 1, shorter.end)
     silence_splits(house, line, rest.start, shorter.end, rest.end)
     if house.is_silent(line[shorter.end]) {
       first_signs_agree(house, line, shorter, plain, plain_rest)
