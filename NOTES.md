@@ -1,12 +1,13 @@
 # Notes
 
 ## Open questions about the spec
-The ticket keeps a closing mark with its word "wherever the two can be kept together", and doesn't
-say what to do where they're wider than a row. Are these the right choices?
-- A word that fits on a row is never broken for a mark's sake. It keeps as many of its marks as a row
-  can hold, and the others start the next row. If it can keep none, it stays where it would have been.
-- A word that's wider than a row is broken anyway. So if its marks don't fit after its end, its last
-  syllable goes to the next row with them, as many as a row can hold. If that's none, it stays.
+- Should an accent with no combining class, such as U+1CE1, pass if it's typed *before* a virama or a
+  nukta? Unicode doesn't take that for the same text, so it's still "sign out of place".
+- A silent joiner keeps Unicode from sorting the marks on its two sides. So क, virama, joiner, nukta is set
+  in that order, and not as it would be without the joiner, which is reported as stray. A silent U+034F
+  does the same between two accents, with no fault. Should rule 16 cover those too?
+- A chapter's heading is left alone on its page if the sections right after it don't fit there. Should
+  they stay with it?
 
 ## Rules that must always hold
 1. A character that the table has no rule for is in the fault list, and never just disappears. The
@@ -32,7 +33,7 @@ say what to do where they're wider than a row. Are these the right choices?
     page and row where it's embossed.
 14. A manuscript with no closing marks is set just as it would be without the rule for them.
 15. A colon that directly follows a consonant, nukta, vowel or vowel sign, and directly precedes a
-    consonant or vowel, is reported, with its manuscript line.
+    consonant or vowel in the normalized text, is reported, with its manuscript line.
 16. Within a syllable of the normalized text, a joiner or an accent that prints nothing changes no cell,
     unless a longer `cell` rule names it.
 
@@ -49,6 +50,8 @@ say what to do where they're wider than a row. Are these the right choices?
   its end, or be empty.
 - A word is broken only if it's wider than a row. It then starts on a new row, even if it's a closing
   mark. The last syllable that goes down with its marks is the last one that has cells.
+- A word that can keep none of its closing marks on a row stays where it would have been without them,
+  and so does a broken word's last syllable.
 - A syllable that's wider than a row is a fault, and the table's fault mark stands in its place.
 - A malformed syllable, or a doubled accent, is reported and transcribed as it was typed. It's never mended.
 - A run of digits is one syllable. A comma or a point ends it, so the number sign comes again. So

@@ -1,4 +1,5 @@
 # Reviews
+The bugs below have since been mended, and the owner has answered the questions. README.md says what holds now.
 
 ## 2027-01-07, second review, at 0dfd876
 No new bug was found. The two in the first review, below, are still there.

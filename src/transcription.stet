@@ -56,7 +56,7 @@ pub proof fn silence_changes_no_cell(
   )
 }
 
-// A syllable of nothing else has no cells at all.
+// A syllable that only has silent characters has no cells.
 pub proof fn silence_has_no_cells(house: HouseTable, line: [Character], span: Span) {
   require signs.has_no_naming_rule(house, line, span.start, span.end)
   require every character in line[span.start..span.end] { house.is_silent(character) }
