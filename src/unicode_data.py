@@ -1,4 +1,5 @@
 """The Python side of unicode_data.stet."""
+import functools
 import itertools
 import re
 import unicodedata
@@ -19,7 +20,14 @@ MAY_FOLLOW_ACCENT = re.compile("[\u093c\u094d](?<=[^\u0900-\u097f].)")
 
 def normalize(text):
     decomposed = decompose(text)
-    return put_signs_first(decomposed) if MAY_FOLLOW_ACCENT.search(decomposed) else decomposed
+    if not MAY_FOLLOW_ACCENT.search(decomposed):
+        return decomposed
+
+    # Reordering is slow, so it's kept to the few words that may need it.
+    return " ".join(
+        put_signs_first(word) if MAY_FOLLOW_ACCENT.search(word) else word
+        for word in decomposed.split(" ")
+    )
 
 
 def decompose(text):
@@ -50,6 +58,7 @@ def put_signs_first(text):
     return "".join(itertools.chain.from_iterable(runs))
 
 
+@functools.lru_cache
 def classify(char):
     category = unicodedata.category(char)
     label = unicodedata.name(char, "")
