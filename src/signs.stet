@@ -7,7 +7,7 @@ import ./house_table { HouseTable }
 import ./syllables { Span }
 
 // The characters of one cell rule, with its cells, or one character that has none.
-pub data Sign { characters: List<Character>, cells: [Cell]? }
+pub data Sign { characters: [Character], cells: [Cell]? }
 
 // A sign, and where it is in its line. The span has any silent characters that were looked past.
 pub data Match { span: Span, sign: Sign }
@@ -147,7 +147,9 @@ fn best_match(house: HouseTable, line: [Character], rest: Span) -> Match {
     proof silence_splits(house, line, start, at, at + 1)
     if house.is_silent(line[at]) { continue }
     seen.push(line[at])
-    if house.cells.has(seen) { best = match_of(house, Span { start, end: at + 1 }, seen) }
+    if house.cells.position(seen) is some(rule) {
+      best = match_of(house, Span { start, end: at + 1 }, house.cells.key_at(rule))
+    }
   }
 
   best
