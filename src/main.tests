@@ -9,6 +9,80 @@ fn with_tool(scene: fn()) {
   })
 }
 
+// The tests' own table. It has no rule for !, #, a colon, an accent or the digits from 4 to 8, and
+// its only insertion is the number sign.
+const small_table = """
+  fault-mark 12456
+  cell अ 1
+  cell इ 24
+  cell ई 35
+  cell उ 136
+  cell क 13
+  cell ख 46
+  cell ग 1245
+  cell घ 126
+  cell ज 245
+  cell ड 1246
+  cell त 2345
+  cell द 145
+  cell न 1345
+  cell प 1234
+  cell ब 12
+  cell म 134
+  cell य 13456
+  cell र 1235
+  cell ल 123
+  cell ष 12346
+  cell स 234
+  cell ह 125
+  cell क्ष 12345
+  cell U+093E 345
+  cell U+093F 24
+  cell U+0940 35
+  cell U+0941 136
+  cell U+0947 15
+  cell U+094B 135
+  cell U+0901 3
+  cell U+0903 6
+  cell U+093C 5
+  cell U+094D 4
+  cell U+200C none
+  cell U+200D none
+  cell ० 245
+  cell १ 1
+  cell २ 12
+  cell ३ 14
+  cell ९ 24
+  cell । 256
+  cell ॥ 256-256
+  cell ? 236
+  cell , 2
+  cell ; 23
+  cell - 36
+  cell ” 356
+  reorder consonant virama -> 2 1
+  insert 3456 before digit
+  """
+
+// Rules that several tests add to it.
+const silent_accents = "cell U+0951 none\ncell U+0952 none"
+const inherent_vowel = "insert 1 between consonant vowel"
+const nukta_first = "reorder consonant nukta -> 2 1"
+
+// Sets the manuscript under the small table, with any more rules at the end of that.
+fn run_tool(options: Str, manuscript: Str, more_rules: [Str] = []) -> CommandResult {
+  write_file("house", "{small_table}\n{more_rules.join("\n")}\n")
+  run_command("--table house {options}".trim(), input: manuscript)
+}
+
+// Turns each _ into a blank cell.
+fn with_blanks(text: Str) -> Text { text.replace("_", "\u{2800}") }
+
+// A clean run's result, from its pages' rows with _ for each blank cell.
+fn bare(pages: [List<Str>]) -> CommandResult {
+  CommandResult { stdout: with_blanks(pages.map(rows => "{rows.join("\n")}\n\x0c").join("")) }
+}
+
 fn refusal(message: Str) -> CommandResult {
   CommandResult { exit_code: 2, stderr: "brailleproof: {message}\n" }
 }
@@ -89,57 +163,40 @@ test "the embosser's file is in Braille ASCII, and wins over bare pages" with sc
   })
 }
 
-// Enough of a table for a few words of Sanskrit. Each test adds its own rules for the accents.
-const sanskrit_table = """
-  fault-mark 12456
-  cell क 13
-  cell ग 1245
-  cell प 1234
-  cell ब 12
-  cell र 1235
-  cell ई 35
-  cell उ 136
-  cell U+093E 345
-  cell U+093C 5
-  cell U+094D 4
-  cell १ 1
-  cell २ 12
-  reorder consonant virama -> 2 1
-  insert 1 between consonant vowel
-  insert 1 between nukta vowel
-  insert 3456 before digit
-  insert 56 between digit consonant
-  """
-
-const silent_accents = "cell U+0951 none\ncell U+0952 none"
-
-fn run_sanskrit(input: Str, more_rules: Str, options: Str = "") -> CommandResult {
-  write_file("sanskrit", "{sanskrit_table}\n{more_rules}\n")
-  run_command("--table sanskrit {options}".trim(), input: input)
-}
-
 test "an insertion looks back past accents" with scenarios {
   with_tool(() => {
-    expect run_sanskrit("ग\u{951}ई प्र\u{952}उग\n", silent_accents, "--braille-only")
+    rules = [
+      silent_accents,
+      inherent_vowel,
+      "insert 1 between nukta vowel",
+      "insert 56 between digit consonant",
+    ]
+
+    expect run_tool("--braille-only", "ग\u{951}ई प्र\u{952}उग\n", rules)
       == CommandResult { stdout: "⠛⠁⠔\u{2800}⠈⠏⠗⠁⠥⠛\n\x0c" }
 
     words = "१\u{951}ब १\u{951}२ गा\u{951}ई ग\u{93c}\u{951}\u{952}ई\n"
-    expect run_sanskrit(words, silent_accents, "--braille-only")
+    expect run_tool("--braille-only", words, rules)
       == CommandResult { stdout: "⠼⠁⠰⠃\u{2800}⠼⠁⠼⠃\u{2800}⠛⠜⠔\u{2800}⠛⠐⠁⠔\n\x0c" }
   })
 }
 
 test "inserted cells follow an accent's own, and stay with the later syllable" with scenarios {
   with_tool(() => {
-    expect run_sanskrit("ग\u{951}ई\n", "cell U+0951 45", "--braille-only --width 3")
+    expect run_tool("--braille-only --width 3", "ग\u{951}ई\n", ["cell U+0951 45", inherent_vowel])
       == CommandResult { stdout: "⠛⠘\n⠁⠔\n\x0c" }
   })
 }
 
 test "an insertion that can never apply is accepted, and does nothing" with scenarios {
   with_tool(() => {
-    rules = "{silent_accents}\ninsert 6 between accent vowel\ninsert 6 between virama consonant"
-    expect run_sanskrit("गा\u{951}ई क्क\n", rules, "--braille-only")
+    rules = [
+      silent_accents,
+      inherent_vowel,
+      "insert 6 between accent vowel",
+      "insert 6 between virama consonant",
+    ]
+    expect run_tool("--braille-only", "गा\u{951}ई क्क\n", rules)
       == CommandResult { stdout: "⠛⠜⠔\u{2800}⠈⠅⠅\n\x0c" }
   })
 }
@@ -160,7 +217,7 @@ test "a doubled accent is reported, and two different ones aren't" with scenario
       line 2, word 2 (page 1, row 2): doubled sign: {udatta} in क\u{951}[◌\u{951}]
 
       """
-    expect run_sanskrit("क\u{951}\u{952}\nग क\u{951}\u{951}\n", silent_accents)
+    expect run_tool("", "क\u{951}\u{952}\nग क\u{951}\u{951}\n", [silent_accents])
       == CommandResult { exit_code: 1, stdout }
   })
 }
@@ -177,7 +234,7 @@ test "an accent is doubled if normalizing puts it beside the same one" with scen
       line 1, word 1 (page 1, row 1): doubled sign: {udatta} in क\u{952}\u{951}[◌\u{951}]
 
       """
-    expect run_sanskrit("क\u{951}\u{952}\u{951}\n", silent_accents)
+    expect run_tool("", "क\u{951}\u{952}\u{951}\n", [silent_accents])
       == CommandResult { exit_code: 1, stdout }
   })
 }
@@ -196,7 +253,8 @@ test "a doubled accent with no rule is reported for both, the doubling first" wi
       line 1, word 1 (page 1, row 1): no rule in the table: {udatta} in ग\u{951}[◌\u{951}]ई
 
       """
-    expect run_sanskrit("ग\u{951}\u{951}ई\n", "") == CommandResult { exit_code: 1, stdout }
+    expect run_tool("", "ग\u{951}\u{951}ई\n", [inherent_vowel])
+      == CommandResult { exit_code: 1, stdout }
   })
 }
 
@@ -244,53 +302,14 @@ test "output that's lost is an error" with scenarios {
   })
 }
 
-// Enough of a table for a short book. It has no rule for #, or for the digits from 4 to 8.
-const book_table = """
-  fault-mark 12456
-  cell क 13
-  cell ग 1245
-  cell घ 126
-  cell त 2345
-  cell न 1345
-  cell प 1234
-  cell ब 12
-  cell म 134
-  cell र 1235
-  cell ल 123
-  cell U+093E 345
-  cell U+093F 24
-  cell U+0947 15
-  cell U+094B 135
-  cell U+094D 4
-  cell । 256
-  reorder consonant virama -> 2 1
-  insert 3456 before digit
-  cell ० 245
-  cell १ 1
-  cell २ 12
-  cell ३ 14
-  cell ९ 24
-  """
-
-fn run_book(options: Str, input: Str) -> CommandResult {
-  write_file("house", book_table)
-  run_command("--table house --book {options}", input: input)
-}
-
-// A clean run's result, from its pages' rows with _ for each blank cell.
-fn bare(pages: [List<Str>]) -> CommandResult {
-  text = pages.map(rows => "{rows.join("\n")}\n\x0c").join("")
-  CommandResult { stdout: text.replace("_", "\u{2800}") }
-}
-
 test "a book's lines run together as paragraphs, on numbered pages" with scenarios {
   with_tool(() => {
     manuscript = "\nमेरो घर\nनेपाल मा।\n \t\n\nकिताब\n  कलम र\nकिताब\n"
-    expect run_book("--braille-only --width 12 --height 4", manuscript) == bare([
+    expect run_tool("--book --braille-only --width 12 --height 4", manuscript) == bare([
       ["__________⠼⠁", "__⠍⠑⠗⠕_⠣⠗", "⠝⠑⠏⠜⠇_⠍⠜⠲", "__⠅⠊⠞⠜⠃"],
       ["__________⠼⠃", "__⠅⠇⠍_⠗", "⠅⠊⠞⠜⠃"],
     ])
-    expect run_book("--braille-only --width 5", "कलम\n\nमेरो\n\nकिताबमा र\n")
+    expect run_tool("--book --braille-only --width 5", "कलम\n\nमेरो\n\nकिताबमा र\n")
       == bare([["___⠼⠁", "__⠅⠇⠍", "⠍⠑⠗⠕", "⠅⠊⠞⠜⠃", "⠍⠜_⠗"]])
   })
 }
@@ -298,12 +317,12 @@ test "a book's lines run together as paragraphs, on numbered pages" with scenari
 test "a book's headings are centered, and start pages" with scenarios {
   with_tool(() => {
     manuscript = "# मेरो घर नेपाल\nकलम\n## घर\nकिताब\n## नाम\nकलम\n# किताब\n## घर\nकलम\n"
-    expect run_book("--braille-only --width 10 --height 7", manuscript) == bare([
+    expect run_tool("--book --braille-only --width 10 --height 7", manuscript) == bare([
       ["________⠼⠁", "_⠍⠑⠗⠕_⠣⠗", "__⠝⠑⠏⠜⠇", "__⠅⠇⠍", "", "____⠣⠗", "__⠅⠊⠞⠜⠃"],
       ["________⠼⠃", "___⠝⠜⠍", "__⠅⠇⠍"],
       ["________⠼⠉", "__⠅⠊⠞⠜⠃", "", "____⠣⠗", "__⠅⠇⠍"],
     ])
-    expect run_book("--brf --width 8 --height 5 --first-page 9", "कलम\n\nघर\n## नाम\nकलम\n")
+    expect run_tool("--book --brf --width 8 --height 5 --first-page 9", "कलम\n\nघर\n## नाम\nकलम\n")
       == CommandResult {
         stdout: "      #I\r\n  KLM\r\n  <R\r\n\x0c     #AJ\r\n  N>M\r\n  KLM\r\n\x0c",
       }
@@ -341,24 +360,24 @@ test "a book's proof and faults have its embossed pages and rows" with scenarios
 
       """
     manuscript = "# मेेरो घर\nकलम  \nर कििताब नेपाल\n## नाम\nघर\n#\n# कलम\n"
-    expect run_book("--width 16 --height 7 --first-page 12", manuscript)
-      == CommandResult { exit_code: 1, stdout: stdout.replace("_", "\u{2800}") }
+    expect run_tool("--book --width 16 --height 7 --first-page 12", manuscript)
+      == CommandResult { exit_code: 1, stdout: with_blanks(stdout) }
   })
 }
 
 test "a book with no words has no pages" with scenarios {
   with_tool(() => {
-    expect run_book("--first-page 4", " \n\n") == CommandResult { stdout: "No faults.\n" }
-    expect run_book("--first-page 4 --brf", " \n\n") == CommandResult {}
+    expect run_tool("--book --first-page 4", " \n\n") == CommandResult { stdout: "No faults.\n" }
+    expect run_tool("--book --first-page 4 --brf", " \n\n") == CommandResult {}
   })
 }
 
 test "a page number that can't be set is refused, and nothing is printed" with scenarios {
   with_tool(() => {
     options = "--height 2 {each("", "--braille-only", "--brf")} --first-page"
-    expect run_book("{options} 3", each("# घर\n# कलम\n", "घर\n कलम x\n"))
+    expect run_tool("--book {options} 3", each("# घर\n# कलम\n", "घर\n कलम x\n"))
       == refusal("page number 4: no rule in the table: U+096A")
-    expect run_book("{options} 9 --width 2", "घर\n घर\n")
+    expect run_tool("--book {options} 9 --width 2", "घर\n घर\n")
       == refusal("page number 10 is wider than a row")
   })
 }
@@ -387,58 +406,43 @@ test "a book's options are checked" with scenarios {
 
 test "a book can be 1000 cells wide" with scenarios {
   with_tool(() => {
-    expect run_book("--brf --width 1000", "घर ।\n")
+    expect run_tool("--book --brf --width 1000", "घर ।\n")
       == CommandResult { stdout: "{" ".repeat(998)}#A\r\n  <R 4\r\n\x0c" }
   })
 }
 
-const mark_rules = """
-  cell ॥ 256-256
-  cell ? 236
-  cell , 2
-  cell ; 23
-  cell : 25
-  cell - 36
-  cell ” 356
-  """
-
-fn run_marked(options: Str, input: Str) -> CommandResult {
-  write_file("house", "{book_table}\n{mark_rules}\n")
-  run_command("--table house {options}", input: input)
-}
-
 test "a closing mark stays with the word before it" with scenarios {
   with_tool(() => {
-    expect run_marked("--braille-only --width 9", "मेरो घर ।\nमेरो कलम ।\nकलम र घर। र\n")
+    expect run_tool("--braille-only --width 9", "मेरो घर ।\nमेरो कलम ।\nकलम र घर। र\n")
       == bare([["⠍⠑⠗⠕_⠣⠗_⠲", "⠍⠑⠗⠕", "⠅⠇⠍_⠲", "⠅⠇⠍_⠗_⠣⠗⠲", "⠗"]])
 
     for (mark, cells) in [("?", "⠦"), (",", "⠂"), (";", "⠆"), (":", "⠒"), ("॥", "⠲⠲")] {
-      expect run_marked("--braille-only --width 8", "मेरो कलम {mark}\n")
+      expect run_tool("--braille-only --width 8", "मेरो कलम {mark}\n", ["cell : 25"])
         == bare([["⠍⠑⠗⠕", "⠅⠇⠍_{cells}"]])
     }
 
-    expect run_marked("--braille-only --width 8", "मेरो कलम -\nकलम घर ।”\nकलम घर ? ।\n")
+    expect run_tool("--braille-only --width 8", "मेरो कलम -\nकलम घर ।”\nकलम घर ? ।\n")
       == bare([["⠍⠑⠗⠕_⠅⠇⠍", "⠤", "⠅⠇⠍", "⠣⠗_⠲⠴", "⠅⠇⠍", "⠣⠗_⠦_⠲"]])
   })
 }
 
 test "without --book, a mark that begins a line begins a row" with scenarios {
   with_tool(() => {
-    expect run_marked("--brf --width 8", "मेरो कलम\n। घर नाम ,\n")
+    expect run_tool("--brf --width 8", "मेरो कलम\n। घर नाम ,\n")
       == CommandResult { stdout: "MERO KLM\r\n4 <R\r\nN>M 1\r\n\x0c" }
   })
 }
 
 test "a book keeps marks in headings, across line ends and after an indent" with scenarios {
   with_tool(() => {
-    expect run_marked(
+    expect run_tool(
       "--book --braille-only --width 10",
       "मेरो कलम\n। घर\n\nकलम नाम\n\n। घर\n\nकिताबमा ।\n\nनेपाल ॥\n",
     )
       == bare([
         ["________⠼⠁", "__⠍⠑⠗⠕", "⠅⠇⠍_⠲_⠣⠗", "__⠅⠇⠍_⠝⠜⠍", "__⠲_⠣⠗", "⠅⠊⠞⠜⠃⠍⠜_⠲", "__⠝⠑⠏⠜⠇_⠲⠲"],
       ])
-    expect run_marked("--book --brf --width 9", "# मेरो कलम ?\n। घर\n")
+    expect run_tool("--book --brf --width 9", "# मेरो कलम ?\n। घर\n")
       == CommandResult { stdout: "       #A\r\n  MERO\r\n  KLM 8\r\n  4 <R\r\n\x0c" }
   })
 }
@@ -469,54 +473,9 @@ test "a mark counts as a word, and faults move with their words" with scenarios 
       line 3, word 1 (page 2, row 2): no rule in the table: U+0021 EXCLAMATION MARK in [!]
 
       """
-    expect run_marked("--book --width 10 --height 2", "घर\nमेेरो\n! कलम\n")
-      == CommandResult { exit_code: 1, stdout: stdout.replace("_", "\u{2800}") }
+    expect run_tool("--book --width 10 --height 2", "घर\nमेेरो\n! कलम\n")
+      == CommandResult { exit_code: 1, stdout: with_blanks(stdout) }
   })
-}
-
-// Enough of a table for some everyday words. It has no rule for a colon or an accent.
-const everyday_table = """
-  fault-mark 12456
-  cell क 13
-  cell ख 46
-  cell घ 126
-  cell ज 245
-  cell ड 1246
-  cell त 2345
-  cell द 145
-  cell न 1345
-  cell प 1234
-  cell ब 12
-  cell म 134
-  cell य 13456
-  cell र 1235
-  cell ष 12346
-  cell स 234
-  cell क्ष 12345
-  cell ई 35
-  cell U+093E 345
-  cell U+093F 24
-  cell U+0940 35
-  cell U+0941 136
-  cell U+0903 6
-  cell U+093C 5
-  cell U+094D 4
-  cell U+200C none
-  cell U+200D none
-  cell ० 245
-  cell १ 1
-  cell २ 12
-  cell ३ 14
-  reorder consonant virama -> 2 1
-  reorder consonant nukta -> 2 1
-  insert 3456 before digit
-  """
-
-const inherent_vowel = "insert 1 between consonant vowel"
-
-fn run_everyday(options: Str, input: Str, more_rules: [Str] = []) -> CommandResult {
-  write_file("house", "{everyday_table}\n{more_rules.join("\n")}\n")
-  run_command("--table house {options}".trim(), input: input)
 }
 
 test "a colon between letters is reported, and set as it was typed" with scenarios {
@@ -535,8 +494,8 @@ test "a colon between letters is reported, and set as it was typed" with scenari
       line 2, word 2 (page 1, row 2): colon in place of a visarga: U+003A COLON in दु[:]ख
 
       """
-    expect run_everyday("", "दुःख\nमन दु:ख\nपुन: १०:३० सत्:क\n", [inherent_vowel, "cell : 25"])
-      == CommandResult { exit_code: 1, stdout: stdout.replace("_", "\u{2800}") }
+    expect run_tool("", "दुःख\nमन दु:ख\nपुन: १०:३० सत्:क\n", [inherent_vowel, "cell : 25"])
+      == CommandResult { exit_code: 1, stdout: with_blanks(stdout) }
   })
 }
 
@@ -556,15 +515,15 @@ test "a colon between letters that has no rule is reported for that second" with
       line 2, word 1 (page 1, row 3): no rule in the table: U+003A COLON in पुन[:]कम
 
       """
-    expect run_everyday("--book --width 10", "घर\nपुन:कम\n", [inherent_vowel])
-      == CommandResult { exit_code: 1, stdout: stdout.replace("_", "\u{2800}") }
+    expect run_tool("--book --width 10", "घर\nपुन:कम\n", [inherent_vowel])
+      == CommandResult { exit_code: 1, stdout: with_blanks(stdout) }
   })
 }
 
 test "what's inserted after a consonant is inserted after its nukta too" with scenarios {
   with_tool(() => {
-    rules = [inherent_vowel, "cell ड\u{93c} 1246-5", "cell कि 123"]
-    expect run_everyday("--braille-only", "बड\u{93c}ई ब\u{95c}ई बड\u{93c}ी ज\u{93c}ई किई\n", rules)
+    rules = [inherent_vowel, nukta_first, "cell ड\u{93c} 1246-5", "cell कि 123"]
+    expect run_tool("--braille-only", "बड\u{93c}ई ब\u{95c}ई बड\u{93c}ी ज\u{93c}ई किई\n", rules)
       == bare([["⠃⠫⠐⠁⠔_⠃⠫⠐⠁⠔_⠃⠫⠐⠔_⠐⠚⠁⠔_⠇⠔"]])
   })
 }
@@ -584,7 +543,7 @@ test "a cell rule looks past what prints nothing, unless a longer rule names it"
       क्\u{952}षमा
       र्\u{200d}य र्\u{200c}य र्य
       """
-    expect run_everyday("--braille-only", manuscript, rules)
+    expect run_tool("--braille-only", manuscript, rules)
       == bare([["⠟⠍⠜_⠟⠍⠜_⠟⠍⠜_⠟⠍⠜", "⠈⠅⠘⠯⠍⠜", "⠗⠂⠽_⠁⠂⠄_⠁⠂⠄"]])
   })
 }
@@ -592,9 +551,7 @@ test "a cell rule looks past what prints nothing, unless a longer rule names it"
 test "a stray joiner is reported, and changes no cell" with scenarios {
   with_tool(() => {
     problem = "(page 1, row 1): stray joiner: U+200D ZERO WIDTH JOINER"
-    expect run_everyday("--braille-only", "पुर\u{200d}\u{94d}या क\u{200d}\u{94d}षमा\n", [
-      inherent_vowel,
-    ])
+    expect run_tool("--braille-only", "पुर\u{200d}\u{94d}या क\u{200d}\u{94d}षमा\n", [inherent_vowel])
       == CommandResult {
         exit_code: 1,
         stdout: "⠏⠥⠈⠗⠽⠜\u{2800}⠟⠍⠜\n\x0c",
@@ -611,13 +568,13 @@ test "a stray joiner is reported, and changes no cell" with scenarios {
 test "sections that follow one another stay together, if a page can hold them" with scenarios {
   with_tool(() => {
     options = "--book --braille-only --width 8 --height"
-    expect run_everyday("{options} 7", "घर\n\nमन\n## कम\n\n## नर\nघर\n# मन\n## कम\n## नर\nघर\n")
+    expect run_tool("{options} 7", "घर\n\nमन\n## कम\n\n## नर\nघर\n# मन\n## कम\n## नर\nघर\n")
       == bare([
         ["______⠼⠁", "__⠣⠗", "__⠍⠝"],
         ["______⠼⠃", "___⠅⠍", "", "___⠝⠗", "__⠣⠗"],
         ["______⠼⠉", "___⠍⠝", "", "___⠅⠍", "", "___⠝⠗", "__⠣⠗"],
       ])
-    expect run_everyday("{options} 5", "घर\n## कम\n## मन\n## नर\nघर\n") == bare([
+    expect run_tool("{options} 5", "घर\n## कम\n## मन\n## नर\nघर\n") == bare([
       ["______⠼⠁", "__⠣⠗"],
       ["______⠼⠃", "___⠅⠍", "", "___⠍⠝"],
       ["______⠼⠉", "___⠝⠗", "__⠣⠗"],
@@ -630,6 +587,7 @@ test "an accent that's normalized to before a virama or a nukta is still on it" 
     rules = [
       "insert 2 between nukta vowel",
       inherent_vowel,
+      nukta_first,
       "cell U+1CD4 none",
       "cell U+1CE2 45",
       "cell U+0951 45",
@@ -639,7 +597,7 @@ test "an accent that's normalized to before a virama or a nukta is still on it" 
       सत\u{94d}\u{1cd4}य सत\u{1cd4}\u{94d}य सत\u{94d}\u{1ce2}य सत\u{94d}\u{951}य
       ज\u{93c}\u{1ce2}ई ज\u{93c}\u{951}ई जई
       """
-    expect run_everyday("--braille-only", manuscript, rules)
+    expect run_tool("--braille-only", manuscript, rules)
       == bare([["⠎⠈⠞⠽_⠎⠈⠞⠽_⠎⠈⠞⠘⠽_⠎⠈⠞⠘⠽", "⠐⠚⠘⠂⠔_⠐⠚⠘⠂⠔_⠚⠁⠔"]])
   })
 }
