@@ -106,6 +106,25 @@ test "a clean manuscript gives a proof and exits with 0" with scenarios {
   })
 }
 
+test "a manuscript can have a byte-order mark, tabs and CR LF" with scenarios {
+  with_tool(() => {
+    stdout = """
+      Page 1 of 1
+      row   line
+        1      1   ⠍⠑⠗⠕_⠣⠗
+                   मेरो   घर
+        2      2
+        3      3   ⠅⠇⠍
+                   कलम
+
+      No faults.
+
+      """
+    write_file("manuscript", "\u{feff}मेरो \t घर\r\n\r\n  कलम\r\n")
+    expect run_tool("manuscript", "") == CommandResult { stdout: with_blanks(stdout) }
+  })
+}
+
 test "bare pages go to standard output, and their faults to standard error" with scenarios {
   with_tool(() => {
     expect run_command("-t table --braille-only clean") == CommandResult { stdout: "⠝⠑⠏⠜⠇\n\x0c" }
@@ -153,6 +172,10 @@ test "a table with a mistake is refused" with scenarios {
     expect run_command("-t bad clean") == refusal("bad: line 2: there's already a fault mark")
     write_file("bad", "")
     expect run_command("-t bad clean") == refusal("bad: expected a rule such as `fault-mark 12456`")
+    write_file("bad", "fault-mark 12456\ncell U+095B 1356\ncell ज\u{93c} 245-5\n")
+    expect run_command("-t bad", input: "घर\n") == refusal(
+      "bad: line 3: there's already a rule for these characters, or for an equivalent spelling"
+    )
   })
 }
 

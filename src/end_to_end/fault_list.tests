@@ -145,3 +145,49 @@ test "a colon between letters that has no rule is reported for that second" with
       == CommandResult { exit_code: 1, stdout: with_blanks(stdout) }
   })
 }
+
+test "each kind of misplaced sign has its own message" with scenarios {
+  with_tool(() => {
+    stdout = """
+      Page 1 of 1
+      row   line
+        1      1 ! ⠅⠜⠑_⠁⠜_⠈⠨⠜_⠈⠗⠊_⠓⠄⠥_⠊_⠅⠍
+                   काे अा ख्ा र्इ हँु ि क<U+200B>म
+
+      7 faults:
+      line 1, word 1 (page 1, row 1): second vowel sign in one syllable: U+0947 DEVANAGARI VOWEL SIGN E in का[◌\u{947}]
+      line 1, word 2 (page 1, row 1): sign that needs a consonant is on an independent vowel: U+093E DEVANAGARI VOWEL SIGN AA in अ[◌\u{93e}]
+      line 1, word 3 (page 1, row 1): sign after a virama: U+093E DEVANAGARI VOWEL SIGN AA in ख्[◌\u{93e}]
+      line 1, word 4 (page 1, row 1): independent vowel after a virama: U+0907 DEVANAGARI LETTER I in र्[इ]
+      line 1, word 5 (page 1, row 1): sign out of place: U+0941 DEVANAGARI VOWEL SIGN U in हँ[◌\u{941}]
+      line 1, word 6 (page 1, row 1): sign with no letter to carry it: U+093F DEVANAGARI VOWEL SIGN I in [◌\u{93f}]
+      line 1, word 7 (page 1, row 1): invisible character: U+200B ZERO WIDTH SPACE in क[U+200B]म
+
+      """
+    expect run_tool("", "काे अा ख्ा र्इ हँु ि क\u{200b}म\n", ["cell U+200B none"])
+      == CommandResult { exit_code: 1, stdout: with_blanks(stdout) }
+  })
+}
+
+test "an accent with no combining class stays where it was typed" with scenarios {
+  with_tool(() => {
+    stdout = """
+      Page 1 of 1
+      row   line
+        1      1 ! ⠎⠈⠞⠽_⠎⠈⠞⠽
+                   सत्\u{1ce1}य सत\u{1ce1}\u{94d}य
+        2      2   ⠅⠤⠘_⠅⠘⠤
+                   क\u{952}\u{951} क\u{951}\u{34f}\u{952}
+
+      1 fault:
+      line 1, word 2 (page 1, row 1): sign out of place: U+094D DEVANAGARI SIGN VIRAMA in सत\u{1ce1}[◌\u{94d}]य
+
+      """
+    rules = ["cell U+1CE1 none", "cell U+034F none", "cell U+0951 45", "cell U+0952 36"]
+    expect run_tool(
+      "",
+      "सत्\u{1ce1}य सत\u{1ce1}\u{94d}य\nक\u{951}\u{952} क\u{951}\u{34f}\u{952}\n",
+      rules,
+    ) == CommandResult { exit_code: 1, stdout: with_blanks(stdout) }
+  })
+}

@@ -46,6 +46,15 @@ test "sections that follow one another stay together, if a page can hold them" w
   })
 }
 
+test "a chapter's heading can be alone on its page, and a no-break space is no indent"
+    with scenarios {
+  with_tool(() => {
+    manuscript = "# घर\n## कलम\n## नाम\nमेरो\n\u{a0}घर\n"
+    expect run_tool("--book --braille-only --width 10 --height 6", manuscript, ["cell U+00A0 0"])
+      == bare([["________⠼⠁", "____⠣⠗"], ["________⠼⠃", "___⠅⠇⠍", "", "___⠝⠜⠍", "__⠍⠑⠗⠕__⠣⠗"]])
+  })
+}
+
 test "a book's proof and faults have its embossed pages and rows" with scenarios {
   with_tool(() => {
     stdout = """

@@ -68,3 +68,31 @@ test "a mark counts as a word, and faults move with their words" with scenarios 
       == CommandResult { exit_code: 1, stdout: with_blanks(stdout) }
   })
 }
+
+test "a syllable that's wider than a row is a fault, and a longer word is broken" with scenarios {
+  with_tool(() => {
+    stdout = """
+      Page 1 of 1
+      row   line
+        1      1 ! ⠻
+                   स्त्री
+        2      1   ⠅⠊⠞⠜
+                   किता
+        3      1   ⠃⠍⠜
+                   बमा
+
+      1 fault:
+      line 1, word 1 (page 1, row 1): syllable or number is wider than a braille line, and isn't set: U+0938 DEVANAGARI LETTER SA in [स]\u{94d}त्री
+
+      """
+    expect run_tool("--width 4", "स्त्री किताबमा\n") == CommandResult { exit_code: 1, stdout }
+  })
+}
+
+test "a word isn't broken for its mark, but a broken word's last syllable goes down for it"
+    with scenarios {
+  with_tool(() => {
+    expect run_tool("--braille-only --brf --width 5", "किताब । घर\nघर घर ”\nकिताबकिता ।\n")
+      == CommandResult { stdout: "KIT>B\r\n4 <R\r\n<R <R\r\n0\r\nKIT>B\r\nKI\r\nT> 4\r\n\x0c" }
+  })
+}

@@ -2,6 +2,13 @@
 import server/scenarios { CommandResult }
 import ../main { bare, inherent_vowel, nukta_first, run_tool, silent_accents, with_tool }
 
+test "of two cell rules that overlap, the one that starts first wins" with scenarios {
+  with_tool(() => {
+    expect run_tool("--braille-only", "लक्ष्मी ष्मी ष्\u{200d}मी\n", ["cell ष्मी 1-2-3"])
+      == bare([["⠇⠈⠟⠍⠔_⠁⠂⠄_⠁⠂⠄"]])
+  })
+}
+
 test "a cell rule looks past what prints nothing, unless a longer rule names it" with scenarios {
   with_tool(() => {
     rules = [
@@ -22,7 +29,7 @@ test "a cell rule looks past what prints nothing, unless a longer rule names it"
   })
 }
 
-test "an accent that's normalized to before a virama or a nukta is still on it" with scenarios {
+test "an accent on a virama or a nukta is set after it, whichever was typed first" with scenarios {
   with_tool(() => {
     rules = [
       "insert 2 between nukta vowel",
