@@ -1,9 +1,9 @@
 // Sets a manuscript as the paragraphs and headings of a finished book.
 import ./book { Row }
-import ./characters { Character, Reader }
+import ./characters { Character }
 import ./house_table { HouseTable }
 import ./layout { Line, Piece, Width }
-import ./unicode_data { UnicodeData }
+import ./reading
 
 pub type Style = paragraph | chapter | section
 
@@ -72,29 +72,12 @@ spec fn is_set(block: Block, width: Width) -> Bool {
 }
 
 pub fn typeset(house: HouseTable, manuscript: Str, width: Width) -> List<Block> {
-  // Every line of the manuscript is read, and each character has the kind that Python gave it.
-  claim UnicodeData.normalize.calls.map(call => call.args.text) == manuscript.lines()
-  claim book.lines_read().size == manuscript.lines().size
-  claim every source in book.lines_read() { book.has_pythons_kinds(source) }
+  claim reading.was_read_in_full(manuscript)
 
   // The blocks depend on nothing else in the manuscript, so equivalent ones give the same book.
-  claim result == blocks_of(house, book.lines_read(), width)
+  claim result == blocks_of(house, reading.lines_read(), width)
 
-  var lines = List<List<Character>>(), reader = Reader()
-  for index, text in manuscript.lines() {
-    invariant UnicodeData.normalize.calls.map(call => call.args.text) == manuscript.lines()[..index]
-    invariant lines == book.lines_read() and lines.size == index
-    invariant every value, kind in reader.kinds { characters.was_classified(value, kind) }
-    invariant every source in lines { book.has_pythons_kinds(source) }
-
-    line = reader.read(text)
-
-    // Without this step and the invariants about kinds, a fresh search may not find their proof.
-    prove book.has_pythons_kinds(line)
-    lines.push(line)
-  }
-
-  blocks_of(house, lines, width)
+  blocks_of(house, reading.read_lines(manuscript), width)
 }
 
 fn blocks_of(house: HouseTable, lines: [List<Character>], width: Width) -> List<Block> {

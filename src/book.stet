@@ -2,15 +2,15 @@
 part proofs/book
 
 import ./braille { Cell }
-import ./characters { Character, Reader }
+import ./characters { Character }
 import ./excerpts
 import ./faults { Fault, Finding, Problem }
 import ./house_table { HouseTable }
 import ./layout { Line, Piece, Width }
+import ./reading { lines_read }
 import ./spelling
 import ./syllables
 import ./transcription { Syllable }
-import ./unicode_data { UnicodeData }
 
 // One braille line. `print` is the part of the manuscript that it holds.
 pub data Row {
@@ -24,13 +24,6 @@ pub data Row {
 // A row that isn't from the manuscript, such as a page number's.
 pub fn added_row(take cells: List<Cell>) -> Row {
   Row { manuscript_line: none, cells, print: "", findings: [], pieces: proof_only([]) }
-}
-
-// The characters of each manuscript line so far, as Python normalized and classified them.
-pub spec fn lines_read() -> [List<Character>] { Reader.read.calls.map(call => call.result else []) }
-
-pub spec fn has_pythons_kinds(source: [Character]) -> Bool {
-  every character in source { characters.was_classified(character.value, character.kind) }
 }
 
 // The rows of each of these lines in turn, numbered from 1.
@@ -154,11 +147,7 @@ spec fn numbered(rows: [Row], number: Int) -> [Row] {
 
 pub fn typeset(house: HouseTable, manuscript: Str, width: Width) -> List<Row> {
   claim every row in result { row.cells.size <= width }
-
-  // Every line of the manuscript is read, and each character has the kind that Python gave it.
-  claim UnicodeData.normalize.calls.map(call => call.args.text) == manuscript.lines()
-  claim lines_read().size == manuscript.lines().size
-  claim every source in lines_read() { has_pythons_kinds(source) }
+  claim reading.was_read_in_full(manuscript)
 
   // The rows depend on nothing else in the manuscript, so equivalent ones give the same rows.
   claim result == book_of(house, lines_read(), width)
@@ -175,22 +164,16 @@ pub fn typeset(house: HouseTable, manuscript: Str, width: Width) -> List<Row> {
     lists_every_fault(house, source, findings_on(numbered(result, index + 1)))
   }
 
-  var rows = List<Row>(), reader = Reader()
-  for index, text in manuscript.lines() {
-    invariant UnicodeData.normalize.calls.map(call => call.args.text) == manuscript.lines()[..index]
-    invariant lines_read().size == index and rows == book_of(house, lines_read(), width)
-    invariant every value, kind in reader.kinds { characters.was_classified(value, kind) }
-    invariant every source in lines_read() { has_pythons_kinds(source) }
+  var lines = reading.read_lines(manuscript), rows = List<Row>()
+  spec all = lines
+  for index, line in take lines {
+    invariant rows == book_of(house, all[..index], width)
     invariant every row in rows { 1 <= line_of(row) <= index }
-    invariant every earlier, source in lines_read() {
+    invariant every earlier, source in all[..index] {
       is_set(house, source, earlier + 1, width, numbered(rows, earlier + 1))
         and lists_every_fault(house, source, findings_on(numbered(rows, earlier + 1)))
     }
 
-    line = reader.read(text)
-
-    // Without this step, a fresh search may not find the proof about kinds.
-    prove has_pythons_kinds(line)
     added = rows_of(house, line, index + 1, width)
     proof numbers_stay_apart(rows, added, index + 1)
     rows.append(added)
