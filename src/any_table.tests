@@ -10,6 +10,7 @@ import ./helpers { characters_of }
 import ./house_table
 import ./paging
 import ./report
+import ./rows { Row }
 import ./transcription
 
 table Letter | ascii: Str | text: Str  | kind: Str {
@@ -325,7 +326,7 @@ fn ModelTable.rows_of(self, line: Str, width: Int) -> List<ModelRow> {
 }
 
 // The program's row in the model's terms, with one space between words.
-fn as_model(row: book.Row) -> ModelRow {
+fn as_model(row: Row) -> ModelRow {
   var letters = row.print.replace("<U+200D>", "j").words().list().join(" ")
   for letter in Letter.all { letters = letters.replace(letter.text, letter.ascii) }
   faults: List<ModelFault> = row.findings
@@ -516,7 +517,7 @@ fn ModelTable.book_of(self, letters: Str, width: Int, height: Int) -> List<List<
   pages
 }
 
-fn as_book_row(row: book.Row) -> BookRow {
+fn as_book_row(row: Row) -> BookRow {
   fault_lines = row.findings
     .filter(finding => finding.problem is :no_rule | :too_wide)
     .map(finding => finding.manuscript_line)

@@ -1,9 +1,11 @@
 // Sets a manuscript as the paragraphs and headings of a finished book.
-import ./book { Row }
+import ./braille { Width }
 import ./characters { Character }
 import ./house_table { HouseTable }
-import ./layout { Line, Piece, Width }
+import ./layout { Line }
+import ./pieces { Piece, pieces_of }
 import ./reading
+import ./rows { Row, breaks_well, pieces_in, row_of, rows_keep_pieces, shows_its_pieces }
 
 pub type Style = paragraph | chapter | section
 
@@ -54,7 +56,7 @@ spec fn pieces_to_set(house: HouseTable, lines: [List<Character>], width: Width)
   last = lines.last() else return []
   start = marker_of(last)?.end else 0
   pieces_to_set(house, lines[..lines.size - 1], width)
-    + book.pieces_of(house, last, Int.of(lines.size) else 0, width)
+    + pieces_of(house, last, Int.of(lines.size) else 0, width)
       .filter(piece => piece.syllable.span.start >= start)
 }
 
@@ -63,11 +65,11 @@ spec fn indent_of(row: Row) -> Int { row.cells.size - layout.joined(row.pieces).
 // The block's rows are within the width, and only add an indent to their pieces.
 spec fn is_set(block: Block, width: Width) -> Bool {
   opaque
-  block.rows.size > 0 and book.breaks_well(block.rows, width) and every row in block.rows {
+  block.rows.size > 0 and breaks_well(block.rows, width) and every row in block.rows {
     row.cells.size <= width
       and row.pieces.size > 0
       and row.manuscript_line == row.pieces[0].manuscript_line
-      and book.shows_its_pieces(row, indent_of(row))
+      and shows_its_pieces(row, indent_of(row))
   }
 }
 
@@ -82,13 +84,13 @@ pub fn typeset(house: HouseTable, manuscript: Str, width: Width) -> List<Block> 
 
 fn blocks_of(house: HouseTable, lines: [List<Character>], width: Width) -> List<Block> {
   // Each syllable is set once and in order, with its own cells, line and findings.
-  claim book.pieces_in(rows_in(result)) == pieces_to_set(house, lines, width)
+  claim pieces_in(rows_in(result)) == pieces_to_set(house, lines, width)
   claim every block in result { is_set(block, width) }
 
   // `open` holds the paragraph so far.
   var blocks = List<Block>(), open = List<Piece>()
   for index, source in lines {
-    invariant book.pieces_in(rows_in(blocks)) + open == pieces_to_set(house, lines[..index], width)
+    invariant pieces_in(rows_in(blocks)) + open == pieces_to_set(house, lines[..index], width)
     invariant every piece in open { piece.syllable.cells.size <= width }
     invariant every block in blocks { is_set(block, width) }
 
@@ -99,8 +101,8 @@ fn blocks_of(house: HouseTable, lines: [List<Character>], width: Width) -> List<
     }
 
     // These three steps follow the invariant through, which saves a long search.
-    prove book.pieces_in(rows_in(blocks)) + open == pieces_to_set(house, lines[..index], width)
-    var pieces = book.pieces_of(house, source, index + 1, width)
+    prove pieces_in(rows_in(blocks)) + open == pieces_to_set(house, lines[..index], width)
+    var pieces = pieces_of(house, source, index + 1, width)
     if marker is some(found) {
       pieces.retain(piece => piece.syllable.span.start >= found.end)
       prove pieces_to_set(house, lines[..index + 1], width)
@@ -122,7 +124,7 @@ const paragraph_indent = 2
 fn paragraph(pieces: [Piece], width: Width) -> Block {
   require pieces.size > 0
   proved require every piece in pieces { piece.syllable.cells.size <= width }
-  claim book.pieces_in(result.rows) == pieces and is_set(result, width)
+  claim pieces_in(result.rows) == pieces and is_set(result, width)
   spec opening = layout.first_word(pieces) + layout.all_marks(pieces[1..])
   claim every at, row in result.rows {
     indent_of(row) == if at == 0 and 2 + opening <= width { 2 } else { 0 }
@@ -131,28 +133,28 @@ fn paragraph(pieces: [Piece], width: Width) -> Block {
   has_room = layout.marked_width(pieces) <= width - paragraph_indent
   indent = if has_room { paragraph_indent } else { 0 }
   lines = layout.wrap(pieces, width, indent)
-  rows = List.filled_by(lines.size, at => row_of(lines[at], if at == 0 { indent } else { 0 }))
-  proof book.rows_keep_pieces(lines, rows)
+  rows = List.filled_by(lines.size, at => indented_row(lines[at], if at == 0 { indent } else { 0 }))
+  proof rows_keep_pieces(lines, rows)
   Block { style: :paragraph, rows }
 }
 
 fn heading(style: Style, pieces: [Piece], width: Width) -> Block {
   require pieces.size > 0
   proved require every piece in pieces { piece.syllable.cells.size <= width }
-  claim book.pieces_in(result.rows) == pieces and is_set(result, width)
+  claim pieces_in(result.rows) == pieces and is_set(result, width)
 
   // There are as many spare cells after each row as before it, or one more.
   claim every row in result.rows { 0 <= (width - row.cells.size) - indent_of(row) <= 1 }
 
   lines = layout.wrap(pieces, width)
-  rows = lines.map(line => row_of(line, (width - line.cells.size) / 2))
-  proof book.rows_keep_pieces(lines, rows)
+  rows = lines.map(line => indented_row(line, (width - line.cells.size) / 2))
+  proof rows_keep_pieces(lines, rows)
   Block { style, rows }
 }
 
 // A row is shown under the manuscript line that it begins on.
-fn row_of(line: Line, indent: Size) -> Row {
+fn indented_row(line: Line, indent: Size) -> Row {
   require line.pieces.size > 0
 
-  book.row_of(line, line.pieces[0].manuscript_line, indent)
+  row_of(line, line.pieces[0].manuscript_line, indent)
 }

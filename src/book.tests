@@ -1,4 +1,6 @@
+import ./faults { Problem }
 import ./helpers { sample_house }
+import ./spelling
 
 fn places_of_faults(manuscript: Str, width: Width = 40) -> List<(Int, Int, Problem)> {
   typeset(sample_house(), manuscript, width).flat_map(row => {

@@ -1,9 +1,12 @@
-// Six-dot braille cells.
+// Six-dot braille cells, and rows of them.
 
 // Dot n is bit n - 1, as in Unicode's Braille Patterns.
 pub type Cell = u8 where it < 64
 
 pub const blank: Cell = 0
+
+// The most cells in a row.
+pub type Width = Int where it >= 1, "has to be at least 1"
 
 // The cells, after that many blank ones.
 pub fn indented(cells: [Cell], indent: Size) -> List<Cell> {

@@ -1,6 +1,9 @@
 // Shared by the tests of several modules.
+import ./braille { Cell }
 import ./characters { Character, Reader }
 import ./house_table { HouseTable }
+import ./syllables { Span }
+import ./transcription { Syllable }
 
 pub fn characters_of(text: Str) -> List<Character> {
   var reader = Reader()
@@ -20,6 +23,12 @@ pub fn words_over(alphabet: [Character], max_size: Int) -> List<List<Character>>
   }
 
   words
+}
+
+// A made-up syllable, which is one cell repeated.
+pub fn syllable_of(size: Size, starts_word: Bool, cell: Cell = 1) -> Syllable {
+  cells = List.filled(size, cell)
+  Syllable { span: Span { start: 0, end: 1 }, starts_word, cells, faults: [] }
 }
 
 pub const sample_table: [u8] = embed "../tables/nepali.txt"

@@ -1,20 +1,8 @@
 // Breaks a run of syllables into braille lines.
 part proofs/layout
 
-import ./braille { Cell }
-import ./faults { Fault, Finding }
-import ./transcription { Syllable }
-
-pub type Width = Int where it >= 1, "has to be at least 1"
-
-// A syllable, with all that the proof says about it, so that layout can't change any of that.
-pub data Piece {
-  syllable: Syllable,
-  starts_mark: Bool,  // it begins a closing mark, which is a word such as a danda
-  manuscript_line: Int,
-  print: Text,  // with the spaces before it
-  findings: List<Finding>,
-}
+import ./braille { Cell, Width }
+import ./pieces { Piece }
 
 pub type Line { pub readonly pieces: [Piece], pub readonly cells: List<Cell> }
   // A line holds whole syllables, and nothing else but a blank between words.
@@ -38,26 +26,6 @@ fn Line.new(pieces: [Piece]) -> Line {
   }
 
   Line { pieces, cells }
-}
-
-// A syllable that's wider than a line can be neither broken nor set, so it becomes a fault.
-pub fn fitted(take syllable: Syllable, width: Width, fault_mark: Cell) -> Syllable {
-  claim result.cells.size <= width and result.span == old syllable.span
-  claim result.starts_word == old syllable.starts_word
-  claim if old syllable.cells.size <= width {
-    result == old syllable
-  } else {
-    result.cells == [fault_mark]
-      and result.faults
-        == old syllable.faults + [Fault { at: result.span.start, problem: :too_wide }]
-  }
-
-  if syllable.cells.size > width {
-    syllable.cells = [fault_mark]
-    syllable.faults.push(Fault { at: syllable.span.start, problem: :too_wide })
-  }
-
-  syllable
 }
 
 // Each of these lines ends where it may, given all that follows it, down to the end of `rest`.

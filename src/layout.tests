@@ -1,9 +1,4 @@
-import ./syllables { Span }
-
-fn syllable_of(size: Size, starts_word: Bool, cell: Cell = 1) -> Syllable {
-  cells = List.filled(size, cell)
-  Syllable { span: Span { start: 0, end: 1 }, starts_word, cells, faults: [] }
-}
+import ./helpers { syllable_of }
 
 // Each digit is a syllable of that many cells, and spaces part the words. A closing mark begins
 // with a !, and its cells are shown that way.
@@ -76,9 +71,3 @@ test "a mark with no word before it is set as a word" {
 }
 
 test "an empty manuscript line is an empty braille line" { expect wrapped("", 4) == [""] }
-
-test "a syllable that's wider than a line is marked and reported" {
-  expect fitted(syllable_of(4, true), 4, 20) == syllable_of(4, true)
-  too_wide = fitted(syllable_of(5, true), 4, 20)
-  expect too_wide.cells == [20] and too_wide.faults == [Fault { at: 0, problem: :too_wide }]
-}

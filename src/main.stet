@@ -8,9 +8,9 @@ import system
 import unix { Stderr }
 import ./blocks
 import ./book
+import ./braille
 import ./excerpts
 import ./house_table { HouseTable }
-import ./layout
 import ./paging { Page }
 import ./report
 
@@ -18,7 +18,7 @@ import ./report
 data Options {
   manuscript: cli.File?,          // UTF-8 text, or standard input if it's left out
   house: cli.File,                // the house's cells and reordering rules
-  width: layout.Width = 40,       // the most cells on a line
+  width: braille.Width = 40,      // the most cells on a line
   height: paging.Height = 25,     // the lines on a page
   is_book: Bool,                  // set a finished book
   first_page: paging.FirstPage?,  // the number of the book's first page, or else 1

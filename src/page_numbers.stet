@@ -1,8 +1,7 @@
 // Sets a page's number, as the table has it in Devanagari digits.
-import ./braille { Cell }
+import ./braille { Cell, Width }
 import ./characters { Character }
 import ./house_table { HouseTable }
-import ./layout { Width }
 import ./transcription
 
 // Why a page's number can't be set.

@@ -1,9 +1,9 @@
 // Divides rows into numbered pages, which the proof, the braille and the fault list all share.
 import ./blocks { Block }
-import ./book { Row }
+import ./braille { Width }
 import ./house_table { HouseTable }
-import ./layout { Width }
 import ./page_numbers
+import ./rows { Row, added_row }
 
 pub type Height = Int where it >= 1, "has to be at least 1"
 pub type FirstPage = Int where 1 <= it <= 9999, "has to be from 1 to 9999"
@@ -86,7 +86,7 @@ pub fn numbered(
 
     number = first + at
     var rows = body
-    rows.insert(0, book.added_row(page_numbers.row_cells(house, number, width)))
+    rows.insert(0, added_row(page_numbers.row_cells(house, number, width)))
     pages.push(Page { number, rows })
   }
 
@@ -107,7 +107,7 @@ fn bodies_of(take all: List<Block>, room: Height) -> List<List<Row>> {
     if not filling.is_empty() {
       match block.style {
         :paragraph => {}
-        :section if needed[index] <= room - filling.size => filling.push(book.added_row([]))
+        :section if needed[index] <= room - filling.size => filling.push(added_row([]))
         :section | :chapter => bodies.push(replace(edit filling, []))
       }
     }

@@ -1,9 +1,9 @@
 // Writes out a book's pages and its faults.
-import ./book { Row }
 import ./braille
 import ./excerpts
 import ./faults { Finding }
 import ./paging { Page }
+import ./rows { Row }
 import ./unicode_data { UnicodeData }
 
 pub spec fn proof_of(pages: [Page]) -> [u8] {

@@ -1,6 +1,7 @@
 // Checks the printed pages of generated manuscripts, most of them malformed.
 import unicode
 import ./blocks
+import ./book
 import ./helpers { sample_house }
 
 type SmallSize = Int where 1 <= it <= 8
