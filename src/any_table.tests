@@ -2,13 +2,13 @@
 // one ASCII letter for each normalized character, and shares no code with the program.
 import random { Rng }
 import unicode
-import ./blocks
 import ./book
 import ./braille
 import ./characters { Character }
 import ./helpers { characters_of }
 import ./house_table
 import ./paging
+import ./plain
 import ./report
 import ./rows { Row }
 import ./transcription
@@ -347,7 +347,7 @@ test "the rows match a plain model, under any table" (seed: u64, width: Width) {
   }
 
   house = house_table.parse(model.written(edit rng))
-  rows = book.typeset(house, spelled(letters, edit rng), width)
+  rows = plain.typeset(house, spelled(letters, edit rng), width)
   expect rows.map(row => (row.manuscript_line, as_model(row))) == expected
 }
 
@@ -358,8 +358,11 @@ test "equivalent manuscripts and tables print the same, under any table" (seed: 
   outputs = List.filled_by(2, _ => {
     house = house_table.parse(model.written(edit rng))
     manuscript = spelled(letters, edit rng)
-    rows =
-      book.typeset(house, if rng.chance(0.3) { unicode.nfc(manuscript) } else { manuscript }, width)
+    rows = plain.typeset(
+      house,
+      if rng.chance(0.3) { unicode.nfc(manuscript) } else { manuscript },
+      width,
+    )
     pages = paging.plain(rows, 5)
     report.braille_pages(pages) + report.proof_pages(pages) + report.fault_list(pages)
   })
@@ -531,12 +534,12 @@ test "a book matches a plain model, under any table" (seed: u64, width: Width, h
   letters = random_book(edit rng)
 
   house = house_table.parse(model.written(edit rng))
-  all = blocks.typeset(house, spelled(letters, edit rng), width)
+  blocks = book.typeset(house, spelled(letters, edit rng), width)
   if model.book_of(letters, width, height) is some(expected) {
-    pages = paging.numbered(house, all, width, height, first_page)
+    pages = paging.numbered(house, blocks, width, height, first_page)
     expect pages.map(page => page.rows.map(row => as_book_row(row))) == expected
     expect pages.map(page => page.number) == List.filled_by(pages.size, at => first_page + at)
   } else {
-    expect paging.numbered(house, all, width, height, first_page) fails _
+    expect paging.numbered(house, blocks, width, height, first_page) fails _
   }
 }

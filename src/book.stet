@@ -1,100 +1,160 @@
-// Sets a manuscript without --book, where each of its lines starts a row and nothing is added.
-part proofs/book
-
+// Sets a manuscript with --book, as the paragraphs and headings of a finished book.
 import ./braille { Width }
 import ./characters { Character }
 import ./house_table { HouseTable }
-import ./layout
-import ./pieces { are_pieces_of, lists_every_fault, pieces_of }
-import ./reading { lines_read }
-import ./rows {
-  Row, breaks_well, findings_on, pieces_in, row_of, rows_keep_findings, rows_keep_pieces,
-  shows_its_pieces,
+import ./layout { Line }
+import ./pieces { Piece, pieces_of }
+import ./reading
+import ./rows { Row, breaks_well, pieces_in, row_of, rows_keep_pieces, shows_its_pieces }
+
+pub type Style = paragraph | chapter | section
+
+pub data Block { style: Style, rows: List<Row> }
+
+// The first word of a heading, which ends just before `end`.
+data Marker { style: Style, end: Size }
+
+// The line's first word is `count` hashes that end before `end`, and it has another word.
+spec fn is_marked(source: [Character], count: Int, end: Int) -> Bool {
+  0 < count <= end < source.size
+    and every at in 0..end - count { source[at].kind is :space }
+    and every at in end - count..end { source[at].value == '#' and source[at].kind is not :space }
+    and source[end].kind is :space
+    and any at in end..source.size { source[at].kind is not :space }
 }
 
-// The rows of each of these lines in turn, numbered from 1.
-spec fn book_of(house: HouseTable, lines: [List<Character>], width: Width) -> [Row] {
+// Returns none if the line isn't a heading.
+fn marker_of(source: [Character]) -> Marker? {
+  claim if result is some(marker) {
+    marker.style is not :paragraph
+      and is_marked(source, if marker.style is :chapter { 1 } else { 2 }, marker.end)
+  }
+
+  claim if result is none {
+    every end in 0..source.size {
+      not is_marked(source, 1, end) and not is_marked(source, 2, end)
+    }
+  }
+
+  start = try source.find_where(each => each.kind is not :space)
+  end = start + try source[start..].find_where(each => each.kind is :space)
+  if source[end..].all(each => each.kind is :space) { return none }
+  match source[start..end] {
+    [only] if only.value == '#' => Marker { style: :chapter, end }
+    [first, second] if first.value == '#' and second.value == '#' => Marker { style: :section, end }
+    else => none
+  }
+}
+
+// The line is empty, or begins with a space. Either way, it doesn't carry on a paragraph.
+fn ends_paragraph(source: [Character]) -> Bool { source.is_empty() or source[0].kind is :space }
+
+pub spec fn rows_in(blocks: [Block]) -> [Row] { blocks.flat_map(block => block.rows) }
+
+// The very pieces that these lines have when they aren't set as a book, apart from their markers.
+spec fn pieces_to_set(house: HouseTable, lines: [List<Character>], width: Width) -> [Piece] {
   last = lines.last() else return []
-  number = Int.of(lines.size) else 0
-  book_of(house, lines[..lines.size - 1], width) + rows_of(house, last, number, width)
+  start = marker_of(last)?.end else 0
+  pieces_to_set(house, lines[..lines.size - 1], width)
+    + pieces_of(house, last, Int.of(lines.size) else 0, width)
+      .filter(piece => piece.syllable.span.start >= start)
 }
 
-// These rows hold the whole of one manuscript line, and nothing else.
-spec fn is_set(
-  house: HouseTable,
-  source: [Character],
-  number: Int,
-  width: Width,
-  rows: [Row],
-) -> Bool {
+spec fn indent_of(row: Row) -> Int { row.cells.size - layout.joined(row.pieces).size }
+
+// The block's rows are within the width, and only add an indent to their pieces.
+spec fn is_set(block: Block, width: Width) -> Bool {
   opaque
-  rows.size > 0
-    and are_pieces_of(house, source, number, width, pieces_in(rows))
-    and pieces_in(rows) == pieces_of(house, source, number, width)
-    and every row in rows { shows_its_pieces(row, 0) }
-    and breaks_well(rows, width)
+  block.rows.size > 0 and breaks_well(block.rows, width) and every row in block.rows {
+    row.cells.size <= width
+      and row.pieces.size > 0
+      and row.manuscript_line == row.pieces[0].manuscript_line
+      and shows_its_pieces(row, indent_of(row))
+  }
 }
 
-spec fn line_of(row: Row) -> Int { row.manuscript_line else 0 }
-
-spec fn numbered(rows: [Row], number: Int) -> [Row] {
-  rows.filter(row => row.manuscript_line == number)
-}
-
-pub fn typeset(house: HouseTable, manuscript: Str, width: Width) -> List<Row> {
-  claim every row in result { row.cells.size <= width }
+pub fn typeset(house: HouseTable, manuscript: Str, width: Width) -> List<Block> {
   claim reading.was_read_in_full(manuscript)
 
-  // The rows depend on nothing else in the manuscript, so equivalent ones give the same rows.
-  claim result == book_of(house, lines_read(), width)
+  // The blocks depend on nothing else in the manuscript, so equivalent ones give the same book.
+  claim result == blocks_of(house, reading.lines_read(), width)
 
-  // Every line is set in full, in order and under its own number.
-  claim every row in result { 1 <= line_of(row) <= lines_read().size }
-  claim every at in 1..result.size { line_of(result[at - 1]) <= line_of(result[at]) }
-  claim every index, source in lines_read() {
-    is_set(house, source, index + 1, width, numbered(result, index + 1))
-  }
-
-  // Nothing is silently dropped, and each fault is listed under the line that it's on.
-  claim every index, source in lines_read() {
-    lists_every_fault(house, source, findings_on(numbered(result, index + 1)))
-  }
-
-  var lines = reading.read_lines(manuscript), rows = List<Row>()
-  spec all = lines
-  for index, line in take lines {
-    invariant rows == book_of(house, all[..index], width)
-    invariant every row in rows { 1 <= line_of(row) <= index }
-    invariant every earlier, source in all[..index] {
-      is_set(house, source, earlier + 1, width, numbered(rows, earlier + 1))
-        and lists_every_fault(house, source, findings_on(numbered(rows, earlier + 1)))
-    }
-
-    added = rows_of(house, line, index + 1, width)
-    proof numbers_stay_apart(rows, added, index + 1)
-    rows.append(added)
-  }
-
-  rows
+  blocks_of(house, reading.read_lines(manuscript), width)
 }
 
-fn rows_of(
-  house: HouseTable,
-  source: [Character],
-  manuscript_line: Int,
-  width: Width,
-) -> List<Row> {
-  claim every row in result {
-    row.cells.size <= width and row.manuscript_line == manuscript_line
+fn blocks_of(house: HouseTable, lines: [List<Character>], width: Width) -> List<Block> {
+  // Each syllable is set once and in order, with its own cells, line and findings.
+  claim pieces_in(rows_in(result)) == pieces_to_set(house, lines, width)
+  claim every block in result { is_set(block, width) }
+
+  // `open` holds the paragraph so far.
+  var blocks = List<Block>(), open = List<Piece>()
+  for index, source in lines {
+    invariant pieces_in(rows_in(blocks)) + open == pieces_to_set(house, lines[..index], width)
+    invariant every piece in open { piece.syllable.cells.size <= width }
+    invariant every block in blocks { is_set(block, width) }
+
+    marker = marker_of(source)
+    if not open.is_empty() and (marker is not none or ends_paragraph(source)) {
+      blocks.push(paragraph(open, width))
+      open.clear()
+    }
+
+    // These three steps follow the invariant through, which saves a long search.
+    prove pieces_in(rows_in(blocks)) + open == pieces_to_set(house, lines[..index], width)
+    var pieces = pieces_of(house, source, index + 1, width)
+    if marker is some(found) {
+      pieces.retain(piece => piece.syllable.span.start >= found.end)
+      prove pieces_to_set(house, lines[..index + 1], width)
+        == pieces_to_set(house, lines[..index], width) + pieces
+      blocks.push(heading(found.style, pieces, width))
+    } else {
+      prove pieces_to_set(house, lines[..index + 1], width)
+        == pieces_to_set(house, lines[..index], width) + pieces
+      open.append(pieces)
+    }
   }
 
-  claim is_set(house, source, manuscript_line, width, result)
-  claim lists_every_fault(house, source, findings_on(result))
+  if not open.is_empty() { blocks.push(paragraph(open, width)) }
+  blocks
+}
 
-  pieces = pieces_of(house, source, manuscript_line, width)
-  lines = layout.wrap(pieces, width)
-  rows = lines.map(line => row_of(line, manuscript_line))
+const paragraph_indent = 2
+
+fn paragraph(pieces: [Piece], width: Width) -> Block {
+  require pieces.size > 0
+  proved require every piece in pieces { piece.syllable.cells.size <= width }
+  claim pieces_in(result.rows) == pieces and is_set(result, width)
+  spec opening = layout.first_word(pieces) + layout.all_marks(pieces[1..])
+  claim every at, row in result.rows {
+    indent_of(row) == if at == 0 and 2 + opening <= width { 2 } else { 0 }
+  }
+
+  has_room = layout.marked_width(pieces) <= width - paragraph_indent
+  indent = if has_room { paragraph_indent } else { 0 }
+  lines = layout.wrap(pieces, width, indent)
+  rows = List.filled_by(lines.size, at => indented_row(lines[at], if at == 0 { indent } else { 0 }))
   proof rows_keep_pieces(lines, rows)
-  proof rows_keep_findings(rows)
-  rows
+  Block { style: :paragraph, rows }
+}
+
+fn heading(style: Style, pieces: [Piece], width: Width) -> Block {
+  require pieces.size > 0
+  proved require every piece in pieces { piece.syllable.cells.size <= width }
+  claim pieces_in(result.rows) == pieces and is_set(result, width)
+
+  // There are as many spare cells after each row as before it, or one more.
+  claim every row in result.rows { 0 <= (width - row.cells.size) - indent_of(row) <= 1 }
+
+  lines = layout.wrap(pieces, width)
+  rows = lines.map(line => indented_row(line, (width - line.cells.size) / 2))
+  proof rows_keep_pieces(lines, rows)
+  Block { style, rows }
+}
+
+// A row is shown under the manuscript line that it begins on.
+fn indented_row(line: Line, indent: Size) -> Row {
+  require line.pieces.size > 0
+
+  row_of(line, line.pieces[0].manuscript_line, indent)
 }

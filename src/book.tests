@@ -1,85 +1,96 @@
-import ./faults { Problem }
+import ./braille
 import ./helpers { sample_house }
-import ./spelling
 
-fn places_of_faults(manuscript: Str, width: Width = 40) -> List<(Int, Int, Problem)> {
-  typeset(sample_house(), manuscript, width).flat_map(row => {
-    row.findings.map(finding => (finding.manuscript_line, finding.word_number, finding.problem))
-  })
+fn rows_for(manuscript: Str, width: Width) -> List<Row> {
+  typeset(sample_house(), manuscript, width).flat_map(block => block.rows)
 }
 
-test "each manuscript line starts a row, and a blank one is kept" {
-  rows = typeset(sample_house(), "\u{feff}मेरो नाम राम\r\n \r\nहो\n", 8)
+// The rows' braille, with _ for a blank cell.
+fn braille_for(manuscript: Str, width: Width = 40) -> List<Text> {
+  rows_for(manuscript, width).map(row => braille.patterns(row.cells).replace("\u{2800}", "_"))
+}
+
+test "lines run together, and a line end is one space" {
+  manuscript = each("क\nम", "क \t\nम\n", "क\r\nम  \r\n")
+  expect braille_for(manuscript) == ["__⠅_⠍"]
+  expect rows_for(manuscript, 40).map(row => row.print) == ["क म"]
+}
+
+test "a blank line or an indent starts a paragraph, and gives no row" {
+  manuscript = each("क\n\nम", "\n\nक\n \t\n\nम\n\n", "क\n म", "  क\n\tम")
+  expect braille_for(manuscript) == ["__⠅", "__⠍"]
+  expect rows_for(manuscript, 40).map(row => row.print) == ["क", "म"]
+  expect braille_for(each("", "\n", " \t\n\n")) == []
+}
+
+test "the indent takes room from the first row alone" {
+  expect braille_for("क म क म क", 5) == ["__⠅_⠍", "⠅_⠍_⠅"]
+  expect braille_for("क म क म क", 4) == ["__⠅", "⠍_⠅", "⠍_⠅"]
+}
+
+test "there's no indent if the first word wouldn't fit whole after it" {
+  expect braille_for("कलम", 5) == ["__⠅⠇⠍"]
+  expect braille_for("कलम", 4) == ["⠅⠇⠍"]
+  expect braille_for("कलम", 2) == ["⠅⠇", "⠍"]
+  expect braille_for("क", each(1, 2)) == ["⠅"]
+
+  // This syllable is too wide, and its fault mark does fit.
+  expect braille_for("स्त्री", 3) == ["__⠻"]
+}
+
+test "nor if its marks wouldn't" {
+  expect braille_for(each("घर । ?", "घर\n।\n?"), 8) == ["__⠣⠗_⠲_⠦"]
+  expect braille_for(each("घर । ?", "घर\n।\n?"), each(6, 7)) == ["⠣⠗_⠲_⠦"]
+  expect braille_for("क । ॥॥", 5) == ["⠅_⠲", "⠲⠲⠲⠲"]
+  expect braille_for("। ?", 4) == ["⠲_⠦"]
+}
+
+test "a mark doesn't reach back past the start of its paragraph or heading" {
+  expect braille_for(each("क म\n\n।", "क म\n ।"), 5) == ["__⠅_⠍", "__⠲"]
+  expect braille_for("क म\n{each("#", "##")} ।\n?", 5) == ["__⠅_⠍", "__⠲", "__⠦"]
+}
+
+test "a row has the line that it begins on, and a fault keeps its own" {
+  rows = rows_for("क  म\nx क कलमकलमकलमx\nम", 9)
   expect rows.map(row => (row.manuscript_line, row.print[..]))
-    == [(1, "मेरो नाम"), (1, "राम"), (2, ""), (3, "हो")]
-  expect rows.map(row => braille.patterns(row.cells)) == ["⠍⠑⠗⠕\u{2800}⠝⠜⠍", "⠗⠜⠍", "", "⠓⠕"]
-  expect rows.all(row => row.findings.is_empty())
+    == [(1, "क  म x क"), (2, "कलमकलमकलम"), (2, "x म")]
+  expect rows.map(row => row.findings.map(each => (each.manuscript_line, each.word_number)))
+    == [[(2, 1)], [], [(2, 3)]]
 }
 
-test "a fault keeps its line and word, however the line is broken" {
-  expect places_of_faults("म\n\nमेरो नयाँ कििताब\nx", each(3, 5, 40))
-    == [(3, 3, :doubled_vowel_sign), (4, 1, :no_rule)]
+test "a syllable never runs on across a line end" {
+  expect braille_for("१\n२ क्\nष") == ["__⠼⠁_⠼⠃_⠈⠅_⠯"]
 }
 
-test "a syllable that's too wide keeps its other faults" {
-  expect places_of_faults("कििि", 3)
-    == [(1, 1, :doubled_vowel_sign), (1, 1, :doubled_vowel_sign), (1, 1, :too_wide)]
+fn styles_for(manuscript: Str) -> List<Style> {
+  typeset(sample_house(), manuscript, 40).map(block => block.style)
 }
 
-test "what only looks like a line end or a space is reported" {
-  odd = each("\r", "\x0c", "\u{85}", "\u{2028}", "\u{a0}", "\u{feff}")
-  expect places_of_faults(each("म\n{odd}म", "म\nम{odd}", "म\nम{odd}\r\n")).has((2, 1, :no_rule))
+test "a heading is a line by itself" {
+  expect styles_for("क\n# म\nर\nल\n## म\n \t#\tम \nर")
+    == [:paragraph, :chapter, :paragraph, :section, :chapter, :paragraph]
+  expect styles_for("\u{feff}## म\r\n") == [:section]
 }
 
-test "no character makes a line a comment" {
-  house = sample_house()
-  for code in 0x21..0x7f {
-    rows = typeset(house, "{Char(u8(code))}म", 40)
-    expect rows.map(row => row.print) == ["{Char(u8(code))}म"]
-    expect braille.patterns(rows[0].cells).ends_with("⠍")
-  }
+test "any other # is ordinary text" {
+  line = each("#", "## \t", "#म", "#म र", "### म", "म # र", "#\u{200d} म", "#\u{951} म", "#\u{a0}म")
+  expect styles_for("क\n{line}\nर") == [:paragraph]
+  findings = rows_for(line, 40).flat_map(row => row.findings)
+  expect findings.count(finding => finding.character == '#') == line.count("#")
 }
 
-test "a row isn't broken inside a conjunct that has an accent" {
-  table_text = helpers.sample_table.utf8_lossy()
-  house = house_table.parse("{table_text}cell U+0951 none")
-
-  // Normalizing puts the accent after the virama, whichever was typed first.
-  rows = typeset(house, each("नमस\u{951}\u{94d}ते", "नमस\u{94d}\u{951}ते"), 4)
-  expect rows.map(row => braille.patterns(row.cells)) == ["⠝⠍", "⠈⠎⠞⠑"]
+test "each row of a heading is centered" {
+  expect braille_for("# कलम", 8) == ["__⠅⠇⠍"]
+  expect braille_for("## कलम र घर", 5) == ["⠅⠇⠍_⠗", "_⠣⠗"]
+  expect braille_for("# कलमकलम", 5) == ["⠅⠇⠍⠅⠇", "__⠍"]
 }
 
-test "a syllable of any length keeps every sign" {
-  rows = typeset(sample_house(), "{"म्".repeat(500)}म", 1001)
-  expect rows.map(row => braille.patterns(row.cells)) == ["{"⠈⠍".repeat(500)}⠍"]
+test "a marker isn't set, even if it has a rule, but counts as a word" {
+  rule = each("", "cell U+0023 1", "cell U+0023 1-1-1-1-1-1")
+  house = house_table.parse("{helpers.sample_table.utf8_lossy()}{rule}")
+  [row] = typeset(house, " {each("#", "##")}  x  म ", 5)[0].rows else panic("it's one row")
+  expect braille.patterns(row.cells) == "\u{2800}⠻\u{2800}⠍" and row.print == "x  म"
+  expect row.findings.map(finding => (finding.word_number, finding.character)) == [(2, 'x')]
 }
 
-test "a closing mark goes by its first character, whatever rule that has" {
-  house = house_table.parse("fault-mark 1\ncell क 13\n{each("", "cell । none\ncell ? 1-1")}")
-  mark = each("।", "॥", "?", "!", ",", ";", ":", "\u{37e}", "।”")
-  expect typeset(house, "ककक क {mark}", 5).map(row => row.print.starts_with("क ")) == [false, true]
-}
-
-test "no other word is a closing mark" {
-  word = each("-", ".", "”।", "क।", "|", "॰", "\u{200b}।", "\u{a0}।")
-  expect typeset(sample_house(), "ककककक क {word}", 7)[0].print == "ककककक क"
-}
-
-test "wherever a visarga is right before a letter, a colon in its place is reported" {
-  house = sample_house()
-  block = List.filled_by(0x80, at => Char.of(u32(0x900 + at)) else panic("it's in the block"))
-  carriers = block.map(char => "क{char}") + block.map(char => "क्{char}")
-  words = carriers.map(carrier => "{carrier}:ख") + block.map(char => "दु:{char}")
-
-  // Each word has a line to itself.
-  manuscript = words.join("\n")
-  reported = typeset(house, manuscript, 40)
-    .flat_map(row => row.findings)
-    .filter(finding => finding.character == ':')
-    .map(finding => words[finding.manuscript_line - 1])
-  expect reported == words.filter(word => {
-    meant = helpers.characters_of(word.replace(":", "ः"))
-    at = meant.find_last_where(each => each.value == 'ः') else panic("it has a visarga")
-    spelling.problem_at(meant, at) is none and meant.get(at + 1)?.kind is some(:consonant | :vowel)
-  })
-}
+test "only the first word is a marker" { expect braille_for("# ## #", 4) == ["⠻⠻_⠻"] }

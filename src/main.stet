@@ -6,12 +6,12 @@ import cli
 import io
 import system
 import unix { Stderr }
-import ./blocks
 import ./book
 import ./braille
 import ./excerpts
 import ./house_table { HouseTable }
 import ./paging { Page }
+import ./plain
 import ./report
 
 // Prints a braille proof of a Nepali manuscript, and then a list of its faults.
@@ -107,7 +107,7 @@ spec fn was_printed(pages: [Page], options: Options) -> Bool {
 fn set_pages(house: HouseTable, manuscript: Str, options: Options) -> List<Page> {
   // They're the pages of this table and manuscript, in the size that was asked for.
   claim if not options.is_book {
-    succeeds and any book.typeset(its_house, its_manuscript, width) returned rows {
+    succeeds and any plain.typeset(its_house, its_manuscript, width) returned rows {
       identical(its_house, house)
         and its_manuscript == manuscript
         and width == options.width
@@ -116,20 +116,21 @@ fn set_pages(house: HouseTable, manuscript: Str, options: Options) -> List<Page>
   }
 
   claim if options.is_book and succeeds {
-    any blocks.typeset(its_house, its_manuscript, width) returned all {
+    any book.typeset(its_house, its_manuscript, width) returned blocks {
       identical(its_house, house)
         and its_manuscript == manuscript
         and width == options.width
-        and result == paging.numbered(house, all, width, options.height, options.first_page else 1)
+        and result
+          == paging.numbered(house, blocks, width, options.height, options.first_page else 1)
     }
   }
 
   if not options.is_book {
-    return paging.plain(book.typeset(house, manuscript, options.width), options.height)
+    return paging.plain(plain.typeset(house, manuscript, options.width), options.height)
   }
 
-  all = blocks.typeset(house, manuscript, options.width)
-  paging.numbered(house, all, options.width, options.height, options.first_page else 1) catch e {
+  blocks = book.typeset(house, manuscript, options.width)
+  paging.numbered(house, blocks, options.width, options.height, options.first_page else 1) catch e {
     fail Failure.bad_input(match e {
       :no_rule(number, digit) =>
         "page number {number}: no rule in the table: {excerpts.code_point(digit)}"

@@ -1,5 +1,5 @@
 // Divides rows into numbered pages, which the proof, the braille and the fault list all share.
-import ./blocks { Block }
+import ./book { Block }
 import ./braille { Width }
 import ./house_table { HouseTable }
 import ./page_numbers
@@ -55,7 +55,7 @@ spec fn below_numbers(pages: [Page]) -> [Row] {
 // The pages of a finished book, each of which begins with a row for its number.
 pub fn numbered(
   house: HouseTable,
-  take all: List<Block>,
+  take blocks: List<Block>,
   width: Width,
   height: Height,
   first: FirstPage,
@@ -75,10 +75,10 @@ pub fn numbered(
 
   // Every row of every block is there once and in order, and only empty rows come between them.
   claim if succeeds {
-    without_gaps(below_numbers(result)) == without_gaps(blocks.rows_in(old all))
+    without_gaps(below_numbers(result)) == without_gaps(book.rows_in(old blocks))
   }
 
-  var bodies = bodies_of(all, height - 1)
+  var bodies = bodies_of(blocks, height - 1)
   spec given = bodies
   var pages = List<Page>()
   for at, body in take bodies {
@@ -94,15 +94,15 @@ pub fn numbered(
 }
 
 // The rows that go below each page's number, where there's `room` for that many.
-fn bodies_of(take all: List<Block>, room: Height) -> List<List<Row>> {
+fn bodies_of(take blocks: List<Block>, room: Height) -> List<List<Row>> {
   claim every body in result { 0 < body.size <= room }
-  claim without_gaps(result.flat_map(body => body)) == without_gaps(blocks.rows_in(old all))
+  claim without_gaps(result.flat_map(body => body)) == without_gaps(book.rows_in(old blocks))
 
-  needed = List.filled_by(all.size, index => rows_needed(all, index))
+  needed = List.filled_by(blocks.size, index => rows_needed(blocks, index))
   var bodies = List<List<Row>>(), filling = List<Row>()
-  for index, block in take all {
+  for index, block in take blocks {
     invariant without_gaps(bodies.flat_map(body => body) + filling)
-      == without_gaps(blocks.rows_in((old all)[..index]))
+      == without_gaps(book.rows_in((old blocks)[..index]))
 
     if not filling.is_empty() {
       match block.style {
@@ -114,7 +114,7 @@ fn bodies_of(take all: List<Block>, room: Height) -> List<List<Row>> {
 
     spec before = bodies.flat_map(body => body) + filling
     for at, row in take block.rows {
-      invariant bodies.flat_map(body => body) + filling == before + (old all)[index].rows[..at]
+      invariant bodies.flat_map(body => body) + filling == before + (old blocks)[index].rows[..at]
 
       if filling.size == room { bodies.push(replace(edit filling, [])) }
       filling.push(row)
@@ -127,11 +127,11 @@ fn bodies_of(take all: List<Block>, room: Height) -> List<List<Row>> {
 
 // A section needs room for its empty row, its heading and one more row. The first of several in a
 // row needs room for the others' empty rows and headings too.
-fn rows_needed(all: [Block], index: Int) -> Int {
-  require 0 <= index < all.size
+fn rows_needed(blocks: [Block], index: Int) -> Int {
+  require 0 <= index < blocks.size
 
-  rest = all[index..]
-  follows_section = index > 0 and all[index - 1].style is :section
+  rest = blocks[index..]
+  follows_section = index > 0 and blocks[index - 1].style is :section
   count = if follows_section {
     1
   } else {

@@ -1,4 +1,4 @@
-import ./blocks
+import ./book
 import ./braille
 import ./helpers { sample_house }
 
@@ -10,7 +10,7 @@ fn pages_for(
   width: Width = 5,
 ) -> List<Text> {
   house = sample_house()
-  numbered(house, blocks.typeset(house, manuscript, width), width, height, first)
+  numbered(house, book.typeset(house, manuscript, width), width, height, first)
     .map(page => page.rows.map(row => braille.ascii(row.cells)).join("|"))
 }
 
@@ -74,7 +74,7 @@ test "headings that a page could hold with their text are never parted from it" 
   }
 
   house = sample_house()
-  pages = numbered(house, blocks.typeset(house, manuscript, 5), 5, height, 1)
+  pages = numbered(house, book.typeset(house, manuscript, 5), 5, height, 1)
   for (heading, text) in runs {
     expect pages.find_where(page => page.rows.any(row => row.manuscript_line == heading))
       == pages.find_where(page => page.rows.any(row => row.manuscript_line == text))

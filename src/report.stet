@@ -1,4 +1,4 @@
-// Writes out a book's pages and its faults.
+// Writes out the pages and their faults.
 import ./braille
 import ./excerpts
 import ./faults { Finding }

@@ -1,8 +1,8 @@
 // Checks the printed pages of generated manuscripts, most of them malformed.
 import unicode
-import ./blocks
 import ./book
 import ./helpers { sample_house }
+import ./plain
 
 type SmallSize = Int where 1 <= it <= 8
 
@@ -91,7 +91,7 @@ test "the pages match a plain model" (typed: List<Typed>, width: SmallSize, heig
   expected = letters.lines().flat_map(line => model_rows(line, width))
   pages = expected.chunks(height).map(page => "{page.join("\n")}\n\x0c")
 
-  rows = book.typeset(sample_house(), typed.map(each => each.text).join(""), width)
+  rows = plain.typeset(sample_house(), typed.map(each => each.text).join(""), width)
   expect braille_pages(paging.plain(rows, height)) == pages.join("")
 
   // Each character with no rule is listed once, under its own line and word.
@@ -129,16 +129,16 @@ test "equivalent manuscripts give the same proof and faults" (
   house = sample_house()
   one = typed.map(((spelling, swap)) => if swap { spelling.other } else { spelling.one }).join("")
   other = typed.map(((spelling, swap)) => if swap { spelling.one } else { spelling.other }).join("")
-  expected = book.typeset(house, one, width)
+  expected = plain.typeset(house, one, width)
   for manuscript in [other, unicode.nfc(one), unicode.nfd(one)] {
-    rows = book.typeset(house, manuscript, width)
+    rows = plain.typeset(house, manuscript, width)
     expect proof_pages(paging.plain(rows, 5)) == proof_pages(paging.plain(expected, 5))
     expect fault_list(paging.plain(rows, 5)) == fault_list(paging.plain(expected, 5))
   }
 }
 
 test "any text is set within the width, and prints no controls" (text: Text, width: SmallSize) {
-  rows = book.typeset(sample_house(), text, width)
+  rows = plain.typeset(sample_house(), text, width)
   expect braille_pages(paging.plain(rows, 1))
     .split('\x0c')
     .all(page => page.trim_suffix("\n").char_count() <= width)
@@ -147,7 +147,7 @@ test "any text is set within the width, and prints no controls" (text: Text, wid
 }
 
 test "a row of any length has every fault listed" {
-  rows = book.typeset(sample_house(), "x ".repeat(1000), 2000)
+  rows = plain.typeset(sample_house(), "x ".repeat(1000), 2000)
   entries = List.filled_by(1000, at => {
     "line 1, word {at + 1} (page 1, row 1): no rule in the table: U+0078 LATIN SMALL LETTER X in [x]\n"
   })
@@ -156,7 +156,7 @@ test "a row of any length has every fault listed" {
 }
 
 test "a row whose characters print no cells is still flagged" {
-  expect proof_pages(paging.plain(book.typeset(sample_house(), "\u{200d}", 40), 25))
+  expect proof_pages(paging.plain(plain.typeset(sample_house(), "\u{200d}", 40), 25))
     == "Page 1 of 1\nrow   line\n  1      1 !\n             <U+200D>\n\n"
 }
 
@@ -180,7 +180,7 @@ type BookHeight = Int where 2 <= it <= 8
 
 fn book_pages(manuscript: Str, width: BookWidth, height: BookHeight) -> List<Page> {
   house = sample_house()
-  paging.numbered(house, blocks.typeset(house, manuscript, width), width, height, 8)
+  paging.numbered(house, book.typeset(house, manuscript, width), width, height, 8)
 }
 
 fn is_heading(line: Str) -> Bool { line.words().list() is ["#" | "##", _, ..] }
@@ -200,9 +200,9 @@ test "a book has the same braille and faults as its lines, apart from its marker
 
   unmarked = lines.map(line => if is_heading(line) { line.trim()[2..] } else { line })
   expect dotted_cells(rows)
-    == dotted_cells(book.typeset(sample_house(), unmarked.join("\n"), width))
+    == dotted_cells(plain.typeset(sample_house(), unmarked.join("\n"), width))
 
-  findings = book.typeset(sample_house(), manuscript, width).flat_map(row => row.findings)
+  findings = plain.typeset(sample_house(), manuscript, width).flat_map(row => row.findings)
   expect rows.flat_map(row => row.findings) == findings.filter(
     each => each.word_number > 1 or not is_heading(lines[each.manuscript_line - 1])
   )

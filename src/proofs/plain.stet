@@ -1,4 +1,4 @@
-part of book
+part of plain
 
 // Adding the rows of one more manuscript line leaves the earlier lines' rows as they were.
 proof fn numbers_stay_apart(rows: [Row], added: [Row], number: Int) {
