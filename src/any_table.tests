@@ -348,7 +348,7 @@ test "the rows match a plain model, under any table" (seed: u64, width: Width) {
 
   house = house_table.parse(model.written(edit rng))
   rows = plain.typeset(house, spelled(letters, edit rng), width)
-  expect rows.map(row => (row.manuscript_line, as_model(row))) == expected
+  expect rows.map(row => (row.line_number, as_model(row))) == expected
 }
 
 test "equivalent manuscripts and tables print the same, under any table" (seed: u64, width: Width) {
@@ -523,8 +523,8 @@ fn ModelTable.book_of(self, letters: Str, width: Int, height: Int) -> List<List<
 fn as_book_row(row: Row) -> BookRow {
   fault_lines = row.findings
     .filter(finding => finding.problem is :no_rule | :too_wide)
-    .map(finding => finding.manuscript_line)
-  BookRow { line: row.manuscript_line, row: as_model(row), fault_lines }
+    .map(finding => finding.line_number)
+  BookRow { line: row.line_number, row: as_model(row), fault_lines }
 }
 
 test "a book matches a plain model, under any table" (seed: u64, width: Width, height: Height) {

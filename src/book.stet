@@ -2,7 +2,7 @@
 import ./braille { Width }
 import ./characters { Character }
 import ./house_table { HouseTable }
-import ./layout { Line }
+import ./layout { WrappedRow }
 import ./pieces { Piece, pieces_of }
 import ./reading
 import ./rows { Row, breaks_well, pieces_in, row_of, rows_keep_pieces, shows_its_pieces }
@@ -15,31 +15,29 @@ pub data Block { style: Style, rows: List<Row> }
 data Marker { style: Style, end: Size }
 
 // The line's first word is `count` hashes that end before `end`, and it has another word.
-spec fn is_marked(source: [Character], count: Int, end: Int) -> Bool {
-  0 < count <= end < source.size
-    and every at in 0..end - count { source[at].kind is :space }
-    and every at in end - count..end { source[at].value == '#' and source[at].kind is not :space }
-    and source[end].kind is :space
-    and any at in end..source.size { source[at].kind is not :space }
+spec fn is_marked(line: [Character], count: Int, end: Int) -> Bool {
+  0 < count <= end < line.size
+    and every at in 0..end - count { line[at].kind is :space }
+    and every at in end - count..end { line[at].value == '#' and line[at].kind is not :space }
+    and line[end].kind is :space
+    and any at in end..line.size { line[at].kind is not :space }
 }
 
 // Returns none if the line isn't a heading.
-fn marker_of(source: [Character]) -> Marker? {
+fn marker_of(line: [Character]) -> Marker? {
   claim if result is some(marker) {
     marker.style is not :paragraph
-      and is_marked(source, if marker.style is :chapter { 1 } else { 2 }, marker.end)
+      and is_marked(line, if marker.style is :chapter { 1 } else { 2 }, marker.end)
   }
 
   claim if result is none {
-    every end in 0..source.size {
-      not is_marked(source, 1, end) and not is_marked(source, 2, end)
-    }
+    every end in 0..line.size { not is_marked(line, 1, end) and not is_marked(line, 2, end) }
   }
 
-  start = try source.find_where(each => each.kind is not :space)
-  end = start + try source[start..].find_where(each => each.kind is :space)
-  if source[end..].all(each => each.kind is :space) { return none }
-  match source[start..end] {
+  start = try line.find_where(each => each.kind is not :space)
+  end = start + try line[start..].find_where(each => each.kind is :space)
+  if line[end..].all(each => each.kind is :space) { return none }
+  match line[start..end] {
     [only] if only.value == '#' => Marker { style: :chapter, end }
     [first, second] if first.value == '#' and second.value == '#' => Marker { style: :section, end }
     else => none
@@ -47,7 +45,7 @@ fn marker_of(source: [Character]) -> Marker? {
 }
 
 // The line is empty, or begins with a space. Either way, it doesn't carry on a paragraph.
-fn ends_paragraph(source: [Character]) -> Bool { source.is_empty() or source[0].kind is :space }
+fn ends_paragraph(line: [Character]) -> Bool { line.is_empty() or line[0].kind is :space }
 
 pub spec fn rows_in(blocks: [Block]) -> [Row] { blocks.flat_map(block => block.rows) }
 
@@ -68,7 +66,7 @@ spec fn is_set(block: Block, width: Width) -> Bool {
   block.rows.size > 0 and breaks_well(block.rows, width) and every row in block.rows {
     row.cells.size <= width
       and row.pieces.size > 0
-      and row.manuscript_line == row.pieces[0].manuscript_line
+      and row.line_number == row.pieces[0].line_number
       and shows_its_pieces(row, indent_of(row))
   }
 }
@@ -89,20 +87,20 @@ fn blocks_of(house: HouseTable, lines: [List<Character>], width: Width) -> List<
 
   // `open` holds the paragraph so far.
   var blocks = List<Block>(), open = List<Piece>()
-  for index, source in lines {
+  for index, line in lines {
     invariant pieces_in(rows_in(blocks)) + open == pieces_to_set(house, lines[..index], width)
     invariant every piece in open { piece.syllable.cells.size <= width }
     invariant every block in blocks { is_set(block, width) }
 
-    marker = marker_of(source)
-    if not open.is_empty() and (marker is not none or ends_paragraph(source)) {
+    marker = marker_of(line)
+    if not open.is_empty() and (marker is not none or ends_paragraph(line)) {
       blocks.push(paragraph(open, width))
       open.clear()
     }
 
     // These three steps follow the invariant through, which saves a long search.
     prove pieces_in(rows_in(blocks)) + open == pieces_to_set(house, lines[..index], width)
-    var pieces = pieces_of(house, source, index + 1, width)
+    var pieces = pieces_of(house, line, index + 1, width)
     if marker is some(found) {
       pieces.retain(piece => piece.syllable.span.start >= found.end)
       prove pieces_to_set(house, lines[..index + 1], width)
@@ -132,9 +130,12 @@ fn paragraph(pieces: [Piece], width: Width) -> Block {
 
   has_room = layout.marked_width(pieces) <= width - paragraph_indent
   indent = if has_room { paragraph_indent } else { 0 }
-  lines = layout.wrap(pieces, width, indent)
-  rows = List.filled_by(lines.size, at => indented_row(lines[at], if at == 0 { indent } else { 0 }))
-  proof rows_keep_pieces(lines, rows)
+  wrapped = layout.wrap(pieces, width, indent)
+  rows = List.filled_by(wrapped.size, at => {
+    indented_row(wrapped[at], if at == 0 { indent } else { 0 })
+  })
+
+  proof rows_keep_pieces(wrapped, rows)
   Block { style: :paragraph, rows }
 }
 
@@ -146,15 +147,15 @@ fn heading(style: Style, pieces: [Piece], width: Width) -> Block {
   // There are as many spare cells after each row as before it, or one more.
   claim every row in result.rows { 0 <= (width - row.cells.size) - indent_of(row) <= 1 }
 
-  lines = layout.wrap(pieces, width)
-  rows = lines.map(line => indented_row(line, (width - line.cells.size) / 2))
-  proof rows_keep_pieces(lines, rows)
+  wrapped = layout.wrap(pieces, width)
+  rows = wrapped.map(each => indented_row(each, (width - each.cells.size) / 2))
+  proof rows_keep_pieces(wrapped, rows)
   Block { style, rows }
 }
 
 // A row is shown under the manuscript line that it begins on.
-fn indented_row(line: Line, indent: Size) -> Row {
-  require line.pieces.size > 0
+fn indented_row(wrapped: WrappedRow, indent: Size) -> Row {
+  require wrapped.pieces.size > 0
 
-  row_of(line, line.pieces[0].manuscript_line, indent)
+  row_of(wrapped, wrapped.pieces[0].line_number, indent)
 }

@@ -52,9 +52,9 @@ test "a mark doesn't reach back past the start of its paragraph or heading" {
 
 test "a row has the line that it begins on, and a fault keeps its own" {
   rows = rows_for("क  म\nx क कलमकलमकलमx\nम", 9)
-  expect rows.map(row => (row.manuscript_line, row.print[..]))
+  expect rows.map(row => (row.line_number, row.print[..]))
     == [(1, "क  म x क"), (2, "कलमकलमकलम"), (2, "x म")]
-  expect rows.map(row => row.findings.map(each => (each.manuscript_line, each.word_number)))
+  expect rows.map(row => row.findings.map(each => (each.line_number, each.word_number)))
     == [[(2, 1)], [], [(2, 3)]]
 }
 

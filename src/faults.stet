@@ -22,7 +22,7 @@ pub data Fault { at: Size, problem: Problem }
 // A fault, in an editor's terms. Its place is a word and not a column, which normalizing can move.
 pub data Finding {
   problem: Problem,
-  manuscript_line: Int,
+  line_number: Int,
   word_number: Int,
   character: Char,
   excerpt: Text,

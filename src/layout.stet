@@ -1,11 +1,12 @@
-// Breaks a run of syllables into braille lines.
+// Breaks a run of syllables into rows of braille.
 part proofs/layout
 
 import ./braille { Cell, Width }
 import ./pieces { Piece }
 
-pub type Line { pub readonly pieces: [Piece], pub readonly cells: List<Cell> }
-  // A line holds whole syllables, and nothing else but a blank between words.
+// The pieces that go on one row, and their cells before any indent.
+pub type WrappedRow { pub readonly pieces: [Piece], pub readonly cells: List<Cell> }
+  // A row holds whole syllables, and nothing else but a blank between words.
   claim @cells == joined(@pieces)
 
 pub spec fn joined(pieces: [Piece]) -> [Cell] {
@@ -16,7 +17,7 @@ pub spec fn joined(pieces: [Piece]) -> [Cell] {
     + last.syllable.cells
 }
 
-fn Line.new(pieces: [Piece]) -> Line {
+fn WrappedRow.new(pieces: [Piece]) -> WrappedRow {
   claim result.pieces == pieces
 
   var cells = List<Cell>()
@@ -25,43 +26,43 @@ fn Line.new(pieces: [Piece]) -> Line {
     cells.extend(piece.syllable.cells)
   }
 
-  Line { pieces, cells }
+  WrappedRow { pieces, cells }
 }
 
-// Each of these lines ends where it may, given all that follows it, down to the end of `rest`.
+// Each of these rows ends where it may, given all that follows it, down to the end of `rest`.
 // Only the first can be empty.
-pub spec fn breaks_well(lines: [List<Piece>], rest: [Piece], width: Width) -> Bool {
-  last = lines.last() else return true
-  (lines.size == 1 or last.size > 0)
+pub spec fn breaks_well(rows: [List<Piece>], rest: [Piece], width: Width) -> Bool {
+  last = rows.last() else return true
+  (rows.size == 1 or last.size > 0)
     and (rest.is_empty() or (may_break(last, rest, width) and keeps_mark(last, rest, width)))
-    and breaks_well(lines[..lines.size - 1], last + rest, width)
+    and breaks_well(rows[..rows.size - 1], last + rest, width)
 }
 
-// A word is only broken if it has a line to itself, and its next syllable still doesn't fit. If
-// it's already been broken, its last syllable has to fit with the marks that a line could hold.
-spec fn may_break(line: [Piece], rest: [Piece], width: Width) -> Bool {
+// A word is only broken if it has a row to itself, and its next syllable still doesn't fit. If
+// it's already been broken, its last syllable has to fit with the marks that a row could hold.
+spec fn may_break(row: [Piece], rest: [Piece], width: Width) -> Bool {
   first = rest.first() else return false
   size = first.syllable.cells.size
-  is_last = is_mid_word(line) and size > 0 and rest_of_word(rest[1..]) == 0
+  is_last = is_mid_word(row) and size > 0 and rest_of_word(rest[1..]) == 0
   marks = if is_last { marks_within(rest[1..], width - size) } else { 0 }
   first.syllable.starts_word
-    or (not has_second_word(line) and joined(line).size + size + marks > width)
+    or (not has_second_word(row) and joined(row).size + size + marks > width)
 }
 
-// A mark only starts a line if no line could hold it with what it follows.
-spec fn keeps_mark(line: [Piece], rest: [Piece], width: Width) -> Bool {
+// A mark only starts a row if no row could hold it with what it follows.
+spec fn keeps_mark(row: [Piece], rest: [Piece], width: Width) -> Bool {
   if rest.first() is some(first) and first.syllable.starts_word and first.starts_mark {
-    unbroken_end(line) + 1 + first_word(rest) > width
+    unbroken_end(row) + 1 + first_word(rest) > width
   }
 }
 
-// The number of cells that a mark after this line would follow. That's its last word and any marks
-// since, or just the last syllable that shows of a word that was broken onto this line.
-spec fn unbroken_end(line: [Piece]) -> Int {
-  claim 0 <= result <= joined(line).size
+// The number of cells that a mark after this row would follow. That's its last word and any marks
+// since, or just the last syllable that shows of a word that was broken onto this row.
+spec fn unbroken_end(row: [Piece]) -> Int {
+  claim 0 <= result <= joined(row).size
 
-  last = line.last() else return 0
-  before = line[..line.size - 1]
+  last = row.last() else return 0
+  before = row[..row.size - 1]
   size = last.syllable.cells.size
   if last.syllable.starts_word {
     if last.starts_mark and before.size > 0 { unbroken_end(before) + 1 + size } else { size }
@@ -70,12 +71,12 @@ spec fn unbroken_end(line: [Piece]) -> Int {
   }
 }
 
-spec fn is_mid_word(line: [Piece]) -> Bool {
-  every piece in line { not piece.syllable.starts_word }
+spec fn is_mid_word(row: [Piece]) -> Bool {
+  every piece in row { not piece.syllable.starts_word }
 }
 
-spec fn has_second_word(line: [Piece]) -> Bool {
-  any at in 1..line.size { line[at].syllable.starts_word }
+spec fn has_second_word(row: [Piece]) -> Bool {
+  any at in 1..row.size { row[at].syllable.starts_word }
 }
 
 // The number of cells before the next word starts.
@@ -119,40 +120,40 @@ pub spec fn all_marks(pieces: [Piece]) -> Int {
   if first.starts_mark { 1 + first_word(pieces) + all_marks(pieces[1..]) } else { 0 }
 }
 
-// A word that doesn't fit starts a new line, and is only broken if it's wider than that too.
+// A word that doesn't fit starts a new row, and is only broken if it's wider than that too.
 // Its closing marks have to fit with it, or with its last syllable if it's broken.
-// The first line leaves room for an indent. No syllables give one empty line.
-pub fn wrap(pieces: [Piece], width: Width, indent: Size = 0) -> List<Line> {
+// The first row leaves room for an indent. No syllables give one empty row.
+pub fn wrap(pieces: [Piece], width: Width, indent: Size = 0) -> List<WrappedRow> {
   proved require every piece in pieces { piece.syllable.cells.size <= width }
   proved require indent == 0
     or (pieces.size > 0 and indent + first_word(pieces) + all_marks(pieces[1..]) <= width)
-  claim every line in result { line.cells.size <= width }
+  claim every row in result { row.cells.size <= width }
   claim result.size > 0 and indent + result[0].cells.size <= width
-  claim result.flat_map(line => line.pieces) == pieces
+  claim result.flat_map(row => row.pieces) == pieces
   claim if pieces.is_empty() {
     result.size == 1
   } else {
-    every line in result { line.pieces.size > 0 }
+    every row in result { row.pieces.size > 0 }
   }
 
-  claim breaks_well(result.map(line => line.pieces), [], width)
+  claim breaks_well(result.map(row => row.pieces), [], width)
 
-  // The line that's being filled begins at `start`, and has `used` cells so far. Until a word
+  // The row that's being filled begins at `start`, and has `used` cells so far. Until a word
   // starts on it, it holds the rest of a broken one.
-  var lines = List<Line>(), start = 0, used = Int(indent), has_word = false
+  var rows = List<WrappedRow>(), start = 0, used = Int(indent), has_word = false
   for at, piece in pieces {
     invariant 0 <= start <= at
       and used == (if start == 0 { indent } else { 0 }) + joined(pieces[start..at]).size
-    invariant lines.flat_map(line => line.pieces) == pieces[..start]
-    invariant used <= width and (start < at or at == 0) and (start == 0) == lines.is_empty()
+    invariant rows.flat_map(row => row.pieces) == pieces[..start]
+    invariant used <= width and (start < at or at == 0) and (start == 0) == rows.is_empty()
     invariant has_word == not is_mid_word(pieces[start..at])
 
-    // The finished lines are already as the claims have them.
-    invariant every line in lines { line.pieces.size > 0 and line.cells.size <= width }
-    invariant lines.is_empty() or indent + lines[0].cells.size <= width
+    // The finished rows are already as the claims have them.
+    invariant every row in rows { row.pieces.size > 0 and row.cells.size <= width }
+    invariant rows.is_empty() or indent + rows[0].cells.size <= width
 
-    // Each of their breaks is judged by all the pieces after it, so later lines can't spoil one.
-    invariant breaks_well(lines.map(line => line.pieces), pieces[start..], width)
+    // Each of their breaks is judged by all the pieces after it, so later rows can't spoil one.
+    invariant breaks_well(rows.map(row => row.pieces), pieces[start..], width)
 
     // A word that follows another, or an indent, has room for the rest of it. If an indent is
     // followed by the middle of a word, its marks have room too, so it isn't taken for broken.
@@ -162,15 +163,15 @@ pub fn wrap(pieces: [Piece], width: Width, indent: Size = 0) -> List<Line> {
         <= width
     }
 
-    // Moving the end of this line to the next wouldn't make room for any more of its marks.
+    // Moving the end of this row to the next wouldn't make room for any more of its marks.
     invariant at == start or has_room_for_marks(pieces[start..at], pieces[at..], used, width)
 
     syllable = piece.syllable
     needed = room_needed(pieces[at..], has_word, width)
     if at > start and needed > width - used {
       proof break_is_good(pieces[start..at], pieces[at..], used, width)
-      proof one_more_line(lines.map(line => line.pieces), pieces, start, at, width)
-      lines.push(Line(pieces[start..at]))
+      proof one_more_row(rows.map(row => row.pieces), pieces, start, at, width)
+      rows.push(WrappedRow(pieces[start..at]))
       start = at
       used = 0
       has_word = false
@@ -189,11 +190,11 @@ pub fn wrap(pieces: [Piece], width: Width, indent: Size = 0) -> List<Line> {
     used += syllable.cells.size
   }
 
-  lines.push(Line(pieces[start..]))
-  lines
+  rows.push(WrappedRow(pieces[start..]))
+  rows
 }
 
-// The cells that have to be free for the first of these syllables to follow others on a line.
+// The cells that have to be free for the first of these syllables to follow others on a row.
 fn room_needed(pieces: [Piece], has_word: Bool, width: Width) -> Int {
   require pieces.size > 0
   claim result == room_for(pieces, has_word, width)
@@ -228,7 +229,7 @@ fn ends_word(pieces: [Piece]) -> Bool {
   next?.syllable.starts_word else true
 }
 
-// The number of cells in the first word, and in as many of its marks as one line can hold with it.
+// The number of cells in the first word, and in as many of its marks as one row can hold with it.
 fn kept_width(pieces: [Piece], width: Width) -> Int {
   require pieces.size > 0
   claim result == first_word(pieces) + marks_within(pieces[1..], width - first_word(pieces))

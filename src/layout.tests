@@ -9,23 +9,23 @@ fn wrapped(words: Str, width: Width) -> List<Text> {
     for at, digit in word.trim_prefix("!").bytes {
       syllable = syllable_of(Int(digit - '0'), at == 0, if is_mark { 2 } else { 1 })
       starts_mark = is_mark and at == 0
-      pieces.push(Piece { syllable, starts_mark, manuscript_line: 1, print: "", findings: [] })
+      pieces.push(Piece { syllable, starts_mark, line_number: 1, print: "", findings: [] })
     }
   }
 
-  wrap(pieces, width).map(line => {
-    line.cells
+  wrap(pieces, width).map(row => {
+    row.cells
       .map(cell => if cell == braille.blank { " " } else if cell == 1 { "x" } else { "!" })
       .join("")
   })
 }
 
-test "words fill a line exactly" {
+test "words fill a row exactly" {
   expect wrapped("11 2 3", 5) == ["xx xx", "xxx"]
   expect wrapped("11 2 3", 4) == ["xx", "xx", "xxx"]
 }
 
-test "a word that fits on a line isn't broken" { expect wrapped("1 1111", 4) == ["x", "xxxx"] }
+test "a word that fits on a row isn't broken" { expect wrapped("1 1111", 4) == ["x", "xxxx"] }
 
 test "a longer word is broken between syllables" {
   expect wrapped("1 2321 1", 5) == ["x", "xxxxx", "xxx x"]
@@ -33,26 +33,26 @@ test "a longer word is broken between syllables" {
   expect wrapped("11 1", 1) == ["x", "x", "x"]
 }
 
-test "a word goes to the next line if its marks don't fit on this one" {
+test "a word goes to the next row if its marks don't fit on this one" {
   expect wrapped("2 2 !1", 7) == ["xx xx !"]
   expect wrapped("2 2 !1 1", 6) == ["xx", "xx ! x"]
   expect wrapped("1 1 !1 !11", 7) == ["x", "x ! !!"]
   expect wrapped("2 2 !0", 5) == ["xx", "xx "]
 }
 
-test "a word that no line can hold with its mark is neither broken nor moved" {
+test "a word that no row can hold with its mark is neither broken nor moved" {
   expect wrapped("1111 !1 1", 5) == ["xxxx", "! x"]
   expect wrapped("1 11 !111", 5) == ["x xx", "!!!"]
   expect wrapped("1 1 !222 !1", 5) == ["x x", "!!!!", "!! !"]
 }
 
-test "a word keeps as many of its marks as a line can hold" {
+test "a word keeps as many of its marks as a row can hold" {
   expect wrapped("1 2 !1 !1 !1", 5) == ["x", "xx !", "! !"]
   expect wrapped("1 1 !1 !3", 5) == ["x x !", "!!!"]
   expect wrapped("1 1 !1 !1 !1 !1", 6) == ["x", "x ! !", "! !"]
 }
 
-test "a broken word's last syllable goes to the next line if its marks don't fit on this one" {
+test "a broken word's last syllable goes to the next row if its marks don't fit on this one" {
   expect wrapped("2221 !1", 5) == ["xxxx", "xxx !"]
   expect wrapped("22221 !1 1", 5) == ["xxxx", "xxxx", "x ! x"]
   expect wrapped("2221 !1 !1", 5) == ["xxxx", "xx", "x ! !"]
@@ -70,4 +70,4 @@ test "a mark with no word before it is set as a word" {
   expect wrapped("!3 !1 !1", 5) == ["!!! !", "!"]
 }
 
-test "an empty manuscript line is an empty braille line" { expect wrapped("", 4) == [""] }
+test "an empty manuscript line is an empty row" { expect wrapped("", 4) == [""] }

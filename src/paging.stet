@@ -37,7 +37,7 @@ pub fn plain(take rows: List<Row>, height: Height) -> List<Page> {
 
 // The row has no line, print or findings.
 spec fn is_added(row: Row) -> Bool {
-  row.manuscript_line is none
+  row.line_number is none
     and row.print.is_empty()
     and row.findings.is_empty()
     and row.pieces.is_empty()

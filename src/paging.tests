@@ -76,7 +76,7 @@ test "headings that a page could hold with their text are never parted from it" 
   house = sample_house()
   pages = numbered(house, book.typeset(house, manuscript, 5), 5, height, 1)
   for (heading, text) in runs {
-    expect pages.find_where(page => page.rows.any(row => row.manuscript_line == heading))
-      == pages.find_where(page => page.rows.any(row => row.manuscript_line == text))
+    expect pages.find_where(page => page.rows.any(row => row.line_number == heading))
+      == pages.find_where(page => page.rows.any(row => row.line_number == text))
   }
 }

@@ -4,13 +4,13 @@ import ./spelling
 
 fn places_of_faults(manuscript: Str, width: Width = 40) -> List<(Int, Int, Problem)> {
   typeset(sample_house(), manuscript, width).flat_map(row => {
-    row.findings.map(finding => (finding.manuscript_line, finding.word_number, finding.problem))
+    row.findings.map(finding => (finding.line_number, finding.word_number, finding.problem))
   })
 }
 
 test "each manuscript line starts a row, and a blank one is kept" {
   rows = typeset(sample_house(), "\u{feff}मेरो नाम राम\r\n \r\nहो\n", 8)
-  expect rows.map(row => (row.manuscript_line, row.print[..]))
+  expect rows.map(row => (row.line_number, row.print[..]))
     == [(1, "मेरो नाम"), (1, "राम"), (2, ""), (3, "हो")]
   expect rows.map(row => braille.patterns(row.cells)) == ["⠍⠑⠗⠕\u{2800}⠝⠜⠍", "⠗⠜⠍", "", "⠓⠕"]
   expect rows.all(row => row.findings.is_empty())
@@ -76,7 +76,7 @@ test "wherever a visarga is right before a letter, a colon in its place is repor
   reported = typeset(house, manuscript, 40)
     .flat_map(row => row.findings)
     .filter(finding => finding.character == ':')
-    .map(finding => words[finding.manuscript_line - 1])
+    .map(finding => words[finding.line_number - 1])
   expect reported == words.filter(word => {
     meant = helpers.characters_of(word.replace(":", "ः"))
     at = meant.find_last_where(each => each.value == 'ः') else panic("it has a visarga")

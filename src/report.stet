@@ -26,8 +26,8 @@ spec fn proof_rows(page: [Row]) -> [u8] {
 
 spec fn shown(row: Row, number: Int) -> [u8] {
   opaque
-  line = if row.manuscript_line is some(begun) { "{begun}" } else { "-" }
-  numbers = "{number}".pad_start(3, ' ') + " " + line.pad_start(6, ' ')
+  begun_on = if row.line_number is some(begun) { "{begun}" } else { "-" }
+  numbers = "{number}".pad_start(3, ' ') + " " + begun_on.pad_start(6, ' ')
   flag = if not row.findings.is_empty() { " !" } else if row.cells.is_empty() { "" } else { "  " }
   cells = if row.cells.is_empty() { "" } else { " " + braille.in_utf8(row.cells) }
   indent = repeated_byte(' ', numbers.size) + "   "
@@ -64,8 +64,8 @@ pub fn proof_pages(pages: [Page]) -> Text {
 fn proof_row(row: Row, number: Int) -> Text {
   claim result == shown(row, number)
 
-  line = if row.manuscript_line is some(begun) { "{begun}" } else { "-" }
-  numbers = "{"{number}".pad_start(3)} {line.pad_start(6)}"
+  begun_on = if row.line_number is some(begun) { "{begun}" } else { "-" }
+  numbers = "{"{number}".pad_start(3)} {begun_on.pad_start(6)}"
   flag = if row.findings.is_empty() { " " } else { "!" }
   var text = copy numbers
   if not row.cells.is_empty() or not row.findings.is_empty() { text.add(" {flag}") }
@@ -161,7 +161,7 @@ spec fn entries(page: Int, rows: [Row], names: Names) -> [u8] {
 
 spec fn entry(page: Int, row: Int, finding: Finding, names: Names) -> [u8] {
   opaque
-  "line {finding.manuscript_line}, word {finding.word_number} (page {page}, row {row}): "
+  "line {finding.line_number}, word {finding.word_number} (page {page}, row {row}): "
     + "{finding.problem.message}: {describe(finding.character, names)} in {finding.excerpt}\n"
 }
 
@@ -202,7 +202,7 @@ fn entries_for(page: Page, names: Names) -> Text {
 fn entry_for(page: Int, row: Int, finding: Finding, names: Names) -> Text {
   claim result == entry(page, row, finding, names)
 
-  in_print = "line {finding.manuscript_line}, word {finding.word_number}"
+  in_print = "line {finding.line_number}, word {finding.word_number}"
   problem = "{finding.problem.message}: {describe(finding.character, names)}"
   "{in_print} (page {page}, row {row}): {problem} in {finding.excerpt}\n"
 }

@@ -203,9 +203,8 @@ test "a book has the same braille and faults as its lines, apart from its marker
     == dotted_cells(plain.typeset(sample_house(), unmarked.join("\n"), width))
 
   findings = plain.typeset(sample_house(), manuscript, width).flat_map(row => row.findings)
-  expect rows.flat_map(row => row.findings) == findings.filter(
-    each => each.word_number > 1 or not is_heading(lines[each.manuscript_line - 1])
-  )
+  expect rows.flat_map(row => row.findings)
+    == findings.filter(each => each.word_number > 1 or not is_heading(lines[each.line_number - 1]))
 }
 
 test "equivalent manuscripts give the same book" (typed: List<Spelling>, width: BookWidth) {

@@ -3,12 +3,12 @@ part proofs/rows
 
 import ./braille { Cell, Width }
 import ./faults { Finding }
-import ./layout { Line }
+import ./layout { WrappedRow }
 import ./pieces { Piece, findings_in }
 
-// One braille line. `print` is the part of the manuscript that it holds.
+// One row of braille. `print` is the part of the manuscript that it holds.
 pub data Row {
-  manuscript_line: Int?,  // the one that it begins on, if it's from the manuscript
+  line_number: Int?,  // the line that it begins on, if it's from the manuscript
   cells: List<Cell>,
   print: Text,
   findings: List<Finding>,
@@ -17,7 +17,7 @@ pub data Row {
 
 // A row that isn't from the manuscript, such as a page number's.
 pub fn added_row(take cells: List<Cell>) -> Row {
-  Row { manuscript_line: none, cells, print: "", findings: [], pieces: proof_only([]) }
+  Row { line_number: none, cells, print: "", findings: [], pieces: proof_only([]) }
 }
 
 pub spec fn pieces_in(rows: [Row]) -> [Piece] { rows.flat_map(row => row.pieces) }
@@ -34,17 +34,17 @@ pub spec fn shows_its_pieces(row: Row, indent: Int) -> Bool {
 
 pub spec fn findings_on(rows: [Row]) -> [Finding] { rows.flat_map(row => row.findings) }
 
-pub fn row_of(line: Line, manuscript_line: Int, indent: Size = 0) -> Row {
-  claim result.manuscript_line == manuscript_line
-  claim result.pieces == line.pieces and shows_its_pieces(result, indent)
+pub fn row_of(wrapped: WrappedRow, line_number: Int, indent: Size = 0) -> Row {
+  claim result.line_number == line_number
+  claim result.pieces == wrapped.pieces and shows_its_pieces(result, indent)
 
   var print = ""
-  for at, piece in line.pieces {
-    if at > 0 and piece.manuscript_line != line.pieces[at - 1].manuscript_line { print.push(' ') }
+  for at, piece in wrapped.pieces {
+    if at > 0 and piece.line_number != wrapped.pieces[at - 1].line_number { print.push(' ') }
     print.add(if at == 0 { piece.print.trim_start() } else { piece.print })
   }
 
-  findings = line.pieces.flat_map(piece => piece.findings)
-  cells = braille.indented(line.cells, indent)
-  Row { manuscript_line, cells, print, findings, pieces: proof_only(line.pieces) }
+  findings = wrapped.pieces.flat_map(piece => piece.findings)
+  cells = braille.indented(wrapped.cells, indent)
+  Row { line_number, cells, print, findings, pieces: proof_only(wrapped.pieces) }
 }

@@ -1,5 +1,5 @@
 // Groups a line's characters into written syllables, such as स्त्री or काँ. The digits of a number
-// are one syllable too, since they would read as letters on a line without their number sign.
+// are one syllable too, since they would read as letters on a row without their number sign.
 //
 // Grouping accepts anything: a misplaced sign stays with the syllable that it was typed in.
 // Each space is in a span by itself.

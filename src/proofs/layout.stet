@@ -13,33 +13,33 @@ spec fn room_for(rest: [Piece], has_word: Bool, width: Width) -> Int {
   if not has_word and size > 0 and word == size { kept } else { size }
 }
 
-// The line has room for every mark that would fit if its end were moved to a new line. That isn't
+// The row has room for every mark that would fit if its end were moved to a new row. That isn't
 // settled for a broken word until its last syllable is set.
-spec fn has_room_for_marks(line: [Piece], rest: [Piece], used: Int, width: Width) -> Bool {
-  held = unbroken_end(line)
+spec fn has_room_for_marks(row: [Piece], rest: [Piece], used: Int, width: Width) -> Bool {
+  held = unbroken_end(row)
   word = rest_of_word(rest)
   held == used
-    or (is_mid_word(line) and word > 0)
+    or (is_mid_word(row) and word > 0)
     or used + word + marks_within(rest, width - held - word) <= width
 }
 
-proof fn break_is_good(line: [Piece], rest: [Piece], used: Int, width: Width) {
-  require line.size > 0 and rest.size > 0 and used <= width
-  require has_room_for_marks(line, rest, used, width)
-  require (used == joined(line).size and not has_second_word(line))
-    or used + rest_of_word(rest) + (if is_mid_word(line) { all_marks(rest) } else { 0 }) <= width
-  require room_for(rest, not is_mid_word(line), width) > width - used
-  claim may_break(line, rest, width) and keeps_mark(line, rest, width)
+proof fn break_is_good(row: [Piece], rest: [Piece], used: Int, width: Width) {
+  require row.size > 0 and rest.size > 0 and used <= width
+  require has_room_for_marks(row, rest, used, width)
+  require (used == joined(row).size and not has_second_word(row))
+    or used + rest_of_word(rest) + (if is_mid_word(row) { all_marks(rest) } else { 0 }) <= width
+  require room_for(rest, not is_mid_word(row), width) > width - used
+  claim may_break(row, rest, width) and keeps_mark(row, rest, width)
 
   within_all_marks(rest[1..], width - first_word(rest))
 }
 
-proof fn one_more_line(lines: [List<Piece>], pieces: [Piece], start: Int, at: Int, width: Width) {
+proof fn one_more_row(rows: [List<Piece>], pieces: [Piece], start: Int, at: Int, width: Width) {
   require 0 <= start < at < pieces.size
-  require breaks_well(lines, pieces[start..], width)
+  require breaks_well(rows, pieces[start..], width)
   require may_break(pieces[start..at], pieces[at..], width)
   require keeps_mark(pieces[start..at], pieces[at..], width)
-  claim breaks_well(lines + [pieces[start..at]], pieces[at..], width)
+  claim breaks_well(rows + [pieces[start..at]], pieces[at..], width)
 }
 
 proof fn room_is_kept(pieces: [Piece], start: Int, at: Int, used: Int, width: Width) {

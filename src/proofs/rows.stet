@@ -1,12 +1,12 @@
 part of rows
 
-pub proof fn rows_keep_pieces(lines: [Line], rows: [Row]) {
-  require rows.size == lines.size
-  require every at in 0..rows.size { rows[at].pieces == lines[at].pieces }
-  claim pieces_in(rows) == lines.flat_map(line => line.pieces)
+pub proof fn rows_keep_pieces(wrapped: [WrappedRow], rows: [Row]) {
+  require rows.size == wrapped.size
+  require every at in 0..rows.size { rows[at].pieces == wrapped[at].pieces }
+  claim pieces_in(rows) == wrapped.flat_map(each => each.pieces)
 
   if rows.size > 0 {
-    rows_keep_pieces(lines[..lines.size - 1], rows[..rows.size - 1])
+    rows_keep_pieces(wrapped[..wrapped.size - 1], rows[..rows.size - 1])
   }
 }
 
