@@ -198,33 +198,33 @@ fn ModelTable.without_silent(self, letters: Str) -> Text {
   text
 }
 
-fn ModelTable.signs_of(self, syllable: Str) -> List<Text> {
+fn ModelTable.symbols_of(self, syllable: Str) -> List<Text> {
   if syllable.is_empty() { return [] }
   naming = @cells.keys().filter(key => key.size > 1 and @without_silent(key) != key)
   if naming.filter(key => syllable.starts_with(key)).map(key => key.size).max() is some(named) {
     typed: List<Text> = [syllable[..named]]
-    return typed + @signs_of(syllable[named..])
+    return typed + @symbols_of(syllable[named..])
   }
 
-  if @without_silent(syllable[..1]).is_empty() { return @signs_of(syllable[1..]) }
+  if @without_silent(syllable[..1]).is_empty() { return @symbols_of(syllable[1..]) }
   seen = @without_silent(syllable)
   size = @cells.keys().filter(key => seen.starts_with(key)).map(key => key.size).max() else 1
   var end = size
   while @without_silent(syllable[..end]).size < size { end += 1 }
   first: List<Text> = [seen[..size]]
-  first + @signs_of(syllable[end..])
+  first + @symbols_of(syllable[end..])
 }
 
-fn ModelTable.reordered(self, signs: [Text]) -> List<Text> {
-  if signs.is_empty() { return [] }
+fn ModelTable.reordered(self, symbols: [Text]) -> List<Text> {
+  if symbols.is_empty() { return [] }
   rule = @reorderings.first_where(each => {
-    each.patterns.size <= signs.size and every at, pattern in each.patterns {
-      pattern == signs[at] or pattern == letter_of(signs[at]).kind
+    each.patterns.size <= symbols.size and every at, pattern in each.patterns {
+      pattern == symbols[at] or pattern == letter_of(symbols[at]).kind
     }
   })
 
   order = rule?.order else [0]
-  order.map(at => copy signs[at]) + @reordered(signs[order.size..])
+  order.map(at => copy symbols[at]) + @reordered(symbols[order.size..])
 }
 
 // A fault that depends on the table: its word, its problem and its character.
@@ -233,7 +233,7 @@ data ModelRow { cells: Text = "", letters: Text = "", faults: List<ModelFault> =
 
 // A row with just this syllable in it, which follows `before` in its word.
 fn ModelTable.piece(self, word_number: Int, before: Str, syllable: Str, width: Int) -> ModelRow {
-  signs = @signs_of(syllable)
+  symbols = @symbols_of(syllable)
   previous = copy kind_at_end(unaccented(before))
   follows = if previous == "nukta" { "nukta consonant" } else { previous }
   seen = @without_silent(syllable)
@@ -243,11 +243,11 @@ fn ModelTable.piece(self, word_number: Int, before: Str, syllable: Str, width: I
       and follows.words().has(each.after else previous)
   })
 
-  written = @reordered(signs).map(sign => copy @cells.get(sign) else @fault_mark).join("")
+  written = @reordered(symbols).map(symbol => copy @cells.get(symbol) else @fault_mark).join("")
   cells = "{insertion?.cells else ""}{written}"
-  var faults: List<ModelFault> = signs
-    .filter(sign => not @cells.has(sign))
-    .map(sign => (word_number, "no_rule", letter_of(sign).text))
+  var faults: List<ModelFault> = symbols
+    .filter(symbol => not @cells.has(symbol))
+    .map(symbol => (word_number, "no_rule", letter_of(symbol).text))
   if cells.char_count() <= width { return ModelRow { cells, letters: syllable, faults } }
 
   faults.push((word_number, "too_wide", letter_of(syllable).text))

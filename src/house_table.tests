@@ -66,7 +66,7 @@ test "a table has one fault mark, which a reader can feel" {
   expect parse("fault-mark 1\nfault-mark 2") fails :on_line(2, :second_fault_mark)
 }
 
-test "a reordering that would lose or repeat a sign is refused" {
+test "a reordering that would lose or repeat a symbol is refused" {
   order = each("", "->", "-> 1", "-> 1 1", "-> 1 3", "-> 0 1", "-> 2 1 2", "-> two one")
   expect parse("reorder consonant virama {order}") fails :on_line(1, :bad_order)
   expect parse("reorder ->") fails :on_line(1, :bad_order)

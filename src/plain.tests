@@ -49,7 +49,7 @@ test "a row isn't broken inside a conjunct that has an accent" {
   expect rows.map(row => braille.patterns(row.cells)) == ["⠝⠍", "⠈⠎⠞⠑"]
 }
 
-test "a syllable of any length keeps every sign" {
+test "a syllable of any length keeps every cell" {
   rows = typeset(sample_house(), "{"म्".repeat(500)}म", 1001)
   expect rows.map(row => braille.patterns(row.cells)) == ["{"⠈⠍".repeat(500)}⠍"]
 }

@@ -1,16 +1,16 @@
-// Puts a syllable's signs in the order that braille writes them, by the house's rules.
+// Puts a syllable's symbols in the order that braille writes them, by the house's rules.
 import ./characters { Character }
-import ./signs { Sign }
+import ./symbols { Symbol }
 import ./unicode_data { Kind }
 
-// A sign is of the kind of its first character, so a conjunct with its own cell is a consonant.
+// A symbol is of the kind of its first character, so a conjunct with its own cell is a consonant.
 pub type Pattern = of_kind(Kind) | exactly(List<Character>)
 
-// Signs that match the patterns are rewritten with the one at `order[0]` first, and so on.
+// Symbols that match the patterns are rewritten with the one at `order[0]` first, and so on.
 pub type Rule { patterns: List<Pattern>, order: List<Int> }
   claim @patterns.size > 0 and is_permutation(@order, range_list(0, @patterns.size))
 
-// Returns none for an order that would lose or repeat a sign.
+// Returns none for an order that would lose or repeat a symbol.
 pub fn Rule.of(take patterns: List<Pattern>, take order: List<Int>) -> Rule? {
   if patterns.is_empty() or order.sorted() != List.filled_by(patterns.size, at => at) {
     return none
@@ -19,30 +19,30 @@ pub fn Rule.of(take patterns: List<Pattern>, take order: List<Int>) -> Rule? {
   Rule { patterns, order }
 }
 
-// The first of these signs are the ones that the rule names, in its order.
-spec fn Rule.applies(self, signs: [Sign]) -> Bool {
-  @patterns.size <= signs.size and every at, pattern in @patterns {
+// The first of these symbols are the ones that the rule names, in its order.
+spec fn Rule.applies(self, symbols: [Symbol]) -> Bool {
+  @patterns.size <= symbols.size and every at, pattern in @patterns {
     match pattern {
-      :of_kind(kind) => signs[at].characters.size > 0 and signs[at].characters[0].kind == kind
-      :exactly(wanted) => signs[at].characters == wanted
+      :of_kind(kind) => symbols[at].characters.size > 0 and symbols[at].characters[0].kind == kind
+      :exactly(wanted) => symbols[at].characters == wanted
     }
   }
 }
 
-spec fn Rule.picks(self, signs: [Sign]) -> [Sign] { @order.filter_map(at => signs.get(at)) }
+spec fn Rule.picks(self, symbols: [Symbol]) -> [Symbol] { @order.filter_map(at => symbols.get(at)) }
 
-// At each sign the first rule that matches is applied, and the signs that it took aren't looked at
-// again.
-pub spec fn in_braille_order(rules: [Rule], signs: [Sign]) -> [Sign] {
-  decreases signs.size
+// At each symbol the first rule that matches is applied, and the symbols that it took aren't looked
+// at again.
+pub spec fn in_braille_order(rules: [Rule], symbols: [Symbol]) -> [Symbol] {
+  decreases symbols.size
 
-  first = signs.first() else return []
-  match rules.first_where(rule => rule.applies(signs)) {
+  first = symbols.first() else return []
+  match rules.first_where(rule => rule.applies(symbols)) {
     some(rule) => {
       size = rule.patterns.size
-      rule.picks(signs[..size]) + in_braille_order(rules, signs[size..])
+      rule.picks(symbols[..size]) + in_braille_order(rules, symbols[size..])
     }
-    none => [first] + in_braille_order(rules, signs[1..])
+    none => [first] + in_braille_order(rules, symbols[1..])
   }
 }
 
@@ -53,14 +53,14 @@ fn Pattern.matches(self, characters: [Character]) -> Bool {
   }
 }
 
-fn Rule.matches_start(self, signs: [Sign]) -> Bool {
-  claim result == @applies(signs)
+fn Rule.matches_start(self, symbols: [Symbol]) -> Bool {
+  claim result == @applies(symbols)
 
-  @patterns.size <= signs.size
-    and every at, pattern in @patterns { pattern.matches(signs[at].characters) }
+  @patterns.size <= symbols.size
+    and every at, pattern in @patterns { pattern.matches(symbols[at].characters) }
 }
 
-fn Rule.apply(self, matched: [Sign]) -> List<Sign> {
+fn Rule.apply(self, matched: [Symbol]) -> List<Symbol> {
   require matched.size == @patterns.size
   claim result == @picks(matched)
   claim is_permutation(result, matched)
@@ -71,7 +71,7 @@ fn Rule.apply(self, matched: [Sign]) -> List<Sign> {
 }
 
 // Picking items by a permutation of their positions gives a permutation of the items.
-proof fn picking_permutes(items: [Sign], order: [Int], picked: [Sign]) {
+proof fn picking_permutes(items: [Symbol], order: [Int], picked: [Symbol]) {
   require items.size > 0, is_permutation(order, range_list(0, items.size))
   require picked.size == order.size
   require every at in 0..order.size { items.get(order[at]) == picked[at] }
@@ -85,20 +85,20 @@ proof fn picking_permutes(items: [Sign], order: [Int], picked: [Sign]) {
   prove order.map(at => items.get(at) else items[0]) == picked
 }
 
-pub fn reorder(rules: [Rule], signs: [Sign]) -> List<Sign> {
-  claim result == in_braille_order(rules, signs)
-  claim is_permutation(result, signs)
+pub fn reorder(rules: [Rule], symbols: [Symbol]) -> List<Symbol> {
+  claim result == in_braille_order(rules, symbols)
+  claim is_permutation(result, symbols)
 
-  var reordered = List<Sign>(), at = 0
-  while at < signs.size {
-    invariant 0 <= at <= signs.size and is_permutation(reordered, signs[..at])
-    invariant reordered + in_braille_order(rules, signs[at..]) == in_braille_order(rules, signs)
+  var reordered = List<Symbol>(), at = 0
+  while at < symbols.size {
+    invariant 0 <= at <= symbols.size and is_permutation(reordered, symbols[..at])
+    invariant reordered + in_braille_order(rules, symbols[at..]) == in_braille_order(rules, symbols)
 
-    if rules.first_where(rule => rule.matches_start(signs[at..])) is some(rule) {
-      reordered.append(rule.apply(signs[at..at + rule.patterns.size]))
+    if rules.first_where(rule => rule.matches_start(symbols[at..])) is some(rule) {
+      reordered.append(rule.apply(symbols[at..at + rule.patterns.size]))
       at += rule.patterns.size
     } else {
-      reordered.push(signs[at])
+      reordered.push(symbols[at])
       at += 1
     }
   }

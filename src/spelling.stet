@@ -11,7 +11,7 @@ const colon = Character { value: ':', kind: :other }
 pub fn problem_at(line: [Character], at: Int) -> Problem? {
   require 0 <= at < line.size
 
-  // Two vowel signs in a row never pass.
+  // One vowel sign directly after another never passes.
   claim if at > 0 and line[at - 1].kind is :vowel_sign and line[at].kind is :vowel_sign {
     result is not none
   }

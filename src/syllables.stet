@@ -33,7 +33,7 @@ pub fn starts_syllable(line: [Character], at: Int) -> Bool {
 
   claim if line[at].kind is :space or (at > 0 and line[at - 1].kind is :space) { result }
 
-  // Any other letter or symbol begins a syllable, so a row can be broken there.
+  // Any other letter or punctuation begins a syllable, so a row can be broken there.
   claim if at == 0 or line[at].kind is :vowel | :other { result }
 
   if at == 0 or line[at - 1].kind is :space { return true }

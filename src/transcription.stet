@@ -6,9 +6,9 @@ import ./characters { Character, unaccented_kind_before }
 import ./faults { Fault }
 import ./house_table { HouseTable }
 import ./reordering
-import ./signs { Match, Sign }
 import ./spelling
 import ./syllables { Span }
+import ./symbols { Match, Symbol }
 import ./unicode_data { Kind }
 
 pub data Syllable { span: Span, starts_word: Bool, cells: List<Cell>, faults: List<Fault> }
@@ -26,13 +26,13 @@ pub spec fn starts_word(line: [Character], span: Span) -> Bool {
   (line.get(span.start - 1)?.kind else :space) is :space
 }
 
-// Any inserted cells, and then the cells of each sign, in the house's order.
+// Any inserted cells, and then the cells of each symbol, in the house's order.
 pub spec fn cells_for(house: HouseTable, line: [Character], span: Span) -> [Cell] {
   require span.end <= line.size
 
-  written = signs.signs_between(house, line, span.start, span.end)
+  written = symbols.symbols_between(house, line, span.start, span.end)
   reordered = reordering.in_braille_order(house.reorderings, written)
-  inserted_in(house, line, span) + reordered.flat_map(sign => cells_of(house, sign))
+  inserted_in(house, line, span) + reordered.flat_map(symbol => cells_of(house, symbol))
 }
 
 // Taking the silent characters out of a syllable changes none of its cells, unless a longer rule
@@ -47,22 +47,22 @@ pub proof fn silence_changes_no_cell(
   require span.end <= line.size and plain_span.end <= plain.size
   require plain[..plain_span.start] == line[..span.start]
   require plain[plain_span.start..plain_span.end]
-    == signs.without_silent(house, line[span.start..span.end])
-  require signs.has_no_naming_rule(house, line, span.start, span.end)
+    == symbols.without_silent(house, line[span.start..span.end])
+  require symbols.has_no_naming_rule(house, line, span.start, span.end)
   claim cells_for(house, line, span) == cells_for(house, plain, plain_span)
 
-  signs.silence_changes_no_sign(
+  symbols.silence_changes_no_symbol(
     house, line, span.start, span.end, plain, plain_span.start, plain_span.end,
   )
 }
 
 // A syllable that only has silent characters has no cells.
 pub proof fn silence_has_no_cells(house: HouseTable, line: [Character], span: Span) {
-  require signs.has_no_naming_rule(house, line, span.start, span.end)
+  require symbols.has_no_naming_rule(house, line, span.start, span.end)
   require every character in line[span.start..span.end] { house.is_silent(character) }
   claim cells_for(house, line, span).is_empty()
 
-  signs.silence_changes_no_sign(house, line, span.start, span.end, [], 0, 0)
+  symbols.silence_changes_no_symbol(house, line, span.start, span.end, [], 0, 0)
 }
 
 spec fn inserted_in(house: HouseTable, line: [Character], span: Span) -> [Cell] {
@@ -91,19 +91,19 @@ spec fn inserted_at(house: HouseTable, line: [Character], at: Size, first: Kind)
   house.inserted_cells(unaccented_kind_before(line, at) else :space, first)
 }
 
-spec fn cells_of(house: HouseTable, sign: Sign) -> [Cell] {
-  if sign.cells is some(cells) { cells } else { [house.fault_mark] }
+spec fn cells_of(house: HouseTable, symbol: Symbol) -> [Cell] {
+  if symbol.cells is some(cells) { cells } else { [house.fault_mark] }
 }
 
-// How many times the cell is among these signs' cells.
-spec fn count_in(house: HouseTable, all: [Sign], cell: Cell) -> Int {
-  all.sum(sign => cells_of(house, sign).count_of(cell))
+// How many times the cell is among these symbols' cells.
+spec fn count_in(house: HouseTable, all: [Symbol], cell: Cell) -> Int {
+  all.sum(symbol => cells_of(house, symbol).count_of(cell))
 }
 
 pub spec fn faults_for(house: HouseTable, line: [Character], span: Span) -> [Fault] {
   require span.end <= line.size
 
-  signs.matches_between(house, line, span.start, span.end)
+  symbols.matches_between(house, line, span.start, span.end)
     .flat_map(found => faults_of_match(line, found))
 }
 
@@ -111,7 +111,11 @@ spec fn faults_of_match(line: [Character], found: Match) -> [Fault] {
   opaque
   span = found.span
   range_list(span.start, span.end).flat_map(at => misspelling_at(line, at))
-    + if found.sign.cells is not none { [] } else { [Fault { at: span.start, problem: :no_rule }] }
+    + if found.symbol.cells is not none {
+      []
+    } else {
+      [Fault { at: span.start, problem: :no_rule }]
+    }
 }
 
 spec fn misspelling_at(line: [Character], at: Int) -> [Fault] {
@@ -125,7 +129,8 @@ spec fn misspelling_at(line: [Character], at: Int) -> [Fault] {
 // Some rule of the table matches the line at a place that includes this character.
 pub spec fn has_rule(house: HouseTable, line: [Character], at: Size) -> Bool {
   any span: Span {
-    span.start <= at < span.end <= line.size and signs.has_cells(house, line[span.start..span.end])
+    span.start <= at < span.end <= line.size
+      and symbols.has_cells(house, line[span.start..span.end])
   }
 }
 
@@ -162,8 +167,8 @@ fn transcribe_syllable(house: HouseTable, line: [Character], span: Span) -> Syll
   require span.end <= line.size
   claim result.span == span and is_transcribed(house, line, result)
 
-  // The cells of every sign are there once, however they're reordered.
-  spec as_written = signs.signs_between(house, line, span.start, span.end)
+  // The cells of every symbol are there once, however they're reordered.
+  spec as_written = symbols.symbols_between(house, line, span.start, span.end)
   claim every cell: Cell {
     result.cells.count_of(cell)
       == inserted_in(house, line, span).count_of(cell) + count_in(house, as_written, cell)
@@ -176,11 +181,11 @@ fn transcribe_syllable(house: HouseTable, line: [Character], span: Span) -> Syll
 
   claim every at in span.start..span.end { is_reported(house, line, at, result.faults) }
 
-  matches = signs.matches_in(house, line, span)
+  matches = symbols.matches_in(house, line, span)
   faults = matches.flat_map(found => faults_in(line, found))
   prove every at in span.start..span.end { is_reported(house, line, at, faults) }
 
-  written = signs.signs_of(house, matches)
+  written = symbols.symbols_of(house, matches)
   reordered = reordering.reorder(house.reorderings, written)
   previous = unaccented_kind_before(line, span.start) else :space
   first = line[span.start..span.end].first_where(each => not house.is_silent(each))?.kind
@@ -190,11 +195,11 @@ fn transcribe_syllable(house: HouseTable, line: [Character], span: Span) -> Syll
     []
   }
 
-  for at, sign in reordered {
+  for at, symbol in reordered {
     invariant cells
       == inserted_in(house, line, span) + reordered[..at].flat_map(each => cells_of(house, each))
 
-    if sign.cells is some(own) { cells.extend(own) } else { cells.push(house.fault_mark) }
+    if symbol.cells is some(own) { cells.extend(own) } else { cells.push(house.fault_mark) }
   }
 
   proof reordering_keeps_cells(house, written, reordered)
@@ -210,7 +215,7 @@ fn faults_in(line: [Character], found: Match) -> List<Fault> {
   require found.span.end <= line.size
   claim result == faults_of_match(line, found)
   claim result.has(Fault { at: found.span.start, problem: :no_rule })
-    or found.sign.cells is not none
+    or found.symbol.cells is not none
   claim every at in found.span.start..found.span.end {
     if spelling.problem_at(line, at) is some(problem) { result.has(Fault { at, problem }) }
   }
@@ -223,7 +228,7 @@ fn faults_in(line: [Character], found: Match) -> List<Fault> {
     if spelling.problem_at(line, at) is some(problem) { faults.push(Fault { at, problem }) }
   }
 
-  if found.sign.cells is none {
+  if found.symbol.cells is none {
     faults.push(Fault { at: found.span.start, problem: :no_rule })
   }
 

@@ -87,7 +87,7 @@ test "a reordering moves the mark of a character that has no rule" {
   expect braille_of("त्", virama_first) == "⠈⠔"
 }
 
-test "a reordering can name one sign" {
+test "a reordering can name one symbol" {
   expect braille_of("कि क्", "reorder consonant U+093F -> 2 1") == "⠊⠅ ⠅⠈"
 }
 

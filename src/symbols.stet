@@ -1,5 +1,5 @@
-// Divides a syllable into signs: the runs of characters that the table has cells for.
-part proofs/signs
+// Divides a syllable into symbols: the runs of characters that the table has cells for.
+part proofs/symbols
 
 import ./braille { Cell }
 import ./characters { Character }
@@ -7,10 +7,10 @@ import ./house_table { HouseTable }
 import ./syllables { Span }
 
 // The characters of one cell rule, with its cells, or one character that has none.
-pub data Sign { characters: [Character], cells: [Cell]? }
+pub data Symbol { characters: [Character], cells: [Cell]? }
 
-// A sign, and where it is in its line. The span has any silent characters that were looked past.
-pub data Match { span: Span, sign: Sign }
+// A symbol, and where it is in its line. The span has any silent characters that were looked past.
+pub data Match { span: Span, symbol: Symbol }
 
 pub spec fn without_silent(house: HouseTable, run: [Character]) -> [Character] {
   run.filter(character => not house.is_silent(character))
@@ -38,14 +38,14 @@ pub spec fn has_cells(house: HouseTable, run: [Character]) -> Bool {
   house.cells.has(run) or house.cells.has(without_silent(house, run))
 }
 
-// The sign has the table's own cells for the characters in its span, or is one that has none.
+// The symbol has the table's own cells for the characters in its span, or is one that has none.
 pub spec fn follows_table(house: HouseTable, line: [Character], found: Match) -> Bool {
   if found.span.end > line.size { return false }
   run = line[found.span.start..found.span.end]
-  sign = found.sign
-  (sign.characters == run or sign.characters == without_silent(house, run))
-    and sign.cells == house.cells.get(sign.characters)
-    and (sign.cells is not none or (run.size == 1 and sign.characters == run))
+  symbol = found.symbol
+  (symbol.characters == run or symbol.characters == without_silent(house, run))
+    and symbol.cells == house.cells.get(symbol.characters)
+    and (symbol.cells is not none or (run.size == 1 and symbol.characters == run))
 }
 
 // Of the rules that match at the start of `rest`, the longest that names a silent character, or
@@ -59,7 +59,7 @@ spec fn first_match(house: HouseTable, line: [Character], rest: Span) -> Match {
   run = line[rest.start..rest.end]
   if run.size == 1 or names_silent(house, run) { return match_of(house, rest, run) }
   shorter = first_match(house, line, Span { start: rest.start, end: rest.end - 1 })
-  if names_silent(house, shorter.sign.characters) or house.is_silent(line[rest.end - 1]) {
+  if names_silent(house, shorter.symbol.characters) or house.is_silent(line[rest.end - 1]) {
     return shorter
   }
 
@@ -68,7 +68,7 @@ spec fn first_match(house: HouseTable, line: [Character], rest: Span) -> Match {
 }
 
 fn match_of(house: HouseTable, span: Span, characters: [Character]) -> Match {
-  Match { span, sign: Sign { characters, cells: house.cells.get(characters) } }
+  Match { span, symbol: Symbol { characters, cells: house.cells.get(characters) } }
 }
 
 // The matches from `start` up to `end`, each of which begins where the one before it ends.
@@ -121,7 +121,7 @@ fn best_match(house: HouseTable, line: [Character], rest: Span) -> Match {
   typed = longest_as_typed(house, line, rest)
   var best = match_of(house, typed, line[start..typed.end])
   proof typed_is_first(house, line, typed)
-  if best.sign.characters.any(character => house.is_silent(character)) {
+  if best.symbol.characters.any(character => house.is_silent(character)) {
     proof match_is_settled(house, line, rest, typed.end)
     return best
   }
@@ -133,11 +133,11 @@ fn best_match(house: HouseTable, line: [Character], rest: Span) -> Match {
     return best
   }
 
-  var seen = copy best.sign.characters
+  var seen = copy best.symbol.characters
   for at in typed.end..rest.end {
     invariant seen == without_silent(house, line[start..at])
     invariant best == first_match(house, line, Span { start, end: at })
-    invariant not has_silent(house, best.sign.characters)
+    invariant not has_silent(house, best.symbol.characters)
 
     if seen.size >= house.longest_key {
       proof match_is_settled(house, line, rest, at)
@@ -169,26 +169,31 @@ fn longest_as_typed(house: HouseTable, line: [Character], rest: Span) -> Span {
   Span { start, end: start + 1 }
 }
 
-// A silent character that's a sign by itself isn't set, so reorderings don't see it.
-spec fn sign_to_set(house: HouseTable, found: Match) -> Sign? {
-  if found.sign.characters is [only] and house.is_silent(only) { none } else { found.sign }
+// A silent character that's a symbol by itself isn't set, so reorderings don't see it.
+spec fn symbol_to_set(house: HouseTable, found: Match) -> Symbol? {
+  if found.symbol.characters is [only] and house.is_silent(only) { none } else { found.symbol }
 }
 
-pub spec fn signs_between(house: HouseTable, line: [Character], start: Size, end: Size) -> [Sign] {
+pub spec fn symbols_between(
+  house: HouseTable,
+  line: [Character],
+  start: Size,
+  end: Size,
+) -> [Symbol] {
   require end <= line.size
 
-  matches_between(house, line, start, end).filter_map(found => sign_to_set(house, found))
+  matches_between(house, line, start, end).filter_map(found => symbol_to_set(house, found))
 }
 
-pub fn signs_of(house: HouseTable, take matches: List<Match>) -> List<Sign> {
-  claim result == (old matches).filter_map(found => sign_to_set(house, found))
+pub fn symbols_of(house: HouseTable, take matches: List<Match>) -> List<Symbol> {
+  claim result == (old matches).filter_map(found => symbol_to_set(house, found))
 
-  var signs = List<Sign>()
+  var symbols = List<Symbol>()
   for found in take matches {
-    if found.sign.characters.size != 1 or not house.is_silent(found.sign.characters[0]) {
-      signs.push(take found.sign)
+    if found.symbol.characters.size != 1 or not house.is_silent(found.symbol.characters[0]) {
+      symbols.push(take found.symbol)
     }
   }
 
-  signs
+  symbols
 }

@@ -1,4 +1,4 @@
-part of signs
+part of symbols
 
 // No rule matches the start of `rest` as it was typed, and ends after `end`.
 spec fn has_no_longer_rule(house: HouseTable, line: [Character], rest: Span, end: Int) -> Bool {
@@ -23,7 +23,7 @@ proof fn match_is_settled(house: HouseTable, line: [Character], rest: Span, end:
   require has_no_longer_rule(house, line, rest, end)
   require names_silent(
     house,
-    first_match(house, line, Span { start: rest.start, end }).sign.characters,
+    first_match(house, line, Span { start: rest.start, end }).symbol.characters,
   )
     or without_silent(house, line[rest.start..end]).size >= house.longest_key
     or not has_silent(house, line[rest.start..min(rest.end, end + house.longest_key)])
@@ -46,8 +46,8 @@ proof fn silence_splits(house: HouseTable, line: [Character], start: Int, middle
     == without_silent(house, line[start..middle]) + without_silent(house, line[middle..end])
 }
 
-// A run has the same signs without its silent characters, unless a longer rule names one of them.
-pub proof fn silence_changes_no_sign(
+// A run has the same symbols without its silent characters, unless a longer rule names one of them.
+pub proof fn silence_changes_no_symbol(
   house: HouseTable,
   line: [Character],
   start: Size,
@@ -60,8 +60,8 @@ pub proof fn silence_changes_no_sign(
   require plain[plain_start..plain_end] == without_silent(house, line[start..end])
   require has_no_naming_rule(house, line, start, end)
   decreases end - start
-  claim signs_between(house, line, start, end)
-    == signs_between(house, plain, plain_start, plain_end)
+  claim symbols_between(house, line, start, end)
+    == symbols_between(house, plain, plain_start, plain_end)
 
   if start < end {
     rest = Span { start, end }
@@ -70,12 +70,12 @@ pub proof fn silence_changes_no_sign(
     silence_splits(house, line, start, found.span.end, end)
     if house.is_silent(line[start]) {
       silent_is_first(house, line, rest)
-      silence_changes_no_sign(house, line, start + 1, end, plain, plain_start, plain_end)
+      silence_changes_no_symbol(house, line, start + 1, end, plain, plain_start, plain_end)
     } else {
       plain_rest = Span { start: plain_start, end: plain_end }
-      first_signs_agree(house, line, rest, plain, plain_rest)
+      first_symbols_agree(house, line, rest, plain, plain_rest)
       next = first_match(house, plain, plain_rest).span.end
-      silence_changes_no_sign(house, line, found.span.end, end, plain, next, plain_end)
+      silence_changes_no_symbol(house, line, found.span.end, end, plain, next, plain_end)
     }
   }
 }
@@ -85,14 +85,14 @@ proof fn silent_is_first(house: HouseTable, line: [Character], rest: Span) {
   require has_no_naming_rule(house, line, rest.start, rest.end)
   decreases rest.end
   claim first_match(house, line, rest).span.end == rest.start + 1
-  claim first_match(house, line, rest).sign.characters == [line[rest.start]]
+  claim first_match(house, line, rest).symbol.characters == [line[rest.start]]
 
   if rest.end > rest.start + 1 {
     silent_is_first(house, line, Span { start: rest.start, end: rest.end - 1 })
   }
 }
 
-proof fn first_signs_agree(
+proof fn first_symbols_agree(
   house: HouseTable,
   line: [Character],
   rest: Span,
@@ -108,9 +108,9 @@ proof fn first_signs_agree(
 
   spec found = first_match(house, line, rest)
   spec plain_found = first_match(house, plain, plain_rest)
-  claim found.sign == plain_found.sign
-  claim found.sign.characters == without_silent(house, line[rest.start..found.span.end])
-  claim found.sign.characters == plain[plain_rest.start..plain_found.span.end]
+  claim found.symbol == plain_found.symbol
+  claim found.symbol.characters == without_silent(house, line[rest.start..found.span.end])
+  claim found.symbol.characters == plain[plain_rest.start..plain_found.span.end]
 
   run = plain[plain_rest.start..plain_rest.end]
   prove without_silent(house, run) == run
@@ -118,10 +118,10 @@ proof fn first_signs_agree(
     shorter = Span { start: rest.start, end: rest.end - 1 }
     silence_splits(house, line, rest.start, shorter.end, rest.end)
     if house.is_silent(line[shorter.end]) {
-      first_signs_agree(house, line, shorter, plain, plain_rest)
+      first_symbols_agree(house, line, shorter, plain, plain_rest)
     } else {
       plain_shorter = Span { start: plain_rest.start, end: plain_rest.end - 1 }
-      first_signs_agree(house, line, shorter, plain, plain_shorter)
+      first_symbols_agree(house, line, shorter, plain, plain_shorter)
     }
   }
 }
