@@ -6,6 +6,7 @@ import ./layout { WrappedRow }
 import ./pieces { Piece, pieces_of }
 import ./reading
 import ./rows { Row, breaks_well, pieces_in, row_of, rows_keep_pieces, shows_its_pieces }
+import ./word_widths { cells_in_all_marks, cells_in_first_word, width_with_all_marks }
 
 pub type Style = paragraph | chapter | section
 
@@ -123,12 +124,12 @@ fn paragraph(pieces: [Piece], width: Width) -> Block {
   require pieces.size > 0
   proved require every piece in pieces { piece.syllable.cells.size <= width }
   claim pieces_in(result.rows) == pieces and is_set(result, width)
-  spec opening = layout.first_word(pieces) + layout.all_marks(pieces[1..])
+  spec opening = cells_in_first_word(pieces) + cells_in_all_marks(pieces[1..])
   claim every at, row in result.rows {
     indent_of(row) == if at == 0 and 2 + opening <= width { 2 } else { 0 }
   }
 
-  has_room = layout.marked_width(pieces) <= width - paragraph_indent
+  has_room = width_with_all_marks(pieces) <= width - paragraph_indent
   indent = if has_room { paragraph_indent } else { 0 }
   wrapped = layout.wrap(pieces, width, indent)
   rows = List.filled_by(wrapped.size, at => {

@@ -3,6 +3,10 @@ part proofs/layout
 
 import ./braille { Cell, Width }
 import ./pieces { Piece }
+import ./word_widths {
+  cells_in_all_marks, cells_in_first_word, cells_in_marks_that_fit, cells_left_in_word,
+  width_with_blank, width_with_marks_that_fit, width_without_marks,
+}
 
 // The pieces that go on one row, and their cells before any indent.
 pub type WrappedRow { pub readonly pieces: [Piece], pub readonly cells: List<Cell> }
@@ -43,8 +47,8 @@ pub spec fn breaks_well(rows: [List<Piece>], rest: [Piece], width: Width) -> Boo
 spec fn may_break(row: [Piece], rest: [Piece], width: Width) -> Bool {
   first = rest.first() else return false
   size = first.syllable.cells.size
-  is_last = is_mid_word(row) and size > 0 and rest_of_word(rest[1..]) == 0
-  marks = if is_last { marks_within(rest[1..], width - size) } else { 0 }
+  is_last = is_mid_word(row) and size > 0 and cells_left_in_word(rest[1..]) == 0
+  marks = if is_last { cells_in_marks_that_fit(rest[1..], width - size) } else { 0 }
   first.syllable.starts_word
     or (not has_second_word(row) and joined(row).size + size + marks > width)
 }
@@ -52,22 +56,22 @@ spec fn may_break(row: [Piece], rest: [Piece], width: Width) -> Bool {
 // A mark only starts a row if no row could hold it with what it follows.
 spec fn keeps_mark(row: [Piece], rest: [Piece], width: Width) -> Bool {
   if rest.first() is some(first) and first.syllable.starts_word and first.starts_mark {
-    unbroken_end(row) + 1 + first_word(rest) > width
+    cells_tied_to_mark(row) + 1 + cells_in_first_word(rest) > width
   }
 }
 
-// The number of cells that a mark after this row would follow. That's its last word and any marks
-// since, or just the last syllable that shows of a word that was broken onto this row.
-spec fn unbroken_end(row: [Piece]) -> Int {
+// The number of cells that a mark after this row has to stay with. That's its last word and any
+// marks since, or just the last syllable that shows of a word that was broken onto this row.
+spec fn cells_tied_to_mark(row: [Piece]) -> Int {
   claim 0 <= result <= joined(row).size
 
   last = row.last() else return 0
   before = row[..row.size - 1]
   size = last.syllable.cells.size
   if last.syllable.starts_word {
-    if last.starts_mark and before.size > 0 { unbroken_end(before) + 1 + size } else { size }
+    if last.starts_mark and before.size > 0 { cells_tied_to_mark(before) + 1 + size } else { size }
   } else {
-    if is_mid_word(before) and size > 0 { size } else { unbroken_end(before) + size }
+    if is_mid_word(before) and size > 0 { size } else { cells_tied_to_mark(before) + size }
   }
 }
 
@@ -79,54 +83,14 @@ spec fn has_second_word(row: [Piece]) -> Bool {
   any at in 1..row.size { row[at].syllable.starts_word }
 }
 
-// The number of cells before the next word starts.
-spec fn rest_of_word(pieces: [Piece]) -> Int {
-  claim result >= 0
-  claim result
-    == pieces[..pieces.find_where(each => each.syllable.starts_word) else pieces.size].sum(
-      each => each.syllable.cells.size
-    )
-
-  first = pieces.first() else return 0
-  if first.syllable.starts_word { 0 } else { first.syllable.cells.size + rest_of_word(pieces[1..]) }
-}
-
-// The number of cells in the first word.
-pub spec fn first_word(pieces: [Piece]) -> Int {
-  first = pieces.first() else return 0
-  first.syllable.cells.size + rest_of_word(pieces[1..])
-}
-
-// The number of cells, with their blanks, in as many of the marks after this word as fit in `room`.
-spec fn marks_within(pieces: [Piece], room: Int) -> Int {
-  claim 0 <= result <= max(room, 0)
-
-  first = pieces.first() else return 0
-  if not first.syllable.starts_word { return marks_within(pieces[1..], room) }
-  mark = 1 + first_word(pieces)
-  if first.starts_mark and mark <= room { mark + marks_within(pieces[1..], room - mark) } else { 0 }
-}
-
-// The same for all of its marks.
-pub spec fn all_marks(pieces: [Piece]) -> Int {
-  claim result >= 0
-
-  spec end =
-    pieces.find_where(each => each.syllable.starts_word and not each.starts_mark) else pieces.size
-  claim rest_of_word(pieces) + result == pieces[..end].sum(each => spaced_size(each))
-
-  first = pieces.first() else return 0
-  if not first.syllable.starts_word { return all_marks(pieces[1..]) }
-  if first.starts_mark { 1 + first_word(pieces) + all_marks(pieces[1..]) } else { 0 }
-}
-
 // A word that doesn't fit starts a new row, and is only broken if it's wider than that too.
 // Its closing marks have to fit with it, or with its last syllable if it's broken.
 // The first row leaves room for an indent. No syllables give one empty row.
 pub fn wrap(pieces: [Piece], width: Width, indent: Size = 0) -> List<WrappedRow> {
   proved require every piece in pieces { piece.syllable.cells.size <= width }
   proved require indent == 0
-    or (pieces.size > 0 and indent + first_word(pieces) + all_marks(pieces[1..]) <= width)
+    or (pieces.size > 0
+      and indent + cells_in_first_word(pieces) + cells_in_all_marks(pieces[1..]) <= width)
   claim every row in result { row.cells.size <= width }
   claim result.size > 0 and indent + result[0].cells.size <= width
   claim result.flat_map(row => row.pieces) == pieces
@@ -157,9 +121,14 @@ pub fn wrap(pieces: [Piece], width: Width, indent: Size = 0) -> List<WrappedRow>
 
     // A word that follows another, or an indent, has room for the rest of it. If an indent is
     // followed by the middle of a word, its marks have room too, so it isn't taken for broken.
-    invariant if has_second_word(pieces[start..at]) { used + rest_of_word(pieces[at..]) <= width }
+    invariant if has_second_word(pieces[start..at]) {
+      used + cells_left_in_word(pieces[at..]) <= width
+    }
+
     invariant if at > 0 and start == 0 and indent > 0 {
-      used + rest_of_word(pieces[at..]) + (if has_word { 0 } else { all_marks(pieces[at..]) })
+      used
+          + cells_left_in_word(pieces[at..])
+          + (if has_word { 0 } else { cells_in_all_marks(pieces[at..]) })
         <= width
     }
 
@@ -182,7 +151,7 @@ pub fn wrap(pieces: [Piece], width: Width, indent: Size = 0) -> List<WrappedRow>
     }
 
     if at == 0 and indent > 0 {
-      proof within_all_marks(pieces[1..], width - first_word(pieces))
+      proof within_all_marks(pieces[1..], width - cells_in_first_word(pieces))
     }
 
     if syllable.starts_word { has_word = true }
@@ -197,70 +166,33 @@ pub fn wrap(pieces: [Piece], width: Width, indent: Size = 0) -> List<WrappedRow>
 // The cells that have to be free for the first of these syllables to follow others on a row.
 fn room_needed(pieces: [Piece], has_word: Bool, width: Width) -> Int {
   require pieces.size > 0
-  claim result == room_for(pieces, has_word, width)
+  claim result == expected_room(pieces, has_word, width)
 
   first = pieces[0]
   if not first.syllable.starts_word {
     carries_marks = not has_word and ends_word(pieces)
-    return if carries_marks { kept_width(pieces, width) } else { first.syllable.cells.size }
+    return if carries_marks {
+      width_with_marks_that_fit(pieces, width)
+    } else {
+      first.syllable.cells.size
+    }
   }
 
   // If a mark can stay with its word, that has left room for it.
-  1 + if first.starts_mark { word_width(pieces) } else { kept_width(pieces, width) }
-}
-
-// The number of cells in the word that these syllables begin with.
-fn word_width(pieces: [Piece]) -> Int {
-  require pieces.size > 0
-  claim result == first_word(pieces)
-
-  rest = pieces[1..]
-  end = rest.find_where(piece => piece.syllable.starts_word) else rest.size
-  pieces[0].syllable.cells.size + rest[..end].sum(piece => piece.syllable.cells.size)
+  1
+    + if first.starts_mark {
+      width_without_marks(pieces)
+    } else {
+      width_with_marks_that_fit(pieces, width)
+    }
 }
 
 // The first of these syllables is the last in its word that has cells.
 fn ends_word(pieces: [Piece]) -> Bool {
   require pieces.size > 0
-  claim result == (pieces[0].syllable.cells.size > 0 and rest_of_word(pieces[1..]) == 0)
+  claim result == (pieces[0].syllable.cells.size > 0 and cells_left_in_word(pieces[1..]) == 0)
 
   if pieces[0].syllable.cells.is_empty() { return false }
   next = pieces[1..].first_where(each => each.syllable.starts_word or each.syllable.cells.size > 0)
   next?.syllable.starts_word else true
-}
-
-// The number of cells in the first word, and in as many of its marks as one row can hold with it.
-fn kept_width(pieces: [Piece], width: Width) -> Int {
-  require pieces.size > 0
-  claim result == first_word(pieces) + marks_within(pieces[1..], width - first_word(pieces))
-
-  var kept = word_width(pieces)
-  for at in 1..pieces.size {
-    invariant kept + marks_within(pieces[at..], width - kept)
-      == first_word(pieces) + marks_within(pieces[1..], width - first_word(pieces))
-
-    if not pieces[at].syllable.starts_word { continue }
-    if not pieces[at].starts_mark { break }
-    mark = 1 + word_width(pieces[at..])
-    if mark > width - kept { break }
-    kept += mark
-  }
-
-  kept
-}
-
-// The number of cells in the first word and all of its marks.
-pub fn marked_width(pieces: [Piece]) -> Int {
-  require pieces.size > 0
-  claim result == first_word(pieces) + all_marks(pieces[1..])
-
-  rest = pieces[1..]
-  end = rest.find_where(piece => piece.syllable.starts_word and not piece.starts_mark)
-    else rest.size
-  pieces[0].syllable.cells.size + rest[..end].sum(piece => spaced_size(piece))
-}
-
-// The piece's cells, and the blank before it if it starts a word.
-fn spaced_size(piece: Piece) -> Int {
-  piece.syllable.cells.size + if piece.syllable.starts_word { 1 } else { 0 }
 }

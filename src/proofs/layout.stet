@@ -1,11 +1,11 @@
 part of layout
 
 // What `room_needed` returns.
-spec fn room_for(rest: [Piece], has_word: Bool, width: Width) -> Int {
+spec fn expected_room(rest: [Piece], has_word: Bool, width: Width) -> Int {
   first = rest.first() else return 0
   size = first.syllable.cells.size
-  word = first_word(rest)
-  kept = word + marks_within(rest[1..], width - word)
+  word = cells_in_first_word(rest)
+  kept = word + cells_in_marks_that_fit(rest[1..], width - word)
   if first.syllable.starts_word {
     return 1 + if first.starts_mark { word } else { kept }
   }
@@ -16,22 +16,25 @@ spec fn room_for(rest: [Piece], has_word: Bool, width: Width) -> Int {
 // The row has room for every mark that would fit if its end were moved to a new row. That isn't
 // settled for a broken word until its last syllable is set.
 spec fn has_room_for_marks(row: [Piece], rest: [Piece], used: Int, width: Width) -> Bool {
-  held = unbroken_end(row)
-  word = rest_of_word(rest)
+  held = cells_tied_to_mark(row)
+  word = cells_left_in_word(rest)
   held == used
     or (is_mid_word(row) and word > 0)
-    or used + word + marks_within(rest, width - held - word) <= width
+    or used + word + cells_in_marks_that_fit(rest, width - held - word) <= width
 }
 
 proof fn break_is_good(row: [Piece], rest: [Piece], used: Int, width: Width) {
   require row.size > 0 and rest.size > 0 and used <= width
   require has_room_for_marks(row, rest, used, width)
   require (used == joined(row).size and not has_second_word(row))
-    or used + rest_of_word(rest) + (if is_mid_word(row) { all_marks(rest) } else { 0 }) <= width
-  require room_for(rest, not is_mid_word(row), width) > width - used
+    or used
+        + cells_left_in_word(rest)
+        + (if is_mid_word(row) { cells_in_all_marks(rest) } else { 0 })
+      <= width
+  require expected_room(rest, not is_mid_word(row), width) > width - used
   claim may_break(row, rest, width) and keeps_mark(row, rest, width)
 
-  within_all_marks(rest[1..], width - first_word(rest))
+  within_all_marks(rest[1..], width - cells_in_first_word(rest))
 }
 
 proof fn one_more_row(rows: [List<Piece>], pieces: [Piece], start: Int, at: Int, width: Width) {
@@ -45,21 +48,21 @@ proof fn one_more_row(rows: [List<Piece>], pieces: [Piece], start: Int, at: Int,
 proof fn room_is_kept(pieces: [Piece], start: Int, at: Int, used: Int, width: Width) {
   require 0 <= start < at < pieces.size
   require has_room_for_marks(pieces[start..at], pieces[at..], used, width)
-  require room_for(pieces[at..], not is_mid_word(pieces[start..at]), width) <= width - used
-  require unbroken_end(pieces[start..at]) <= used
+  require expected_room(pieces[at..], not is_mid_word(pieces[start..at]), width) <= width - used
+  require cells_tied_to_mark(pieces[start..at]) <= used
   claim has_room_for_marks(
     pieces[start..at + 1],
     pieces[at + 1..],
-    used + spaced_size(pieces[at]),
+    used + width_with_blank(pieces[at]),
     width,
   )
 }
 
 proof fn within_all_marks(pieces: [Piece], room: Int) {
-  claim marks_within(pieces, room) <= all_marks(pieces)
+  claim cells_in_marks_that_fit(pieces, room) <= cells_in_all_marks(pieces)
 
   if pieces.size > 0 {
     within_all_marks(pieces[1..], room)
-    within_all_marks(pieces[1..], room - 1 - first_word(pieces))
+    within_all_marks(pieces[1..], room - 1 - cells_in_first_word(pieces))
   }
 }
