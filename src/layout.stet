@@ -38,8 +38,12 @@ fn WrappedRow.new(pieces: [Piece]) -> WrappedRow {
 pub spec fn breaks_well(rows: [List<Piece>], rest: [Piece], width: Width) -> Bool {
   last = rows.last() else return true
   (rows.size == 1 or last.size > 0)
-    and (rest.is_empty() or (may_break(last, rest, width) and keeps_mark(last, rest, width)))
+    and ends_well(last, rest, width)
     and breaks_well(rows[..rows.size - 1], last + rest, width)
+}
+
+spec fn ends_well(row: [Piece], rest: [Piece], width: Width) -> Bool {
+  rest.is_empty() or (may_break(row, rest, width) and keeps_mark(row, rest, width))
 }
 
 // A word is only broken if it has a row to itself, and its next syllable still doesn't fit. If
@@ -83,14 +87,20 @@ spec fn has_second_word(row: [Piece]) -> Bool {
   any at in 1..row.size { row[at].syllable.starts_word }
 }
 
+// An indent has to leave room for the first word and all its marks, so it never parts or breaks
+// them.
+spec fn may_indent(pieces: [Piece], width: Width, indent: Size) -> Bool {
+  indent == 0
+    or (pieces.size > 0
+      and indent + cells_in_first_word(pieces) + cells_in_all_marks(pieces[1..]) <= width)
+}
+
 // A word that doesn't fit starts a new row, and is only broken if it's wider than that too.
 // Its closing marks have to fit with it, or with its last syllable if it's broken.
 // The first row leaves room for an indent. No syllables give one empty row.
 pub fn wrap(pieces: [Piece], width: Width, indent: Size = 0) -> List<WrappedRow> {
   proved require every piece in pieces { piece.syllable.cells.size <= width }
-  proved require indent == 0
-    or (pieces.size > 0
-      and indent + cells_in_first_word(pieces) + cells_in_all_marks(pieces[1..]) <= width)
+  proved require may_indent(pieces, width, indent)
   claim every row in result { row.cells.size <= width }
   claim result.size > 0 and indent + result[0].cells.size <= width
   claim result.flat_map(row => row.pieces) == pieces
@@ -102,65 +112,52 @@ pub fn wrap(pieces: [Piece], width: Width, indent: Size = 0) -> List<WrappedRow>
 
   claim breaks_well(result.map(row => row.pieces), [], width)
 
-  // The row that's being filled begins at `start`, and has `used` cells so far. Until a word
-  // starts on it, it holds the rest of a broken one.
-  var rows = List<WrappedRow>(), start = 0, used = Int(indent), has_word = false
-  for at, piece in pieces {
-    invariant 0 <= start <= at
-      and used == (if start == 0 { indent } else { 0 }) + joined(pieces[start..at]).size
-    invariant rows.flat_map(row => row.pieces) == pieces[..start]
-    invariant used <= width and (start < at or at == 0) and (start == 0) == rows.is_empty()
-    invariant has_word == not is_mid_word(pieces[start..at])
+  if pieces.is_empty() { return [WrappedRow(pieces)] }
 
-    // The finished rows are already as the claims have them.
+  var start = count_on_row(pieces, width, indent)
+  var rows: List<WrappedRow> = [WrappedRow(pieces[..start])]
+  while start < pieces.size {
+    invariant start <= pieces.size and rows.flat_map(row => row.pieces) == pieces[..start]
     invariant every row in rows { row.pieces.size > 0 and row.cells.size <= width }
-    invariant rows.is_empty() or indent + rows[0].cells.size <= width
 
-    // Each of their breaks is judged by all the pieces after it, so later rows can't spoil one.
+    // Each break is judged by all the pieces after it, so later rows can't spoil one.
     invariant breaks_well(rows.map(row => row.pieces), pieces[start..], width)
 
-    // A word that follows another, or an indent, has room for the rest of it. If an indent is
-    // followed by the middle of a word, its marks have room too, so it isn't taken for broken.
-    invariant if has_second_word(pieces[start..at]) {
-      used + cells_left_in_word(pieces[at..]) <= width
-    }
-
-    invariant if at > 0 and start == 0 and indent > 0 {
-      used
-          + cells_left_in_word(pieces[at..])
-          + (if has_word { 0 } else { cells_in_all_marks(pieces[at..]) })
-        <= width
-    }
-
-    // Moving the end of this row to the next wouldn't make room for any more of its marks.
-    invariant at == start or has_room_for_marks(pieces[start..at], pieces[at..], used, width)
-
-    syllable = piece.syllable
-    needed = room_needed(pieces[at..], has_word, width)
-    if at > start and needed > width - used {
-      proof break_is_good(pieces[start..at], pieces[at..], used, width)
-      proof one_more_row(rows.map(row => row.pieces), pieces, start, at, width)
-      rows.push(WrappedRow(pieces[start..at]))
-      start = at
-      used = 0
-      has_word = false
-    }
-
-    if at > start {
-      proof room_is_kept(pieces, start, at, used, width)
-    }
-
-    if at == 0 and indent > 0 {
-      proof within_all_marks(pieces[1..], width - cells_in_first_word(pieces))
-    }
-
-    if syllable.starts_word { has_word = true }
-    if syllable.starts_word and at > start { used += 1 }
-    used += syllable.cells.size
+    end = start + count_on_row(pieces[start..], width, 0)
+    proof one_more_row(rows.map(row => row.pieces), pieces, start, end, width)
+    rows.push(WrappedRow(pieces[start..end]))
+    start = end
   }
 
-  rows.push(WrappedRow(pieces[start..]))
   rows
+}
+
+// How many of these pieces go on a row that begins with the first of them, after the indent.
+fn count_on_row(pieces: [Piece], width: Width, indent: Size) -> Int {
+  require pieces.size > 0
+  proved require pieces[0].syllable.cells.size <= width and may_indent(pieces, width, indent)
+  claim 0 < result <= pieces.size and indent + joined(pieces[..result]).size <= width
+  claim ends_well(pieces[..result], pieces[result..], width)
+
+  // Until a word starts on the row, it holds the rest of a broken one.
+  var used = indent + pieces[0].syllable.cells.size, has_word = pieces[0].syllable.starts_word
+  proof first_piece_leaves_room(pieces, width, indent)
+  for at in 1..pieces.size {
+    invariant used == indent + joined(pieces[..at]).size and used <= width
+    invariant has_word == not is_mid_word(pieces[..at])
+    invariant leaves_room(pieces[..at], pieces[at..], used, width)
+
+    if room_needed(pieces[at..], has_word, width) > width - used {
+      proof break_is_good(pieces[..at], pieces[at..], used, width)
+      return at
+    }
+
+    proof next_piece_leaves_room(pieces, at, used, width)
+    if pieces[at].syllable.starts_word { has_word = true }
+    used += width_with_blank(pieces[at])
+  }
+
+  pieces.size
 }
 
 // The cells that have to be free for the first of these syllables to follow others on a row.
