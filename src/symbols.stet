@@ -16,9 +16,13 @@ pub spec fn without_silent(house: HouseTable, run: [Character]) -> [Character] {
   run.filter(character => not house.is_silent(character))
 }
 
+spec fn has_silent(house: HouseTable, run: [Character]) -> Bool {
+  any character in run { house.is_silent(character) }
+}
+
 // There's a rule for just these characters, and it names a silent one.
 pub spec fn names_silent(house: HouseTable, run: [Character]) -> Bool {
-  house.cells.has(run) and any character in run { house.is_silent(character) }
+  house.cells.has(run) and has_silent(house, run)
 }
 
 // No rule for several characters that names a silent one matches between `start` and `end`.
@@ -117,23 +121,53 @@ fn best_match(house: HouseTable, line: [Character], rest: Span) -> Match {
   require rest.end <= line.size
   claim result == first_match(house, line, rest)
 
-  start = rest.start
   typed = longest_as_typed(house, line, rest)
-  var best = match_of(house, typed, line[start..typed.end])
   proof typed_is_first(house, line, typed)
-  if best.symbol.characters.any(character => house.is_silent(character)) {
+  if may_match_past_silent(house, line, rest, typed.end) {
+    longest_past_silent(house, line, rest, typed)
+  } else {
     proof match_is_settled(house, line, rest, typed.end)
-    return best
+    match_of(house, typed, line[typed.start..typed.end])
+  }
+}
+
+// The longest run at the start of `rest` that has a rule, or else just the first character.
+fn longest_as_typed(house: HouseTable, line: [Character], rest: Span) -> Span {
+  require rest.end <= line.size
+  claim result.start == rest.start and has_no_longer_rule(house, line, rest, result.end)
+  claim result.end == result.start + 1 or house.cells.has(line[result.start..result.end])
+
+  start = rest.start
+  for end in reverse start + 2..min(rest.end, start + house.longest_key) + 1 {
+    if house.cells.has(line[start..end]) { return Span { start, end } }
   }
 
-  // A longer rule can only match by looking past a silent character, and few syllables have one.
-  reach = line[typed.end..rest.end].first_items(house.longest_key)
-  if not reach.any(character => house.is_silent(character)) {
-    proof match_is_settled(house, line, rest, typed.end)
-    return best
-  }
+  Span { start, end: start + 1 }
+}
 
-  var seen = copy best.symbol.characters
+// Whether a rule could beat the one that matches as typed, up to `end`. None can if that names a
+// silent character. Otherwise it would have to look past one, and few syllables have any.
+fn may_match_past_silent(house: HouseTable, line: [Character], rest: Span, end: Size) -> Bool {
+  require rest.start < end <= rest.end <= line.size
+
+  // To reach a silent character that's further on, a rule would have to match all of these first,
+  // and no rule is that long.
+  ahead = line[end..rest.end].first_items(house.longest_key)
+  not line[rest.start..end].any(character => house.is_silent(character))
+    and ahead.any(character => house.is_silent(character))
+}
+
+// Carries on from the match as it was typed, leaving out the silent characters after it.
+fn longest_past_silent(house: HouseTable, line: [Character], rest: Span, typed: Span) -> Match {
+  require typed.start == rest.start and typed.end <= rest.end <= line.size
+  proved require has_no_longer_rule(house, line, rest, typed.end)
+  proved require not has_silent(house, line[typed.start..typed.end])
+  proved require first_match(house, line, typed)
+    == match_of(house, typed, line[typed.start..typed.end])
+  claim result == first_match(house, line, rest)
+
+  start = rest.start
+  var best = match_of(house, typed, line[start..typed.end]), seen = copy line[start..typed.end]
   for at in typed.end..rest.end {
     invariant seen == without_silent(house, line[start..at])
     invariant best == first_match(house, line, Span { start, end: at })
@@ -153,20 +187,6 @@ fn best_match(house: HouseTable, line: [Character], rest: Span) -> Match {
   }
 
   best
-}
-
-// The longest run at the start of `rest` that has a rule, or else just the first character.
-fn longest_as_typed(house: HouseTable, line: [Character], rest: Span) -> Span {
-  require rest.end <= line.size
-  claim result.start == rest.start and has_no_longer_rule(house, line, rest, result.end)
-  claim result.end == result.start + 1 or house.cells.has(line[result.start..result.end])
-
-  start = rest.start
-  for end in reverse start + 2..min(rest.end, start + house.longest_key) + 1 {
-    if house.cells.has(line[start..end]) { return Span { start, end } }
-  }
-
-  Span { start, end: start + 1 }
 }
 
 // A silent character that's a symbol by itself isn't set, so reorderings don't see it.

@@ -6,10 +6,6 @@ spec fn has_no_longer_rule(house: HouseTable, line: [Character], rest: Span, end
     and every later in end + 1..rest.end + 1 { not house.cells.has(line[rest.start..later]) }
 }
 
-spec fn has_silent(house: HouseTable, run: [Character]) -> Bool {
-  any character in run { house.is_silent(character) }
-}
-
 // A rule for the whole span, as it was typed, is the first match in it.
 proof fn typed_is_first(house: HouseTable, line: [Character], span: Span) {
   require span.end <= line.size
