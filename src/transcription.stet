@@ -31,8 +31,11 @@ pub spec fn cells_for(house: HouseTable, line: [Character], span: Span) -> [Cell
   require span.end <= line.size
 
   written = symbols.symbols_between(house, line, span.start, span.end)
-  reordered = reordering.in_braille_order(house.reorderings, written)
-  inserted_in(house, line, span) + reordered.flat_map(symbol => cells_of(house, symbol))
+  expected_insertion(house, line, span) + reordered_cells(house, written)
+}
+
+spec fn reordered_cells(house: HouseTable, written: [Symbol]) -> [Cell] {
+  reordering.in_braille_order(house.reorderings, written).flat_map(each => cells_of(house, each))
 }
 
 // Taking the silent characters out of a syllable changes none of its cells, unless a longer rule
@@ -65,30 +68,33 @@ pub proof fn silence_has_no_cells(house: HouseTable, line: [Character], span: Sp
   symbols.silence_changes_no_symbol(house, line, span.start, span.end, [], 0, 0)
 }
 
-spec fn inserted_in(house: HouseTable, line: [Character], span: Span) -> [Cell] {
+// What the table inserts at the start of a syllable, which goes by its first character that isn't
+// silent.
+spec fn expected_insertion(house: HouseTable, line: [Character], span: Span) -> [Cell] {
   require span.end <= line.size
 
   first = line[span.start..span.end].first_where(each => not house.is_silent(each)) else return []
-  inserted_at(house, line, span.start, first.kind)
+  house.inserted_cells(kind_followed(line, span.start), first.kind)
 }
 
-spec fn inserted_at(house: HouseTable, line: [Character], at: Size, first: Kind) -> [Cell] {
+// The kind that a syllable at this place follows, to an `insert … between` rule.
+spec fn kind_followed(line: [Character], at: Size) -> Kind {
   require at < line.size
 
-  // Accents and invisible characters never hide what the table inserts after a character.
+  // Accents and invisible characters never hide the character before them.
   claim every place in 0..at {
     if line[place].kind is not (:accent | :joiner | :invisible)
         and every later in place + 1..at { line[later].kind is :accent | :joiner | :invisible } {
-      result == house.inserted_cells(line[place].kind, first)
+      result == line[place].kind
     }
   }
 
-  // Nor what it inserts at the start of a line, which counts as a space.
+  // Nor the start of a line, which counts as a space.
   claim if every place in 0..at { line[place].kind is :accent | :joiner | :invisible } {
-    result == house.inserted_cells(:space, first)
+    result is :space
   }
 
-  house.inserted_cells(unaccented_kind_before(line, at) else :space, first)
+  unaccented_kind_before(line, at) else :space
 }
 
 spec fn cells_of(house: HouseTable, symbol: Symbol) -> [Cell] {
@@ -171,7 +177,7 @@ fn transcribe_syllable(house: HouseTable, line: [Character], span: Span) -> Syll
   spec as_written = symbols.symbols_between(house, line, span.start, span.end)
   claim every cell: Cell {
     result.cells.count_of(cell)
-      == inserted_in(house, line, span).count_of(cell) + count_in(house, as_written, cell)
+      == expected_insertion(house, line, span).count_of(cell) + count_in(house, as_written, cell)
   }
 
   // A character with no rule leaves a mark in the braille, as well as a fault.
@@ -185,30 +191,41 @@ fn transcribe_syllable(house: HouseTable, line: [Character], span: Span) -> Syll
   faults = matches.flat_map(found => faults_in(line, found))
   prove every at in span.start..span.end { is_reported(house, line, at, faults) }
 
-  written = symbols.symbols_of(house, matches)
-  reordered = reordering.reorder(house.reorderings, written)
-  previous = unaccented_kind_before(line, span.start) else :space
-  first = line[span.start..span.end].first_where(each => not house.is_silent(each))?.kind
-  var cells: List<Cell> = if first is some(kind) {
-    house.inserted_cells(previous, kind)
-  } else {
-    []
-  }
-
-  for at, symbol in reordered {
-    invariant cells
-      == inserted_in(house, line, span) + reordered[..at].flat_map(each => cells_of(house, each))
-
-    if symbol.cells is some(own) { cells.extend(own) } else { cells.push(house.fault_mark) }
-  }
-
-  proof reordering_keeps_cells(house, written, reordered)
+  var cells = insertion_for(house, line, span)
+  add_in_braille_order(edit cells, house, symbols.symbols_of(house, matches))
   Syllable {
     span,
     starts_word: span.start == 0 or line[span.start - 1].kind is :space,
     cells,
     faults,
   }
+}
+
+fn insertion_for(house: HouseTable, line: [Character], span: Span) -> List<Cell> {
+  require span.end <= line.size
+  claim result == expected_insertion(house, line, span)
+
+  first = line[span.start..span.end].first_where(each => not house.is_silent(each)) else return []
+  house.inserted_cells(unaccented_kind_before(line, span.start) else :space, first.kind)
+}
+
+// Reorders the symbols, and adds the cells of each, or the fault mark if it has none.
+fn add_in_braille_order(edit cells: List<Cell>, house: HouseTable, written: [Symbol]) {
+  claim cells == old cells + reordered_cells(house, written)
+  claim every cell: Cell {
+    cells.count_of(cell) == (old cells).count_of(cell) + count_in(house, written, cell)
+  }
+
+  claim if any symbol in written { symbol.cells is none } { cells.has(house.fault_mark) }
+
+  reordered = reordering.reorder(house.reorderings, written)
+  for at, symbol in reordered {
+    invariant cells == old cells + reordered[..at].flat_map(each => cells_of(house, each))
+
+    if symbol.cells is some(own) { cells.extend(own) } else { cells.push(house.fault_mark) }
+  }
+
+  proof reordering_keeps_cells(house, written, reordered)
 }
 
 fn faults_in(line: [Character], found: Match) -> List<Fault> {
