@@ -37,6 +37,11 @@ pub fn Reader.read(edit self, text: Str) -> List<Character> {
 
 pub fn Character.is_invisible(self) -> Bool { @kind is :joiner | :invisible }
 
+// It's written on the character before it. The fault messages call such a character a sign.
+pub fn Character.is_combining(self) -> Bool {
+  @kind is :vowel_sign | :nukta | :virama | :modifier | :accent
+}
+
 pub fn text_of(characters: [Character]) -> Text {
   var text = ""
   for character in characters { text.push_char(character.value) }

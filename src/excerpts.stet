@@ -38,12 +38,7 @@ pub fn point_at(line: [Character], at: Int) -> Text {
   after = if is_in_word(line, end) { "…" } else { "" }
 
   // A combining mark would otherwise be drawn on the bracket.
-  carrier = if line[at].kind is :vowel_sign | :nukta | :virama | :modifier | :accent {
-    "◌"
-  } else {
-    ""
-  }
-
+  carrier = if line[at].is_combining() { "◌" } else { "" }
   pointed = if line[at].is_invisible() {
     code_point(line[at].value)
   } else {

@@ -55,7 +55,7 @@ pub fn problem_at(line: [Character], at: Int) -> Problem? {
     return if joins_conjunct(line, at) { none } else { :stray_joiner }
   }
 
-  if at > 0 and line[at - 1] == character and is_sign(character.kind) {
+  if at > 0 and line[at - 1] == character and character.is_combining() {
     return if character.kind is :vowel_sign { :doubled_vowel_sign } else { :doubled_sign }
   }
 
@@ -79,8 +79,6 @@ spec fn may_follow(before: Kind, kind: Kind) -> Bool {
     :consonant | :vowel | :digit | :space | :other | :joiner | :invisible => true
   }
 }
-
-fn is_sign(kind: Kind) -> Bool { kind is :vowel_sign | :nukta | :virama | :modifier | :accent }
 
 fn joins_conjunct(line: [Character], at: Int) -> Bool {
   require 0 <= at < line.size
