@@ -93,13 +93,13 @@ fn print(text: Str) {
 // All of these pages and their faults were written, and nothing else went to standard output.
 spec fn was_printed(pages: [Page], options: Options) -> Bool {
   if options.bare_format() is some(format) {
-    io.printed() == report.bare_pages(pages, format)
+    io.printed() == report.expected_bare_pages(pages, format)
       and (report.has_no_faults(pages) or any report.names_of_faults(_) returned names {
-        any Stderr.write(bytes) returned :done { bytes == report.listing(pages, names) }
+        any Stderr.write(bytes) returned :done { bytes == report.expected_fault_list(pages, names) }
       })
   } else {
     any report.names_of_faults(_) returned names {
-      io.printed() == report.proof_of(pages) + report.listing(pages, names)
+      io.printed() == report.expected_proof_pages(pages) + report.expected_fault_list(pages, names)
     }
   }
 }
@@ -162,7 +162,7 @@ fn run(options: Options) -> Int {
   if options.bare_format() is some(format) {
     // Each is still written if the other is lost.
     is_listed = fault_count == 0 or Stderr.write(report.fault_list(pages)) is :done
-    print(report.braille_pages(pages, format))
+    print(report.bare_pages(pages, format))
     if not is_listed { fail Failure.write_failed("the fault list is incomplete") }
   } else {
     print(report.proof_pages(pages))

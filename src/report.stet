@@ -1,4 +1,6 @@
 // Writes out the pages and their faults.
+//
+// Each `expected_` function is a spec, which says what the code of the same name has to write.
 import ./braille
 import ./excerpts
 import ./faults { Finding }
@@ -6,25 +8,25 @@ import ./paging { Page }
 import ./rows { Row }
 import ./unicode_data { UnicodeData }
 
-pub spec fn proof_of(pages: [Page]) -> [u8] {
+pub spec fn expected_proof_pages(pages: [Page]) -> [u8] {
   last = pages.last() else return []
-  proof_sheets(pages, last.number)
+  expected_proof_sheets(pages, last.number)
 }
 
-spec fn proof_sheets(pages: [Page], last_number: Int) -> [u8] {
+spec fn expected_proof_sheets(pages: [Page], last_number: Int) -> [u8] {
   page = pages.last() else return []
-  proof_sheets(pages[..pages.size - 1], last_number)
+  expected_proof_sheets(pages[..pages.size - 1], last_number)
     + "Page {page.number} of {last_number}\nrow   line\n"
-    + proof_rows(page.rows)
+    + expected_proof_rows(page.rows)
     + "\n"
 }
 
-spec fn proof_rows(page: [Row]) -> [u8] {
+spec fn expected_proof_rows(page: [Row]) -> [u8] {
   last = page.last() else return []
-  proof_rows(page[..page.size - 1]) + shown(last, page.size)
+  expected_proof_rows(page[..page.size - 1]) + expected_proof_row(last, page.size)
 }
 
-spec fn shown(row: Row, number: Int) -> [u8] {
+spec fn expected_proof_row(row: Row, number: Int) -> [u8] {
   opaque
   begun_on = if row.line_number is some(begun) { "{begun}" } else { "-" }
   numbers = "{number}".pad_start(3, ' ') + " " + begun_on.pad_start(6, ' ')
@@ -39,17 +41,17 @@ spec fn shown(row: Row, number: Int) -> [u8] {
 }
 
 pub fn proof_pages(pages: [Page]) -> Text {
-  claim result == proof_of(pages)
+  claim result == expected_proof_pages(pages)
 
   last_number = pages.last()?.number else return ""
   var text = ""
   for index, page in pages {
-    invariant text == proof_sheets(pages[..index], last_number)
+    invariant text == expected_proof_sheets(pages[..index], last_number)
 
     text.add("Page {page.number} of {last_number}\nrow   line\n")
     spec before = text
     for at, row in page.rows {
-      invariant text == before + proof_rows(page.rows[..at])
+      invariant text == before + expected_proof_rows(page.rows[..at])
 
       text.add(proof_row(row, at + 1))
     }
@@ -62,7 +64,7 @@ pub fn proof_pages(pages: [Page]) -> Text {
 
 // Shows a row of braille above its print, with its manuscript line and a ! if it has a fault.
 fn proof_row(row: Row, number: Int) -> Text {
-  claim result == shown(row, number)
+  claim result == expected_proof_row(row, number)
 
   begun_on = if row.line_number is some(begun) { "{begun}" } else { "-" }
   numbers = "{"{number}".pad_start(3)} {begun_on.pad_start(6)}"
@@ -78,15 +80,15 @@ fn proof_row(row: Row, number: Int) -> Text {
 // How bare pages are written: as Unicode braille, or as an embosser's file.
 pub type Format = unicode | brf
 
-pub spec fn bare_pages(pages: [Page], format: Format) -> [u8] {
-  pages.flat_map(page => bare_page(page.rows, format))
+pub spec fn expected_bare_pages(pages: [Page], format: Format) -> [u8] {
+  pages.flat_map(page => expected_bare_page(page.rows, format))
 }
 
-spec fn bare_page(page: [Row], format: Format) -> [u8] {
-  page.flat_map(row => bare_row(row, format)) + "\x0c"
+spec fn expected_bare_page(page: [Row], format: Format) -> [u8] {
+  page.flat_map(row => expected_bare_row(row, format)) + "\x0c"
 }
 
-spec fn bare_row(row: Row, format: Format) -> [u8] {
+spec fn expected_bare_row(row: Row, format: Format) -> [u8] {
   match format {
     :unicode => braille.in_utf8(row.cells) + "\n"
     :brf => braille.in_ascii(row.cells) + "\r\n"
@@ -94,16 +96,16 @@ spec fn bare_row(row: Row, format: Format) -> [u8] {
 }
 
 // Just the braille, with a form feed after each page.
-pub fn braille_pages(pages: [Page], format: Format = :unicode) -> Text {
-  claim result == bare_pages(pages, format)
+pub fn bare_pages(pages: [Page], format: Format = :unicode) -> Text {
+  claim result == expected_bare_pages(pages, format)
 
   var text = ""
-  for page in pages { text.add(braille_page(page.rows, format)) }
+  for page in pages { text.add(bare_page(page.rows, format)) }
   text
 }
 
-fn braille_page(page: [Row], format: Format) -> Text {
-  claim result == bare_page(page, format)
+fn bare_page(page: [Row], format: Format) -> Text {
+  claim result == expected_bare_page(page, format)
 
   var text = ""
   for row in page {
@@ -145,62 +147,63 @@ fn names_of_faults(pages: [Page]) -> Names {
 }
 
 // A heading, and then one entry for each finding of each row, in order.
-pub spec fn listing(pages: [Page], names: Names) -> [u8] {
+pub spec fn expected_fault_list(pages: [Page], names: Names) -> [u8] {
   count = pages.sum(page => page.rows.sum(row => row.findings.size))
   if count == 0 { return "No faults.\n" }
   decimal_with_commas(count)
     + (if count == 1 { " fault:\n" } else { " faults:\n" })
-    + pages.flat_map(page => entries(page.number, page.rows, names))
+    + pages.flat_map(page => expected_entries(page.number, page.rows, names))
 }
 
-spec fn entries(page: Int, rows: [Row], names: Names) -> [u8] {
+spec fn expected_entries(page: Int, rows: [Row], names: Names) -> [u8] {
   row = rows.last() else return []
-  entries(page, rows[..rows.size - 1], names)
-    + row.findings.flat_map(finding => entry(page, rows.size, finding, names))
+  expected_entries(page, rows[..rows.size - 1], names)
+    + row.findings.flat_map(finding => expected_entry(page, rows.size, finding, names))
 }
 
-spec fn entry(page: Int, row: Int, finding: Finding, names: Names) -> [u8] {
+spec fn expected_entry(page: Int, row: Int, finding: Finding, names: Names) -> [u8] {
   opaque
   "line {finding.line_number}, word {finding.word_number} (page {page}, row {row}): "
     + "{finding.problem.message}: {describe(finding.character, names)} in {finding.excerpt}\n"
 }
 
 pub fn fault_list(pages: [Page]) -> Text {
-  claim any names_of_faults(_) returned names { result == listing(pages, names) }
+  claim any names_of_faults(_) returned names { result == expected_fault_list(pages, names) }
 
-  list_faults(pages, names_of_faults(pages))
+  fault_list_with_names(pages, names_of_faults(pages))
 }
 
-fn list_faults(pages: [Page], names: Names) -> Text {
-  claim result == listing(pages, names)
+fn fault_list_with_names(pages: [Page], names: Names) -> Text {
+  claim result == expected_fault_list(pages, names)
 
   count = fault_count(pages)
   if count == 0 { return "No faults.\n" }
 
   var text = "{count.with_noun("fault", "faults")}:\n"
-  for page in pages { text.add(entries_for(page, names)) }
+  for page in pages { text.add(entries(page, names)) }
   text
 }
 
-fn entries_for(page: Page, names: Names) -> Text {
-  claim result == entries(page.number, page.rows, names)
+fn entries(page: Page, names: Names) -> Text {
+  claim result == expected_entries(page.number, page.rows, names)
 
   var text = ""
   for index, row in page.rows {
     spec before = text
     for at, finding in row.findings {
       invariant text
-        == before + row.findings[..at].flat_map(each => entry(page.number, index + 1, each, names))
+        == before
+          + row.findings[..at].flat_map(each => expected_entry(page.number, index + 1, each, names))
 
-      text.add(entry_for(page.number, index + 1, finding, names))
+      text.add(entry(page.number, index + 1, finding, names))
     }
   }
 
   text
 }
 
-fn entry_for(page: Int, row: Int, finding: Finding, names: Names) -> Text {
-  claim result == entry(page, row, finding, names)
+fn entry(page: Int, row: Int, finding: Finding, names: Names) -> Text {
+  claim result == expected_entry(page, row, finding, names)
 
   in_print = "line {finding.line_number}, word {finding.word_number}"
   problem = "{finding.problem.message}: {describe(finding.character, names)}"
