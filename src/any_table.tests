@@ -364,7 +364,7 @@ test "equivalent manuscripts and tables print the same, under any table" (seed: 
       width,
     )
     pages = paging.plain(rows, 5)
-    report.bare_pages(pages) + report.proof_pages(pages) + report.fault_list(pages)
+    report.bare_pages(pages, :unicode) + report.proof_pages(pages) + report.fault_list(pages)
   })
 
   expect outputs[0] == outputs[1]

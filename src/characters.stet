@@ -42,12 +42,6 @@ pub fn Character.is_combining(self) -> Bool {
   @kind is :vowel_sign | :nukta | :virama | :modifier | :accent
 }
 
-pub fn text_of(characters: [Character]) -> Text {
-  var text = ""
-  for character in characters { text.push_char(character.value) }
-  text
-}
-
 // The kind of the last character before `at` that shows in print, if there is one.
 pub fn visible_kind_before(line: [Character], at: Int) -> Kind? {
   require 0 <= at <= line.size

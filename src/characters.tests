@@ -1,7 +1,7 @@
 // These tests call the real Python.
 import random
 import unicode
-import ./helpers { characters_of }
+import ./helpers { characters_of, text_of }
 
 fn kinds_of(text: Str) -> List<Kind> { characters_of(text).map(character => character.kind) }
 

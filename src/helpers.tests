@@ -10,6 +10,12 @@ pub fn characters_of(text: Str) -> List<Character> {
   reader.read(text)
 }
 
+pub fn text_of(characters: [Character]) -> Text {
+  var text = ""
+  for character in characters { text.push_char(character.value) }
+  text
+}
+
 // One character of each kind that can be in a word, and a second accent that has no combining
 // class.
 pub const one_of_each_kind = "कइ\u{93f}\u{93c}\u{94d}\u{902}\u{951}\u{34f}\u{200d}\u{200b}१।"

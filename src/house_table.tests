@@ -1,5 +1,4 @@
-import ./characters { text_of }
-import ./helpers { characters_of, one_of_each_kind, words_over }
+import ./helpers { characters_of, one_of_each_kind, text_of, words_over }
 
 fn HouseTable.braille_for(self, text: Str) -> Text? {
   braille.patterns(try @cells.get(characters_of(text)))

@@ -96,7 +96,7 @@ spec fn expected_bare_row(row: Row, format: Format) -> [u8] {
 }
 
 // Just the braille, with a form feed after each page.
-pub fn bare_pages(pages: [Page], format: Format = :unicode) -> Text {
+pub fn bare_pages(pages: [Page], format: Format) -> Text {
   claim result == expected_bare_pages(pages, format)
 
   var text = ""

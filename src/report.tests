@@ -92,7 +92,7 @@ test "the pages match a plain model" (typed: List<Typed>, width: SmallSize, heig
   pages = expected.chunks(height).map(page => "{page.join("\n")}\n\x0c")
 
   rows = plain.typeset(sample_house(), typed.map(each => each.text).join(""), width)
-  expect bare_pages(paging.plain(rows, height)) == pages.join("")
+  expect bare_pages(paging.plain(rows, height), :unicode) == pages.join("")
 
   // Each character with no rule is listed once, under its own line and word.
   listed = fault_list(paging.plain(rows, height))
@@ -139,7 +139,7 @@ test "equivalent manuscripts give the same proof and faults" (
 
 test "any text is set within the width, and prints no controls" (text: Text, width: SmallSize) {
   rows = plain.typeset(sample_house(), text, width)
-  expect bare_pages(paging.plain(rows, 1))
+  expect bare_pages(paging.plain(rows, 1), :unicode)
     .split('\x0c')
     .all(page => page.trim_suffix("\n").char_count() <= width)
   printed = proof_pages(paging.plain(rows, 1)) + fault_list(paging.plain(rows, 1))

@@ -1,4 +1,4 @@
-import ./helpers { characters_of, one_of_each_kind, words_over }
+import ./helpers { characters_of, one_of_each_kind, text_of, words_over }
 
 fn problems_in(text: Str) -> List<(Int, Problem)> {
   word = characters_of(text)
@@ -28,7 +28,7 @@ test "each repeat of an accent is doubled, wherever it is" {
   for word in words_over(characters_of(one_of_each_kind), 3) {
     for at in 0..=word.size {
       tripled = word[..at] + accent + accent + accent + word[at..]
-      text = characters.text_of(tripled)
+      text = text_of(tripled)
       expect (text, problem_at(tripled, at + 1), problem_at(tripled, at + 2))
         == (text, :doubled_sign, :doubled_sign)
     }
@@ -125,7 +125,7 @@ test "an accent never hides a misspelling, unless it parts a different accent fr
     if not is_misspelled(word) { continue }
     for at in 0..=word.size {
       accented = word[..at] + accent + word[at..]
-      text = characters.text_of(accented)
+      text = text_of(accented)
       is_parted = only_doubles_accent(word, at) and word[at] != accent[0]
       expect (text, is_misspelled(accented)) == (text, not is_parted)
     }

@@ -1,6 +1,5 @@
 import unicode
-import ./characters { text_of }
-import ./helpers { characters_of, one_of_each_kind, words_over }
+import ./helpers { characters_of, one_of_each_kind, text_of, words_over }
 import ./spelling
 
 fn syllables_of(text: Str) -> Text {

@@ -1,4 +1,4 @@
-import ./helpers { characters_of, one_of_each_kind, words_over }
+import ./helpers { characters_of, one_of_each_kind, text_of, words_over }
 import ./unicode_data { Kind }
 
 const cell_rules = """
@@ -163,7 +163,7 @@ test "a silent accent between two syllables never changes their braille" {
     for span in syllables.split(word) {
       if span.start == 0 { continue }
       accented = word[..span.start] + mix + word[span.start..]
-      text = characters.text_of(accented)
+      text = text_of(accented)
       expect (text, cells_in(house, accented)) == (text, cells_in(house, word))
     }
   }
