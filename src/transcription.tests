@@ -185,6 +185,7 @@ test "the sample table writes everyday Nepali" {
     ("नेपाल", "⠝⠑⠏⠜⠇"),
     ("स्त्री", "⠈⠎⠈⠞⠗⠔"),
     ("गई", "⠛⠁⠔"),
+    ("ज\u{93c}ई", "⠐⠚⠁⠔"),
     ("लक्ष्मी", "⠇⠈⠟⠍⠔"),
     ("गर्\u{200d}यो।", "⠛⠈⠗⠽⠕⠲"),
     ("ज़्यादा", "⠈⠐⠚⠽⠜⠙⠜"),

@@ -29,8 +29,8 @@ cell U+094B 135     # o
 cell U+094C 246     # au
 
 # So the inherent vowel is written out before an independent one, or गई would read as गी.
+# A nukta counts as its consonant, so this covers ज़ई too.
 insert 1 between consonant vowel
-insert 1 between nukta vowel
 
 # Consonants
 cell क 13
