@@ -40,13 +40,20 @@ test "equivalent spellings are read as the same characters" {
 
 type DevanagariOffset = u32 where it < 0x80
 
-test "Python normalizes as Stet's own Unicode library does" (offsets: List<DevanagariOffset>) {
+test "text from the Devanagari block is normalized to plain NFD" (offsets: List<DevanagariOffset>) {
   var text = ""
   for offset in offsets {
     text.push_char(Char.of(0x900 + offset) else panic("it's in the block"))
   }
 
   expect text_of(characters_of(text)) == unicode.nfd(text)
+}
+
+test "unlike in NFD, a virama or a nukta comes before every accent on it" {
+  sign = each("\u{93c}", "\u{94d}")
+  typed = each("क{sign}\u{1cd4}", "क\u{1cd4}{sign}")
+  expect unicode.nfd(typed) == "क\u{1cd4}{sign}"
+  expect UnicodeData.normalize(typed) == "क{sign}\u{1cd4}"
 }
 
 // The glue cuts a long line into pieces. U+0951 and U+0953 tie, so they have to stay as they were.
