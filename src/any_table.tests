@@ -227,12 +227,25 @@ fn ModelTable.reordered(self, symbols: [Text]) -> List<Text> {
   order.map(at => copy symbols[at]) + @reordered(symbols[order.size..])
 }
 
-// A fault that depends on the table: its word, its problem and its character.
-type ModelFault = (Int, Text, Text)
-data ModelRow { cells: Text = "", letters: Text = "", faults: List<ModelFault> = [] }
+data Word { line: Int, number: Int, letters: Text }
+
+fn words_of(line: Str, line_number: Int) -> List<Word> {
+  words = line.words().list()
+  List.filled_by(words.size, at => Word { line: line_number, number: at + 1, letters: words[at] })
+}
+
+// A fault that depends on the table: its line, its word, its problem and its character.
+type ModelFault = (Int, Int, Text, Text)
+
+data ModelRow {
+  line: Int? = none,  // the one that it begins on
+  cells: Text = "",
+  letters: Text = "",
+  faults: List<ModelFault> = [],
+}
 
 // A row with just this syllable in it, which follows `before` in its word.
-fn ModelTable.piece(self, word_number: Int, before: Str, syllable: Str, width: Int) -> ModelRow {
+fn ModelTable.piece(self, word: Word, before: Str, syllable: Str, width: Int) -> ModelRow {
   symbols = @symbols_of(syllable)
   previous = copy kind_at_end(unaccented(before))
   follows = if previous == "nukta" { "nukta consonant" } else { previous }
@@ -247,10 +260,10 @@ fn ModelTable.piece(self, word_number: Int, before: Str, syllable: Str, width: I
   cells = "{insertion?.cells else ""}{written}"
   var faults: List<ModelFault> = symbols
     .filter(symbol => not @cells.has(symbol))
-    .map(symbol => (word_number, "no_rule", letter_of(symbol).text))
+    .map(symbol => (word.line, word.number, "no_rule", letter_of(symbol).text))
   if cells.char_count() <= width { return ModelRow { cells, letters: syllable, faults } }
 
-  faults.push((word_number, "too_wide", letter_of(syllable).text))
+  faults.push((word.line, word.number, "too_wide", letter_of(syllable).text))
   ModelRow { cells: @fault_mark, letters: syllable, faults }
 }
 
@@ -260,34 +273,38 @@ fn ModelRow.add(edit self, piece: ModelRow) {
   @faults.extend(piece.faults)
 }
 
-fn ModelTable.size_of(self, word: Str, width: Int) -> Int {
-  var size = 0, before = ""
-  for syllable in syllables_of(word) {
-    size += @piece(1, before, syllable, width).cells.char_count()
+fn ModelTable.pieces_of(self, word: Word, width: Int) -> List<ModelRow> {
+  var pieces = List<ModelRow>(), before = ""
+  for syllable in syllables_of(word.letters) {
+    pieces.push(@piece(word, before, syllable, width))
     before.add(syllable)
   }
 
-  size
+  pieces
+}
+
+fn ModelTable.size_of(self, word: Word, width: Int) -> Int {
+  @pieces_of(word, width).sum(piece => piece.cells.char_count())
 }
 
 // The cells that some of a word takes, alone and then with each of the marks that `later` begins
 // with.
-fn ModelTable.with_marks(self, size: Int, later: [Text], width: Int) -> List<Int> {
+fn ModelTable.with_marks(self, size: Int, later: [Word], width: Int) -> List<Int> {
   alone: List<Int> = [size]
-  if later.is_empty() or not later[0].starts_with(";") { return alone }
+  if later.is_empty() or not later[0].letters.starts_with(";") { return alone }
   alone + @with_marks(size + 1 + @size_of(later[0], width), later[1..], width)
 }
 
 // The room that a word asks for. A mark has already been counted with the word before it.
-fn ModelTable.room_for(self, words: [Text], width: Int) -> Int {
+fn ModelTable.room_for(self, words: [Word], width: Int) -> Int {
   size = @size_of(words[0], width)
-  if words[0].starts_with(";") { return size }
+  if words[0].letters.starts_with(";") { return size }
   @with_marks(size, words[1..], width).filter(each => each <= width).max() else size
 }
 
 // The room that each of a word's syllables asks for. If the word has to be broken, the last one
 // that shows asks for its marks' room too.
-fn ModelTable.rooms_for(self, pieces: [ModelRow], later: [Text], width: Int) -> List<Int> {
+fn ModelTable.rooms_for(self, pieces: [ModelRow], later: [Word], width: Int) -> List<Int> {
   var rooms = pieces.map(piece => Int(piece.cells.char_count()))
   if rooms.sum() > width and rooms.find_last_where(room => room > 0) is some(last) {
     rooms[last] = @with_marks(rooms[last], later, width).filter(each => each <= width).max()
@@ -297,32 +314,40 @@ fn ModelTable.rooms_for(self, pieces: [ModelRow], later: [Text], width: Int) -> 
   rooms
 }
 
-fn ModelTable.rows_of(self, line: Str, width: Int) -> List<ModelRow> {
-  words = line.words().map(word => copy word)
-  var rows = List<ModelRow>(), row = ModelRow {}
+// Puts the words on rows, starting on `first`, which may hold an indent.
+fn ModelTable.wrapped(self, take first: ModelRow, words: [Word], width: Int) -> List<ModelRow> {
+  var rows = List<ModelRow>(), row = first
   for index, word in words {
-    var pieces = List<ModelRow>(), before = ""
-    for syllable in syllables_of(word) {
-      pieces.push(@piece(index + 1, before, syllable, width))
-      before.add(syllable)
-    }
-
+    next_row = ModelRow { line: word.line }
     if index > 0 {
       if row.cells.char_count() + 1 + @room_for(words[index..], width) <= width {
-        row.add(ModelRow { cells: "\u{2800}", letters: " " })
+        row.add(ModelRow { cells: blanks(1), letters: " " })
       } else {
-        rows.push(replace(edit row, ModelRow {}))
+        rows.push(replace(edit row, next_row))
       }
     }
 
+    pieces = @pieces_of(word, width)
     rooms = @rooms_for(pieces, words[index + 1..], width)
     for at, piece in pieces {
-      if row.cells.char_count() + rooms[at] > width { rows.push(replace(edit row, ModelRow {})) }
+      if row.cells.char_count() + rooms[at] > width { rows.push(replace(edit row, next_row)) }
       row.add(piece)
     }
   }
 
   rows + [row]
+}
+
+fn blanks(count: Int) -> Text { "\u{2800}".repeat(count) }
+
+// The manuscript's rows without --book.
+fn ModelTable.plain_rows(self, letters: Str, width: Int) -> List<ModelRow> {
+  var rows = List<ModelRow>()
+  for index, line in letters.lines() {
+    rows.append(@wrapped(ModelRow { line: index + 1 }, words_of(line, index + 1), width))
+  }
+
+  rows
 }
 
 // The program's row in the model's terms, with one space between words.
@@ -331,8 +356,15 @@ fn as_model(row: Row) -> ModelRow {
   for letter in Letter.all { letters = letters.replace(letter.text, letter.ascii) }
   faults: List<ModelFault> = row.findings
     .filter(finding => finding.problem is :no_rule | :too_wide)
-    .map(finding => (finding.word_number, finding.problem.name, "{finding.character}"))
-  ModelRow { cells: braille.patterns(row.cells), letters, faults }
+    .map(
+      finding => (
+        finding.line_number,
+        finding.word_number,
+        finding.problem.name,
+        "{finding.character}",
+      )
+    )
+  ModelRow { line: row.line_number, cells: braille.patterns(row.cells), letters, faults }
 }
 
 type Width = Int where 1 <= it <= 12
@@ -341,14 +373,10 @@ test "the rows match a plain model, under any table" (seed: u64, width: Width) {
   var rng = random.new(seed)
   model = random_table(edit rng)
   letters = random_manuscript(edit rng)
-  var expected = List<(Int?, ModelRow)>()
-  for index, line in letters.lines() {
-    for row in model.rows_of(line, width) { expected.push((index + 1, row)) }
-  }
 
   house = house_table.parse(model.written(edit rng))
   rows = plain.typeset(house, spelled(letters, edit rng), width)
-  expect rows.map(row => (row.line_number, as_model(row))) == expected
+  expect rows.map(row => as_model(row)) == model.plain_rows(letters, width)
 }
 
 test "equivalent manuscripts and tables print the same, under any table" (seed: u64, width: Width) {
@@ -413,19 +441,13 @@ fn random_book(edit rng: Rng) -> Text {
   normalized("{pick("k #_ ##_", edit rng)}{letters}".replace("_", " ").replace("/", "\n"))
 }
 
-data Word { line: Int, number: Int, letters: Text }
-
 // A heading with its marker, or else a paragraph.
 data Passage { marker: Text, words: List<Word> }
 
 fn passages_of(letters: Str) -> List<Passage> {
   var passages: List<Passage> = [Passage { marker: "", words: [] }]
   for index, line in letters.lines() {
-    var words = List<Word>()
-    for at, word in line.words().list() {
-      words.push(Word { line: index + 1, number: at + 1, letters: word })
-    }
-
+    words = words_of(line, index + 1)
     if words.size > 1 and words[0].letters is "#" | "##" {
       passages.push(Passage { marker: words[0].letters, words: words[1..] })
       passages.push(Passage { marker: "", words: [] })
@@ -439,46 +461,14 @@ fn passages_of(letters: Str) -> List<Passage> {
   passages.filter(passage => not passage.words.is_empty())
 }
 
-// A row, with the line that it begins on and the line of each of its faults.
-data BookRow { line: Int? = none, row: ModelRow = ModelRow {}, fault_lines: List<Int> = [] }
-
-fn blanks(count: Int) -> Text { "\u{2800}".repeat(count) }
-
-fn ModelTable.passage_rows(self, passage: Passage, width: Int) -> List<BookRow> {
-  words = passage.words.map(word => copy word.letters)
-  var rows = List<BookRow>(), open = BookRow { line: passage.words[0].line }
-  for index, word in passage.words {
-    var pieces = List<ModelRow>(), before = ""
-    for syllable in syllables_of(word.letters) {
-      pieces.push(@piece(word.number, before, syllable, width))
-      before.add(syllable)
-    }
-
-    size = pieces.sum(piece => piece.cells.char_count())
-    if index == 0 {
-      fits = @with_marks(size, words[1..], width).all(each => 2 + each <= width)
-      if passage.marker == "" and fits { open.row.cells = blanks(2) }
-    } else if open.row.cells.char_count() + 1 + @room_for(words[index..], width) <= width {
-      open.row.add(ModelRow { cells: blanks(1), letters: " " })
-    } else {
-      rows.push(replace(edit open, BookRow { line: word.line }))
-    }
-
-    rooms = @rooms_for(pieces, words[index + 1..], width)
-    for at, piece in pieces {
-      if open.row.cells.char_count() + rooms[at] > width {
-        rows.push(replace(edit open, BookRow { line: word.line }))
-      }
-
-      open.row.add(piece)
-      open.fault_lines.extend(piece.faults.map(_ => word.line))
-    }
-  }
-
-  rows.push(open)
+fn ModelTable.passage_rows(self, passage: Passage, width: Int) -> List<ModelRow> {
+  words = passage.words
+  fits = @with_marks(@size_of(words[0], width), words[1..], width).all(each => 2 + each <= width)
+  indent = if passage.marker == "" and fits { 2 } else { 0 }
+  var rows = @wrapped(ModelRow { line: words[0].line, cells: blanks(indent) }, words, width)
   if passage.marker != "" {
-    for edit each in rows {
-      each.row.cells = blanks((width - each.row.cells.char_count()) / 2) + each.row.cells
+    for edit row in rows {
+      row.cells = blanks((width - row.cells.char_count()) / 2) + row.cells
     }
   }
 
@@ -486,8 +476,8 @@ fn ModelTable.passage_rows(self, passage: Passage, width: Int) -> List<BookRow> 
 }
 
 // Returns none if a page's number can't be set.
-fn ModelTable.book_of(self, letters: Str, width: Int, height: Int) -> List<List<BookRow>>? {
-  var pages = List<List<BookRow>>()
+fn ModelTable.book_of(self, letters: Str, width: Int, height: Int) -> List<List<ModelRow>>? {
+  var pages = List<List<ModelRow>>()
   passages = passages_of(letters)
   for index, passage in passages {
     var rows = @passage_rows(passage, width), starts_page = passage.marker == "#"
@@ -501,16 +491,17 @@ fn ModelTable.book_of(self, letters: Str, width: Int, height: Int) -> List<List<
       }
 
       starts_page = pages.is_empty() or pages[pages.size - 1].size + needed > height
-      if not starts_page { rows.insert(0, BookRow {}) }
+      if not starts_page { rows.insert(0, ModelRow {}) }
     }
 
     for at, row in rows {
       if pages.is_empty() or pages[pages.size - 1].size == height or (starts_page and at == 0) {
         if pages.size == 4 { return none }
-        number = @piece(1, "", "{first_page + pages.size}", width)
+        digits = "{first_page + pages.size}"
+        number = @piece(Word { line: 1, number: 1, letters: digits }, "", digits, width)
         if not number.faults.is_empty() { return none }
         cells = blanks(width - number.cells.char_count()) + number.cells
-        pages.push([BookRow { row: ModelRow { cells } }])
+        pages.push([ModelRow { cells }])
       }
 
       pages[pages.size - 1].push(row)
@@ -518,13 +509,6 @@ fn ModelTable.book_of(self, letters: Str, width: Int, height: Int) -> List<List<
   }
 
   pages
-}
-
-fn as_book_row(row: Row) -> BookRow {
-  fault_lines = row.findings
-    .filter(finding => finding.problem is :no_rule | :too_wide)
-    .map(finding => finding.line_number)
-  BookRow { line: row.line_number, row: as_model(row), fault_lines }
 }
 
 test "a book matches a plain model, under any table" (seed: u64, width: Width, height: Height) {
@@ -537,7 +521,7 @@ test "a book matches a plain model, under any table" (seed: u64, width: Width, h
   blocks = book.typeset(house, spelled(letters, edit rng), width)
   if model.book_of(letters, width, height) is some(expected) {
     pages = paging.numbered(house, blocks, width, height, first_page)
-    expect pages.map(page => page.rows.map(row => as_book_row(row))) == expected
+    expect pages.map(page => page.rows.map(row => as_model(row))) == expected
     expect pages.map(page => page.number) == List.filled_by(pages.size, at => first_page + at)
   } else {
     expect paging.numbered(house, blocks, width, height, first_page) fails _
