@@ -1,12 +1,11 @@
 #!/usr/bin/env python3
 """Runs the built program, $PROGRAM, with each of Unicode's accents on a virama and on a nukta."""
-import os
 import re
-import subprocess
 import unicodedata
 from pathlib import Path
 
-SAMPLE = Path(__file__).parent.parent / "tables" / "nepali.txt"
+from program import SAMPLE_TABLE, run
+
 UDATTA = "\u0951"
 
 # The accent goes in place of the @. The first words are right, and the others are misspelled.
@@ -24,29 +23,28 @@ def is_accent(char):
 ACCENTS = [chr(code) for code in range(0x110000) if is_accent(chr(code))]
 
 
-def run(accents, words, cells):
+def set_with(accents, words, cells):
     """Sets the words with each accent in turn, and returns the braille and each fault's problem."""
     rules = "".join(f"cell U+{ord(accent):04X} {cells}\n" for accent in ACCENTS if cells)
-    Path("house").write_text(SAMPLE.read_text(encoding="utf-8") + rules, encoding="utf-8")
+    Path("house").write_text(SAMPLE_TABLE.read_text(encoding="utf-8") + rules, encoding="utf-8")
     manuscript = "".join(words.replace("@", accent) + "\n" for accent in accents)
-    command = [os.environ["PROGRAM"], "--table", "house", "--braille-only"]
-    result = subprocess.run(command, input=manuscript.encode(), capture_output=True, timeout=60)
-    faults = re.findall(r"^line .*(?=: U\+)", result.stderr.decode(), re.MULTILINE)
-    assert result.returncode == (1 if faults else 0)
-    return result.stdout.decode(), faults
+    code, braille, fault_list = run(manuscript, "--braille-only", table="house")
+    faults = re.findall(r"^line .*(?=: U\+)", fault_list, re.MULTILINE)
+    assert code == (1 if faults else 0)
+    return braille, faults
 
 
 def test_every_accent_is_like_the_udatta():
     for cells in ("none", "45", None):
         for words in (RIGHT, WRONG):
-            braille, faults = run(ACCENTS, words, cells)
-            assert (braille, faults) == run(UDATTA * len(ACCENTS), words, cells)
+            braille, faults = set_with(ACCENTS, words, cells)
+            assert (braille, faults) == set_with(UDATTA * len(ACCENTS), words, cells)
             assert (not faults) == (words == RIGHT and cells is not None)
 
 
 def test_typed_before_the_sign():
     """An accent with no combining class stays where it was typed, so it isn't on the sign."""
-    _, faults = run(ACCENTS, "सत@्य ज@़ई", "none")
+    _, faults = set_with(ACCENTS, "सत@्य ज@़ई", "none")
     fixed = [at for at, accent in enumerate(ACCENTS, 1) if unicodedata.combining(accent) == 0]
     assert [int(re.search(r"\d+", fault)[0]) for fault in faults] == sorted(fixed * 2)
     assert all(fault.endswith("sign out of place") for fault in faults)

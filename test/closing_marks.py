@@ -1,20 +1,15 @@
 #!/usr/bin/env python3
 """Runs the built program, $PROGRAM, on long manuscripts that have many closing marks."""
-import os
 import random
-import subprocess
-from pathlib import Path
 
-TABLE = Path(__file__).parent.parent / "tables" / "nepali.txt"
-BLANK = "\u2800"
+from program import BLANK, pages_of, run
 
 
 def rows_of(manuscript, *options):
     """Returns the rows of a manuscript that has no faults, without any page numbers."""
-    command = [os.environ["PROGRAM"], "--table", TABLE, "--braille-only", *options]
-    result = subprocess.run(command, input=manuscript.encode(), capture_output=True, timeout=60)
-    assert result.returncode == 0
-    pages = [page.splitlines() for page in result.stdout.decode().split("\f")[:-1]]
+    code, braille, _ = run(manuscript, "--braille-only", *options)
+    assert code == 0
+    pages = pages_of(braille)
     rows = [row for page in pages for row in (page[1:] if "--book" in options else page)]
     assert all(len(row) <= 40 for row in rows)
     return rows

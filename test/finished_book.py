@@ -1,19 +1,15 @@
 #!/usr/bin/env python3
 """Runs the built program, $PROGRAM, with --book on a very long manuscript."""
-import os
 import re
-import subprocess
-from pathlib import Path
 
-TABLE = Path(__file__).parent.parent / "tables" / "nepali.txt"
+from program import BLANK, pages_of, run
 
 
 def finished(manuscript, *options):
     """Returns the standard output and error of a book that has faults, from page 9990."""
-    command = [os.environ["PROGRAM"], "--table", TABLE, "--book", "--first-page", "9990", *options]
-    result = subprocess.run(command, input=manuscript.encode(), capture_output=True, timeout=60)
-    assert result.returncode == 1
-    return result.stdout.decode(), result.stderr.decode()
+    code, output, errors = run(manuscript, "--book", "--first-page", "9990", *options)
+    assert code == 1
+    return output, errors
 
 
 def test_finished_book():
@@ -23,12 +19,12 @@ def test_finished_book():
     manuscript = chapter * 400 + sentence * 30_000
 
     braille, faults = finished(manuscript, "--braille-only")
-    pages = [page.splitlines() for page in braille.split("\f")[:-1]]
+    pages = pages_of(braille)
     assert all(2 <= len(page) <= 25 and all(len(row) <= 40 for row in page) for page in pages)
     assert braille.count("⠝⠑⠏⠜⠇") == 48_000
     digits = str.maketrans("1234567890", "⠁⠃⠉⠙⠑⠋⠛⠓⠊⠚")
     for number, page in enumerate(pages, 9990):
-        assert page[0] == f"⠼{number}".translate(digits).rjust(40, "\u2800")
+        assert page[0] == f"⠼{number}".translate(digits).rjust(40, BLANK)
 
     chart = " A1B'K2L@CIF/MSP\"E3H9O6R^DJG>NTQ,*5<-U8V.%[$+X!&;:4\\0Z7(_?W]#Y)="
     in_ascii = braille.translate(dict(enumerate(chart, 0x2800))).replace("\n", "\r\n")
@@ -50,7 +46,7 @@ def test_finished_book():
 def test_long_run_of_sections():
     """No page can hold the run, so it starts one, and each page takes twelve of its headings."""
     braille, _ = finished("कििताब\n" + "## नाम\n" * 240_000, "--braille-only")
-    assert [page.count("⠝⠜⠍") for page in braille.split("\f")[:-1]] == [0] + [12] * 20_000
+    assert ["\n".join(page).count("⠝⠜⠍") for page in pages_of(braille)] == [0] + [12] * 20_000
 
 
 test_finished_book()
