@@ -23,47 +23,42 @@
     unless a longer `cell` rule names it.
 
 ## Other rules
-- Without `--book`, a blank line gives a blank row, and an empty manuscript has no pages.
+Reading:
 - Lines end at LF or CR LF, and a byte-order mark at the start of the file is ignored.
-- Spaces and tabs part words. A run of them is one blank cell, or nothing at either end of a row. Any
-  other space, such as a no-break space, needs a rule.
-- A word whose rules give it no cells still has its blanks, so a row can have two together or one at
-  its end, or be empty.
-- A word is broken only if it's wider than a row. It then starts on a new row, even if it's a closing
-  mark. The last syllable that goes down with its marks is the last one that has cells.
-- A word that can keep none of its closing marks on a row stays where it would have been without them,
-  and so does a broken word's last syllable.
-- A syllable that's wider than a row is a fault, and the table's fault mark stands in its place.
-- A malformed syllable, or a doubled accent, is reported and transcribed as it was typed. It's never mended.
-- A run of digits is one syllable. A comma or a point ends it, so the number sign comes again. So
-  does an accent.
+- A manuscript that isn't UTF-8, or a table with a mistake, is refused with the first bad line.
+- The normalized text is NFD, except that a nukta or a virama always comes before the accents on it. So
+  whichever accent is on one, it's checked and set as U+0951 would be there, with its own cells.
+
+Syllables and spelling:
 - A well-formed syllable is a vowel with an optional modifier, or consonants joined by viramas that
   end in a virama, or in an optional vowel sign and an optional modifier. A consonant may have a nukta.
-- An independent vowel after a virama is a fault, even with an accent between them, since र्इ is a
-  common slip for ई. So is a second modifier. Both are right in a few Sanskrit words.
-- Any other combining mark, such as a Vedic accent, is only misplaced at the start of a word. It doesn't
-  end a conjunct, and is no fault on a virama, but a vowel sign or a modifier after it is a fault.
-- Whichever accent is on a virama or a nukta, it's checked and set as U+0951 would be there, with its own
-  cells.
-- An accent is a "doubled sign" if the character directly before it in the normalized text is the same
-  accent. So U+0951, U+0952, U+0951 has one, and three of the same have two. Two different accents are
-  no fault. If a doubled accent has no rule, it's reported for that too, after the doubling.
-- A vowel sign or a modifier after a virama is a fault, and ends the conjunct, so a row may break after it.
+  So a second modifier is a fault, though it's right in a few Sanskrit words.
+- A vowel sign or a modifier after a virama ends the conjunct, so a row may break after it.
+- An accent is only misplaced at the start of a word, but a vowel sign or a modifier after it is a fault.
+  On a virama it doesn't end the conjunct, or hide the fault of an independent vowel that follows.
+- An accent is doubled if the character directly before it in the normalized text is the same accent. So
+  U+0951, U+0952, U+0951 has one such fault, and three of the same have two. Two different accents have none.
+- A run of digits is one syllable. A comma, a point or an accent ends it, so the number sign comes again.
 - A `reorder` rule that names a silent character is accepted, and never matches it. A longer `cell` rule
   that begins with one still has its kind. To `insert`, a syllable begins with its first character
   that isn't silent.
-- A joiner is only right directly between a virama and a consonant, so not beside an accent. Any other
-  control or format character is always a fault, and is a second one if it has no rule.
-- A "colon in place of a visarga" is set as it was typed. If it has no rule, that's reported second.
-- A character with no rule is set as the fault mark. Faults don't stop the pages from being printed.
-- The normalized text is NFD, except that a nukta or a virama always comes before the accents on it.
+
+Rows:
+- Without `--book`, a blank line gives a blank row, and an empty manuscript has no pages.
+- Spaces and tabs part words. A run of them is one blank cell, or nothing at either end of a row.
+- A word whose rules give it no cells still has its blanks, so a row can have two together or one at
+  its end, or be empty.
+- A word that has to be broken starts on a new row, even if it's a closing mark. The last syllable that
+  goes down with its marks is the last one that has cells.
+- A word that can keep none of its closing marks on a row stays where it would have been without them,
+  and so does a broken word's last syllable.
+
+The fault list:
 - Faults quote the normalized text, up to 20 characters on each side within the word.
 - With `--braille-only` or `--brf`, a fault list that can't be written is lost output. The pages are
   still printed.
-- A manuscript that isn't UTF-8, or a table with a mistake, is refused with the first bad line.
 
 With `--book`:
-- A paragraph has no indent if no row could hold its first word with all that word's marks.
 - A heading's marker may have spaces before it. The text after a heading starts a new paragraph.
 - A section needs room for one more row even if none follows it, as at the end of the book.
 - Indents and centering go by the cells that are set, so a syllable that's too wide counts as its one
