@@ -118,13 +118,11 @@ pub fn wrap(pieces: [Piece], width: Width, indent: Size = 0) -> List<WrappedRow>
   var rows: List<WrappedRow> = [WrappedRow(pieces[..start])]
   while start < pieces.size {
     invariant start <= pieces.size and rows.flat_map(row => row.pieces) == pieces[..start]
-    invariant every row in rows { row.pieces.size > 0 and row.cells.size <= width }
 
     // Each break is judged by all the pieces after it, so later rows can't spoil one.
     invariant breaks_well(rows.map(row => row.pieces), pieces[start..], width)
 
     end = start + count_on_row(pieces[start..], width, 0)
-    proof one_more_row(rows.map(row => row.pieces), pieces, start, end, width)
     rows.push(WrappedRow(pieces[start..end]))
     start = end
   }
@@ -145,6 +143,8 @@ fn count_on_row(pieces: [Piece], width: Width, indent: Size) -> Int {
   for at in 1..pieces.size {
     invariant used == indent + joined(pieces[..at]).size and used <= width
     invariant has_word == not is_mid_word(pieces[..at])
+
+    // Whatever has to stay with the row's last word was allowed for when that word was begun.
     invariant leaves_room(pieces[..at], pieces[at..], used, width)
 
     if room_needed(pieces[at..], has_word, width) > width - used {

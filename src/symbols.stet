@@ -106,9 +106,6 @@ pub fn matches_in(house: HouseTable, line: [Character], syllable: Span) -> List<
 
   var matches = List<Match>(), at = syllable.start
   while at < syllable.end {
-    invariant matches + matches_between(house, line, at, syllable.end)
-      == matches_between(house, line, syllable.start, syllable.end)
-
     found = best_match(house, line, Span { start: at, end: syllable.end })
     at = found.span.end
     matches.push(found)

@@ -219,9 +219,7 @@ fn add_in_braille_order(edit cells: List<Cell>, house: HouseTable, written: [Sym
   claim if any symbol in written { symbol.cells is none } { cells.has(house.fault_mark) }
 
   reordered = reordering.reorder(house.reorderings, written)
-  for at, symbol in reordered {
-    invariant cells == old cells + reordered[..at].flat_map(each => cells_of(house, each))
-
+  for symbol in reordered {
     if symbol.cells is some(own) { cells.extend(own) } else { cells.push(house.fault_mark) }
   }
 

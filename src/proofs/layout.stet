@@ -60,13 +60,6 @@ proof fn break_is_good(row: [Piece], rest: [Piece], used: Int, width: Width) {
   within_all_marks(rest[1..], width - cells_in_first_word(rest))
 }
 
-proof fn one_more_row(rows: [List<Piece>], pieces: [Piece], start: Int, end: Int, width: Width) {
-  require 0 <= start < end <= pieces.size
-  require breaks_well(rows, pieces[start..], width)
-  require ends_well(pieces[start..end], pieces[end..], width)
-  claim breaks_well(rows + [pieces[start..end]], pieces[end..], width)
-}
-
 proof fn within_all_marks(pieces: [Piece], room: Int) {
   claim cells_in_marks_that_fit(pieces, room) <= cells_in_all_marks(pieces)
 

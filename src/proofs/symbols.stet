@@ -29,7 +29,6 @@ proof fn match_is_settled(house: HouseTable, line: [Character], rest: Span, end:
   if rest.end > end {
     match_is_settled(house, line, Span { start: rest.start, end: rest.end - 1 }, end)
     near = min(rest.end, end + house.longest_key)
-    silence_splits(house, line, rest.start, end, rest.end - 1)
     if not has_silent(house, line[rest.start..near]) {
       prove without_silent(house, line[rest.start..near]) == line[rest.start..near]
     }
@@ -62,8 +61,6 @@ pub proof fn silence_changes_no_symbol(
   if start < end {
     rest = Span { start, end }
     found = first_match(house, line, rest)
-    silence_splits(house, line, start, start + 1, end)
-    silence_splits(house, line, start, found.span.end, end)
     if house.is_silent(line[start]) {
       silent_is_first(house, line, rest)
       silence_changes_no_symbol(house, line, start + 1, end, plain, plain_start, plain_end)
