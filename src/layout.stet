@@ -168,20 +168,13 @@ fn room_needed(pieces: [Piece], has_word: Bool, width: Width) -> Int {
   first = pieces[0]
   if not first.syllable.starts_word {
     carries_marks = not has_word and ends_word(pieces)
-    return if carries_marks {
-      width_with_marks_that_fit(pieces, width)
-    } else {
-      first.syllable.cells.size
-    }
+    if carries_marks { return width_with_marks_that_fit(pieces, width) }
+    return first.syllable.cells.size
   }
 
   // If a mark can stay with its word, that has left room for it.
-  1
-    + if first.starts_mark {
-      width_without_marks(pieces)
-    } else {
-      width_with_marks_that_fit(pieces, width)
-    }
+  if first.starts_mark { return 1 + width_without_marks(pieces) }
+  1 + width_with_marks_that_fit(pieces, width)
 }
 
 // The first of these syllables is the last in its word that has cells.
